@@ -1,0 +1,57 @@
+// What passes between two neighbors in the train. Their gap is measured from buffer to buffer, so
+// it's negative while the buffers are squeezed, and over `chain_length` while the chain is
+// strained.
+import ./units { centimeter, meter }
+
+pub const chain_length = 90 * centimeter
+
+// The buffers can be squeezed this far, and no farther.
+pub const buffer_travel = 30 * centimeter
+
+// A chain snaps under a greater pull than this.
+pub const chain_strength = 125_000
+
+// These are newtons for each meter of strain, and for each meter a second at which it grows.
+const stiffness = 400_000
+const damping = 16_000
+
+pub type Grip = touching | slack | taut | parted
+
+pub data Coupling { gap: Int, parting_speed: Int, is_chained: Bool }
+
+pub fn Coupling.grip(self) -> Grip {
+  claim (result == :touching) == (@gap < 0)
+  claim (result == :taut) == (@is_chained and @gap > chain_length)
+  claim (result == :parted) == (not @is_chained and @gap >= 0)
+
+  if @gap < 0 { return :touching }
+  if not @is_chained { return :parted }
+  if @gap > chain_length { :taut } else { :slack }
+}
+
+// The force that draws the two neighbors together. It's negative when they push each other apart.
+pub fn Coupling.tension(self) -> Int {
+  // A chain pulls only when taut, and wagons push only when touching.
+  claim if result > 0 { @is_chained and @gap > chain_length }
+  claim if result < 0 { @gap < 0 }
+
+  // They do pull and push, unless the strain is already easing.
+  claim if @is_chained and @gap >= chain_length + centimeter and @parting_speed >= 0 { result > 0 }
+  claim if @gap <= -centimeter and @parting_speed <= 0 { result < 0 }
+
+  match @grip() {
+    :taut => max(spring(@gap - chain_length, @parting_speed), 0)
+    :touching => min(spring(@gap, @parting_speed), 0)
+    :slack | :parted => 0
+  }
+}
+
+fn spring(strain: Int, rate: Int) -> Int { (strain * stiffness + rate * damping) / meter }
+
+// Whether the neighbors are chained a moment later. The crew hook on a spare chain as soon as two
+// parted wagons touch.
+pub fn Coupling.stays_chained(self) -> Bool {
+  claim if @is_chained { result == (@tension() <= chain_strength) } else { result == (@gap < 0) }
+
+  if @is_chained { @tension() <= chain_strength } else { @grip() == :touching }
+}

@@ -1,0 +1,42 @@
+// The wine jars on one wagon.
+
+// A jolt is an acceleration that the couplings give a wagon. The straw soaks up this much of one.
+pub const safe_jolt = 11_000
+
+// What's over the safe jolt is added up at each tick, and a jar breaks each time it comes to this.
+const wear_per_jar = 45_000
+
+pub type Jars {
+  pub readonly loaded: Int,
+  pub readonly aboard: Int,
+  pub readonly broken: Int,
+  pub readonly delivered: Int,
+  wear: Int,
+}
+  claim @delivered + @broken + @aboard == @loaded
+  claim @delivered >= 0 and @broken >= 0 and @aboard >= 0
+  claim 0 <= @wear < wear_per_jar
+
+pub fn Jars.new(count: u8) -> Jars {
+  claim result.loaded == count and result.aboard == count
+
+  Jars { loaded: count, aboard: count, broken: 0, delivered: 0, wear: 0 }
+}
+
+// The jars after one tick of a jolt.
+pub fn Jars.shaken(self, jolt: Int) -> Jars {
+  claim result.loaded == @loaded and result.delivered == @delivered and result.broken >= @broken
+  claim if jolt <= safe_jolt { result == self }
+  claim if jolt >= safe_jolt + wear_per_jar and @aboard > 0 { result.broken > @broken }
+
+  if jolt <= safe_jolt { return self }
+  wear = @wear + jolt - safe_jolt
+  lost = min(wear / wear_per_jar, @aboard)
+  Jars { ..self, aboard: @aboard - lost, broken: @broken + lost, wear: wear % wear_per_jar }
+}
+
+pub fn Jars.unloaded(self) -> Jars {
+  claim result.loaded == @loaded and result.broken == @broken and result.aboard == 0
+
+  Jars { ..self, aboard: 0, delivered: @delivered + @aboard }
+}
