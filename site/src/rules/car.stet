@@ -1,0 +1,91 @@
+// One vehicle of the train, which is the engine or a wagon.
+import ./coupling { buffer_travel }
+import ./jars { Jars }
+import ./levers { Pressure, full }
+import ./units { centimeter, meter, tick_ms, ticks_a_second }
+
+// From buffer to buffer.
+pub const car_length = 460 * centimeter
+
+// The least distance between the middles of two neighbors.
+pub const closest = car_length - buffer_travel
+
+pub const top_speed = 24 * meter
+pub type Speed = Int where -top_speed <= it <= top_speed
+
+pub table Kind | tare: Int | freight: Int | jars: u8 | label: Str {
+  engine       | 9_000     | 0            | 0        | "engine"
+  wine         | 2_400     | 700          | 12       | "wine"
+  senators     | 2_600     | 400          | 0        | "senators"
+  marble       | 2_600     | 3_400        | 0        | "marble"
+}
+
+// A senator falls off his bench at a greater jolt than this, and takes a while to get back on.
+pub const dignified_jolt = 15_000
+pub const sprawl_ticks = 2 * ticks_a_second
+
+// The engine pulls its hardest from a stand, and not at all once it's at its free speed.
+const engine_pull = 75_000
+const free_speed = 19 * meter
+const brake_force = 60_000
+const rolling_friction = 60
+
+pub data Car {
+  // The engine is 0, and the wagons count from 1.
+  number: Int,
+  kind: Kind,
+  // Where its middle is.
+  at: Int,
+  jars: Jars,
+  speed: Speed = 0,
+  // Whether it's chained to the car ahead.
+  is_chained: Bool = true,
+  is_unloaded: Bool = false,
+  // The jolt that it took in the latest tick.
+  jolt: Int = 0,
+  tumbles: Int = 0,
+  ticks_sprawled: Int = 0,
+}
+
+pub fn Car.mass(self) -> Int {
+  @kind.tare + (if @is_unloaded { 0 } else { @kind.freight })
+}
+
+// Its speed after one tick, where `downhill` and `tug` are the accelerations that the slope and its
+// couplings give it.
+pub fn Car.next_speed(self, downhill: Int, tug: Int, pressure: Pressure) -> Speed {
+  // Only the engine has steam or a brake.
+  claim if @kind != :engine {
+    result == slowed(@speed + (downhill + tug) * tick_ms, rolling_friction * tick_ms)
+  }
+
+  is_engine = @kind == :engine
+  drive = if is_engine { steam_force(pressure.steam, @speed) * 1_000 / @mass() } else { 0 }
+  braking = if is_engine { brake_force * pressure.brake / full * 1_000 / @mass() } else { 0 }
+  slowed(@speed + (downhill + tug + drive) * tick_ms, (rolling_friction + braking) * tick_ms)
+}
+
+fn steam_force(steam: Int, speed: Speed) -> Int {
+  speed_that_way = (if steam >= 0 { speed } else { -speed }).clamp(0, free_speed)
+  engine_pull * steam / full * (free_speed - speed_that_way) / free_speed
+}
+
+// Friction can stop a car, but never sends it the other way.
+pub fn slowed(speed: Int, loss: Int) -> Speed {
+  claim if loss >= 0 { min(speed, 0) <= result <= max(speed, 0) }
+
+  if speed > 0 { (speed - loss).clamp(0, top_speed) } else { (speed + loss).clamp(-top_speed, 0) }
+}
+
+// The car after its load has taken a jolt.
+pub fn Car.jolted(self, jolt: Int) -> Car {
+  has_senators = @kind == :senators and not @is_unloaded
+  does_tumble = has_senators and jolt > dignified_jolt and @ticks_sprawled == 0
+  Car {
+    ..self,
+    jolt,
+    jars: @jars.shaken(jolt),
+    tumbles: if does_tumble { @tumbles + 1 } else { @tumbles },
+    ticks_sprawled: if does_tumble { sprawl_ticks } else { max(@ticks_sprawled - 1, 0) },
+  }
+}
