@@ -1,0 +1,153 @@
+// The engine and its wagons, between two buffer stops.
+import ./car { Car, Kind, Speed, car_length, closest, top_speed }
+import ./coupling { Coupling, chain_length }
+import ./jars { Jars }
+import ./levers { Pressure }
+import ./track { Track }
+import ./units { tick_ms, ticks_a_second }
+
+// The cars are listed from the front. The buffer stops act as cars that stand at 0 and at `end`.
+pub type Train { pub readonly cars: List<Car>, pub readonly end: Int }
+  claim @cars.size >= 1
+  // Wagons never change order, in the list or on the rails.
+  claim every i, car in @cars { car.number == i and (car.kind == :engine) == (i == 0) }
+  claim every i in 1..@cars.size { @cars[i].at + closest <= @cars[i - 1].at }
+  // Nothing passes a buffer stop.
+  claim @cars[0].at + closest <= @end
+  claim every i, car in @cars { car.at >= (@cars.size - i) * closest }
+
+const longest_step = top_speed / ticks_a_second
+
+// A train starts with half of each chain's slack taken up.
+const first_spacing = car_length + chain_length / 2
+
+// The last wagon stands three wagons' lengths from the buffer stop.
+const room_behind = 3
+
+pub fn Train.new(wagons: [Kind], end: Int) -> Train {
+  require not wagons.has(:engine)
+  require end >= (wagons.size + room_behind + 1) * first_spacing
+
+  var cars = List<Car>()
+  for number in 0..=wagons.size {
+    kind: Kind = if number == 0 { :engine } else { wagons[number - 1] }
+    at = (wagons.size + room_behind - number) * first_spacing
+    cars.push(Car { number, kind, at, jars: Jars(kind.jars) })
+  }
+
+  Train { cars, end }
+}
+
+// The coupling ahead of car i. The first and the last are against the buffer stops, with no chain.
+pub fn Train.coupling(self, i: Int) -> Coupling {
+  require 0 <= i <= @cars.size
+
+  (ahead_at, ahead_speed) = if i == 0 { (@end, 0) } else { (@cars[i - 1].at, @cars[i - 1].speed) }
+  (at, speed) = if i == @cars.size { (0, 0) } else { (@cars[i].at, @cars[i].speed) }
+  Coupling {
+    gap: ahead_at - at - car_length,
+    parting_speed: ahead_speed - speed,
+    is_chained: 0 < i < @cars.size and @cars[i].is_chained,
+  }
+}
+
+// Whether car i touches nothing, and has no taut chain. This is worked out afresh from where the
+// cars are, so that it checks `coupling`.
+spec fn Train.is_loose(self, i: Int) -> Bool {
+  require 0 <= i < @cars.size
+
+  is_clear_ahead = if i == 0 { @end - @cars[0].at >= car_length } else { @hangs_loose(i) }
+  is_clear_behind = if i == @cars.size - 1 {
+    @cars[i].at >= car_length
+  } else {
+    @hangs_loose(i + 1)
+  }
+
+  is_clear_ahead and is_clear_behind
+}
+
+spec fn Train.hangs_loose(self, i: Int) -> Bool {
+  require 0 < i < @cars.size
+
+  spacing = @cars[i - 1].at - @cars[i].at
+  spacing >= car_length and (spacing <= car_length + chain_length or not @cars[i].is_chained)
+}
+
+spec fn rolls_freely(car: Car, next: Car, track: Track, pressure: Pressure) -> Bool {
+  next.jolt == 0
+    and next.speed == car.next_speed(track.downhill(car.at), 0, pressure)
+    and next.at == car.at + next.speed / ticks_a_second
+}
+
+// The train one tick later.
+pub fn Train.after_tick(self, track: Track, pressure: Pressure) -> Train {
+  claim result.cars.size == @cars.size and result.end == @end
+
+  // Each wagon's breakage comes from its own jolt, and from nothing else.
+  claim every i, car in @cars { result.cars[i].jars == car.jars.shaken(result.cars[i].jolt) }
+  claim every i, car in @cars { result.cars[i].kind == car.kind }
+
+  // A loose car takes no jolt, and moves as it would if the rest of the train weren't there.
+  claim every i, car in @cars {
+    if @is_loose(i) { rolls_freely(car, result.cars[i], track, pressure) }
+  }
+
+  var cars = List<Car>()
+  for i in 0..@cars.size {
+    invariant cars.size == i
+    invariant every j in 0..i { @leads_to(j, cars[j], track, pressure) }
+    invariant every j in 0..i {
+      cars[j].at + closest <= (if j == 0 { @end } else { cars[j - 1].at })
+    }
+
+    ahead_at = if i == 0 { @end } else { cars[i - 1].at }
+    cars.push(@moved(i, track, pressure, ahead_at))
+  }
+
+  Train { cars, end: @end }
+}
+
+// What one tick may make of car i.
+spec fn Train.leads_to(self, i: Int, next: Car, track: Track, pressure: Pressure) -> Bool {
+  require 0 <= i < @cars.size
+
+  car = @cars[i]
+  next.number == i
+    and next.kind == car.kind
+    and next.jars == car.jars.shaken(next.jolt)
+    and next.at >= (@cars.size - i) * closest
+    and next.at >= car.at - longest_step
+    and (if @is_loose(i) { rolls_freely(car, next, track, pressure) } else { true })
+}
+
+// Car i one tick later, once whatever is ahead of it has moved to `ahead_at`.
+fn Train.moved(self, i: Int, track: Track, pressure: Pressure, ahead_at: Int) -> Car {
+  proved require 0 <= i < @cars.size
+  proved require ahead_at >= (@cars.size - i + 1) * closest
+  proved require ahead_at >= (if i == 0 { @end } else { @cars[i - 1].at - longest_step })
+  claim @leads_to(i, result, track, pressure) and result.at + closest <= ahead_at
+
+  car = @cars[i]
+  (ahead, behind) = (@coupling(i), @coupling(i + 1))
+  tug = (ahead.tension() - behind.tension()) * 1_000 / car.mass()
+  free_speed = car.next_speed(track.downhill(car.at), tug, pressure)
+  free_at = car.at + free_speed / ticks_a_second
+
+  // In a crash the buffers run out of travel, and the car is stopped short by solid timber.
+  at = min(max(free_at, (@cars.size - i) * closest), ahead_at - closest)
+  speed: Speed = if at == free_at { free_speed } else { (at - car.at) * ticks_a_second }
+  jolt = tug.abs() + (speed - free_speed).abs() / tick_ms
+
+  Car { ..car.jolted(jolt), at, speed, is_chained: i == 0 or ahead.stays_chained() }
+}
+
+// Sets down all that one wagon carries.
+pub fn Train.unload(edit self, number: Int) {
+  require 0 <= number < @cars.size
+  claim @cars.size == old @cars.size
+  claim @cars[number].jars == (old @cars[number]).jars.unloaded()
+  claim every i, car in old @cars { i == number or @cars[i] == car }
+
+  @cars[number].jars = @cars[number].jars.unloaded()
+  @cars[number].is_unloaded = true
+}

@@ -1,0 +1,80 @@
+import ./car { Kind }
+import ./levers { Pressure, full }
+import ./units { meter }
+
+const plain = Track.of([(0, 0.0), (400, 0.0)])
+const hills = Track.of([(0, 0.0), (60, 0.0), (100, 6.0), (140, -2.0), (180, 5.0), (220, 0.0)])
+
+fn wine_train(wagons: Int, track: Track) -> Train {
+  Train(List.filled(wagons, Kind.wine), track.end())
+}
+
+fn driven(from: Train, track: Track, pressure: Pressure, ticks: Int) -> Train {
+  var train = from
+  for _ in 0..ticks { train = train.after_tick(track, pressure) }
+
+  train
+}
+
+fn breakage(train: Train) -> List<Int> { train.cars.map(car => car.jars.broken) }
+
+test "a train that's left alone on the level stays as it is" {
+  train = wine_train(5, plain)
+  expect driven(train, plain, Pressure {}, 400).cars == train.cars
+}
+
+test "the slack runs out as a wave, from the engine to the last wagon" {
+  var train = wine_train(6, plain), started = List<Int>()
+  for _ in 0..1_600 {
+    train = train.after_tick(plain, Pressure { steam: 100 })
+    newly_moving = train.cars.filter(car => car.speed > 0 and not started.has(car.number))
+    expect newly_moving.size <= 1
+    started += newly_moving.map(car => car.number)
+  }
+
+  expect started == [0, 1, 2, 3, 4, 5, 6]
+  expect breakage(train).sum() == 0
+}
+
+test "a snatched start breaks jars all along the train, and more at the tail" {
+  broken = breakage(driven(wine_train(9, plain), plain, Pressure { steam: 500 }, 1_400))
+  expect broken[1..].all(count => count > 0) and broken[9] > broken[1]
+}
+
+test "the couplings neither make momentum nor lose it" {
+  // In 4 s, 22.5 kN gives at most 90,000 kg m/s. Friction and the engine's speed take a little.
+  train = driven(wine_train(4, plain), plain, Pressure { steam: 300 }, 800)
+  momentum = train.cars.sum(car => car.mass() * car.speed) / meter
+  expect 74_000 < momentum < 77_000
+}
+
+test "a snapped chain leaves wagons behind, until the engine backs onto them" {
+  var train = wine_train(2, plain)
+  train.cars[0].speed = 8 * meter
+  train = driven(train, plain, Pressure {}, 300)
+  expect train.coupling(1).grip() == :parted and train.coupling(1).gap > 2 * meter
+
+  train = driven(train, plain, Pressure { brake: full }, 400)
+  train = driven(train, plain, Pressure { steam: -100 }, 2_400)
+  expect train.cars.all(car => car.is_chained)
+}
+
+test "ramming either buffer stop smashes jars, and stops the train" {
+  track = Track.of([(0, 0.0), (150, 0.0)])
+  var train = wine_train(3, track)
+  speed: Speed = each(20 * meter, -20 * meter)
+  for edit car in train.cars { car.speed = speed }
+
+  train = driven(train, track, Pressure {}, 1_600)
+  expect train.cars[1..].all(car => car.jars.broken > 6 and car.speed.abs() < 10 * meter)
+}
+
+test "any driving keeps the wagons in order, and accounts for every jar" (moves: [Pressure]) {
+  var train = wine_train(4, hills)
+  for pressure in moves[..min(moves.size, 8)] {
+    train = driven(train, hills, pressure, 150)
+    places = train.cars.map(car => car.at)
+    expect places == places.sorted().reversed()
+    expect train.cars.sum(car => car.jars.aboard + car.jars.broken) == 48
+  }
+}
