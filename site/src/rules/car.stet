@@ -21,13 +21,13 @@ pub table Kind | tare: Int | freight: Int | jars: u8 | label: Str {
 }
 
 // A senator falls off his bench at a greater jolt than this, and takes a while to get back on.
-pub const dignified_jolt = 15_000
+pub const dignified_jolt = 23_000
 pub const sprawl_ticks = 2 * ticks_a_second
 
 // The engine pulls its hardest from a stand, and not at all once it's at its free speed.
-const engine_pull = 75_000
+pub const engine_pull = 75_000
 const free_speed = 19 * meter
-const brake_force = 60_000
+pub const brake_force = 60_000
 const rolling_friction = 60
 
 pub data Car {
@@ -65,7 +65,7 @@ pub fn Car.next_speed(self, downhill: Int, tug: Int, pressure: Pressure) -> Spee
   slowed(@speed + (downhill + tug + drive) * tick_ms, (rolling_friction + braking) * tick_ms)
 }
 
-fn steam_force(steam: Int, speed: Speed) -> Int {
+pub fn steam_force(steam: Int, speed: Speed) -> Int {
   speed_that_way = (if steam >= 0 { speed } else { -speed }).clamp(0, free_speed)
   engine_pull * steam / full * (free_speed - speed_that_way) / free_speed
 }

@@ -3,17 +3,17 @@
 // strained.
 import ./units { centimeter, meter }
 
-pub const chain_length = 90 * centimeter
+pub const chain_length = 75 * centimeter
 
 // The buffers can be squeezed this far, and no farther.
 pub const buffer_travel = 30 * centimeter
 
 // A chain snaps under a greater pull than this.
-pub const chain_strength = 125_000
+pub const chain_strength = 110_000
 
 // These are newtons for each meter of strain, and for each meter a second at which it grows.
-const stiffness = 400_000
-const damping = 16_000
+const stiffness = 300_000
+const damping = 14_000
 
 pub type Grip = touching | slack | taut | parted
 

@@ -1,10 +1,10 @@
 // The wine jars on one wagon.
 
 // A jolt is an acceleration that the couplings give a wagon. The straw soaks up this much of one.
-pub const safe_jolt = 11_000
+pub const safe_jolt = 16_000
 
 // What's over the safe jolt is added up at each tick, and a jar breaks each time it comes to this.
-const wear_per_jar = 45_000
+const wear_per_jar = 100_000
 
 pub type Jars {
   pub readonly loaded: Int,

@@ -2,7 +2,7 @@ fn counts(jars: Jars) -> (Int, Int, Int) { (jars.delivered, jars.broken, jars.ab
 
 test "small excesses add up to a broken jar" {
   var jars = Jars(12)
-  for _ in 0..44 { jars = jars.shaken(safe_jolt + 1_000) }
+  for _ in 0..99 { jars = jars.shaken(safe_jolt + 1_000) }
   expect counts(jars) == (0, 0, 12)
   expect counts(jars.shaken(safe_jolt + 1_000)) == (0, 1, 11)
 }

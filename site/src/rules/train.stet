@@ -12,6 +12,8 @@ pub type Train { pub readonly cars: List<Car>, pub readonly end: Int }
   // Wagons never change order, in the list or on the rails.
   claim every i, car in @cars { car.number == i and (car.kind == :engine) == (i == 0) }
   claim every i in 1..@cars.size { @cars[i].at + closest <= @cars[i - 1].at }
+  // Each wagon accounts for the jars that it set out with.
+  claim every car in @cars { car.jars.loaded == car.kind.jars }
   // Nothing passes a buffer stop.
   claim @cars[0].at + closest <= @end
   claim every i, car in @cars { car.at >= (@cars.size - i) * closest }
@@ -145,7 +147,8 @@ fn Train.moved(self, i: Int, track: Track, pressure: Pressure, ahead_at: Int) ->
 pub fn Train.unload(edit self, number: Int) {
   require 0 <= number < @cars.size
   claim @cars.size == old @cars.size
-  claim @cars[number].jars == (old @cars[number]).jars.unloaded()
+  claim @cars[number]
+    == Car { ..old @cars[number], jars: (old @cars[number]).jars.unloaded(), is_unloaded: true }
   claim every i, car in old @cars { i == number or @cars[i] == car }
 
   @cars[number].jars = @cars[number].jars.unloaded()

@@ -1,0 +1,106 @@
+// One run of a line, from the first puff of steam to the last delivery.
+import ./car { Car }
+import ./jars { safe_jolt }
+import ./levers { Levers, Pressure }
+import ./lines { Line, Station }
+import ./train { Train }
+import ./units { centimeter, meter, tick_ms, ticks_a_second }
+
+// A wagon is at a platform if its middle is this near to the platform's.
+pub const platform_reach = 3 * meter
+
+// The porters can work on a wagon that's no faster than this, and they need it for this long.
+pub const walking_pace = 60 * centimeter
+pub const unloading_ticks = ticks_a_second
+
+pub data Stop { station: Station, ticks_worked: Int = 0 }
+
+pub fn Stop.is_served(self) -> Bool { @ticks_worked >= unloading_ticks }
+
+pub type Journey {
+  pub readonly line: Frozen<Line>,
+  pub readonly train: Train,
+  pub readonly stops: List<Stop>,
+  pub readonly pressure: Pressure = Pressure {},
+  pub readonly ticks: Int = 0,
+  pub readonly snaps: Int = 0,
+}
+  claim every stop in @stops { 1 <= stop.station.wagon < @train.cars.size }
+
+pub fn Journey.new(line: Line) -> Journey {
+  Journey {
+    line: Frozen.of(line),
+    train: Train(line.wagons, line.track.end()),
+    stops: line.stations.map(station => Stop { station }),
+  }
+}
+
+pub fn Journey.is_over(self) -> Bool { @stops.all(stop => stop.is_served()) }
+
+pub fn Journey.next_stop(self) -> Stop? { @stops.first_where(stop => not stop.is_served()) }
+
+pub fn Journey.ms(self) -> Int { @ticks * tick_ms }
+
+// How far the wagon that a station wants has to go. It's negative if the wagon has overshot.
+pub fn Journey.distance_to(self, station: Station) -> Int {
+  station.x * meter - @train.cars[station.wagon].at
+}
+
+pub fn Journey.tick(edit self, levers: Levers) {
+  spec before = old @train.cars
+  claim @train.cars.size == before.size and @stops.size == old @stops.size
+
+  // The clock stops with the last delivery.
+  claim if old @is_over() { identical(self, old self) } else { @ticks == old @ticks + 1 }
+
+  // A jar breaks only on a wagon that has itself just taken a hard jolt.
+  claim every i, car in @train.cars {
+    car.jars.broken == before[i].jars.broken or car.jolt > safe_jolt
+  }
+
+  // Jars leave a wagon whole only where it's wanted, and while it's standing at the platform.
+  claim every i, car in @train.cars {
+    car.jars.delivered == before[i].jars.delivered or is_wanted_here(car, old @stops)
+  }
+
+  if @is_over() { return }
+
+  @pressure = @pressure.after_tick(levers)
+  next = @train.after_tick(@line.track, @pressure)
+  @snaps += @train.cars.count(car => car.is_chained and not next.cars[car.number].is_chained)
+  @train = next
+  @ticks += 1
+
+  spec moved = @train
+  for i in 0..@stops.size {
+    invariant @train.cars.size == moved.cars.size and @stops.size == old @stops.size
+    invariant every j, stop in @stops { stop.station == (old @stops)[j].station }
+    invariant every j, car in @train.cars {
+      was = moved.cars[j]
+      (car.at, car.speed, car.jolt, car.jars.broken)
+          == (was.at, was.speed, was.jolt, was.jars.broken)
+        and (car.jars.delivered == was.jars.delivered or is_wanted_here(was, old @stops))
+    }
+
+    work(edit @stops[i], edit @train)
+  }
+}
+
+spec fn is_wanted_here(car: Car, stops: [Stop]) -> Bool {
+  any stop in stops {
+    stop.station.wagon == car.number
+      and (car.at - stop.station.x * meter).abs() <= platform_reach
+      and car.speed.abs() <= walking_pace
+  }
+}
+
+// One tick of the porters' work. If the wagon slips away from them, they have to begin again.
+fn work(edit stop: Stop, edit train: Train) {
+  if stop.is_served() { return }
+
+  wagon = train.cars[stop.station.wagon]
+  is_at_platform = (wagon.at - stop.station.x * meter).abs() <= platform_reach
+  is_standing = is_at_platform and wagon.speed.abs() <= walking_pace
+  stop.ticks_worked = if is_standing { stop.ticks_worked + 1 } else { 0 }
+  if stop.is_served() { train.unload(stop.station.wagon) }
+}
