@@ -54,8 +54,8 @@ const latina = Line {
     Station { name: "Anagnia", x: 395, wagon: 1 },
     Station { name: "Casinum", x: 530, wagon: 7 },
   ],
-  par_seconds: 110,
-  par_broken: 5,
+  par_seconds: 115,
+  par_broken: 6,
 }
 
 const flaminia = Line {
@@ -72,8 +72,8 @@ const flaminia = Line {
     Station { name: "Spoletium", x: 575, wagon: 3 },
     Station { name: "Ariminum", x: 800, wagon: 8 },
   ],
-  par_seconds: 155,
-  par_broken: 6,
+  par_seconds: 160,
+  par_broken: 10,
 }
 
 const campana = Line {
@@ -90,8 +90,8 @@ const campana = Line {
     Station { name: "Oplontis", x: 500, wagon: 10 },
     Station { name: "Pompeii", x: 735, wagon: 2 },
   ],
-  par_seconds: 130,
-  par_broken: 10,
+  par_seconds: 145,
+  par_broken: 22,
 }
 
 const augusta = Line {
@@ -111,6 +111,6 @@ const augusta = Line {
     Station { name: "Foetes", x: 710, wagon: 12 },
     Station { name: "Augusta", x: 885, wagon: 7 },
   ],
-  par_seconds: 185,
-  par_broken: 15,
+  par_seconds: 190,
+  par_broken: 20,
 }
