@@ -1,0 +1,73 @@
+// Which part of the world is in the window. The world is drawn in meters, with y running downward.
+import ../rules/journey { Journey }
+import ../rules/track { Track }
+import ../rules/units { in_meters }
+
+// Hills are drawn steeper than they are, so that a player can see them coming.
+const relief = 2.0
+
+pub fn rail_y(track: Track, x: F64) -> F64 { -relief * track.height(x) }
+
+pub fn rail_angle(track: Track, x: F64) -> F64 { (-relief * track.slope(x)).atan() }
+
+// The window is `width` by `height` pixels, and `scale` of those make a meter.
+pub data Camera { x: F64, y: F64, scale: F64, width: F64, height: F64 }
+
+// How far down the window the rails are kept.
+pub const rail_level = 0.52
+
+const room_ahead = 26.0
+const room_behind = 8.0
+const room_for_a_car = 5.3
+
+// Any smaller, and the jars couldn't be made out. A narrow window then shows part of the train.
+const least_scale = 10.0
+
+pub fn Camera.on(journey: Journey, width: F64, height: F64) -> Camera {
+  cars = journey.train.cars
+  length = F64(cars.size - 1) * room_for_a_car
+  scale = min(max(width / (length + room_ahead + room_behind), least_scale), height / 32.0)
+  span = width / scale
+
+  whole_train = in_meters(cars[0].at) + (room_ahead - length - room_behind) / 2.0
+  subject = subject_of(journey)
+  x = whole_train.clamp(subject - span * 0.3, subject + span * 0.3)
+  y = [-0.25, -0.12, 0.0, 0.12, 0.25].map(part => rail_y(journey.line.track, x + span * part)).sum()
+    / 5.0
+  Camera { x, y, scale, width, height }
+}
+
+// What has to stay in view: a snapped chain, or a wagon that's near its station, or the engine.
+fn subject_of(journey: Journey) -> F64 {
+  cars = journey.train.cars
+  if cars.find_where(car => not car.is_chained) is some(first_lost) {
+    return in_meters(cars[max(first_lost - 1, 0)].at)
+  }
+
+  station = journey.next_stop()?.station else return in_meters(cars[0].at)
+  is_near = in_meters(journey.distance_to(station)) < 18.0
+  in_meters(cars[if is_near { station.wagon } else { 0 }].at)
+}
+
+pub fn Camera.eased_toward(self, aim: Camera, seconds: F64) -> Camera {
+  part = 1.0 - (-3.0 * seconds).exp()
+  Camera { ..aim, x: @x + (aim.x - @x) * part, y: @y + (aim.y - @y) * part }
+}
+
+pub fn Camera.left(self) -> F64 { @x - @width / 2.0 / @scale }
+
+pub fn Camera.right(self) -> F64 { @x + @width / 2.0 / @scale }
+
+pub fn Camera.bottom(self) -> F64 { @y + @height * (1.0 - rail_level) / @scale }
+
+// The numbers of the things that are in view, or nearly, if there's one every `spacing` meters.
+pub fn Camera.slots(self, spacing: F64) -> List<Int> {
+  first = (@left() / spacing).floor().to_int_clamped(-1_000_000, 1_000_000) - 1
+  last = (@right() / spacing).ceil().to_int_clamped(first, 1_000_000) + 1
+  List.filled_by(last - first + 1, i => first + i)
+}
+
+// Points along a curve, from one side of the window to the other.
+pub fn Camera.outline(self, spacing: F64, y_at: fn(F64) -> F64) -> List<(F64, F64)> {
+  @slots(spacing).map(n => (F64(n) * spacing, y_at(F64(n) * spacing)))
+}

@@ -1,0 +1,19 @@
+// All that's on the canvas.
+import browser
+import ../rules/journey { Journey }
+import ./aqueduct
+import ./backdrop
+import ./camera { Camera, rail_level }
+import ./shapes { Pen }
+import ./theme { Theme }
+
+pub fn draw(pen: Pen, journey: Journey, camera: Camera, theme: Theme, seconds: F64) {
+  backdrop.draw(pen, camera, theme, seconds)
+
+  pen.save()
+  pen.translate(camera.width / 2.0, camera.height * rail_level)
+  pen.scale(camera.scale, camera.scale)
+  pen.translate(-camera.x, -camera.y)
+  aqueduct.draw(pen, camera, theme, journey.line.track)
+  pen.restore()
+}
