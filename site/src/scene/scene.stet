@@ -4,6 +4,7 @@ import ../rules/journey { Journey }
 import ./aqueduct
 import ./backdrop
 import ./camera { Camera, rail_level }
+import ./rolling_stock
 import ./shapes { Pen }
 import ./theme { Theme }
 
@@ -15,5 +16,6 @@ pub fn draw(pen: Pen, journey: Journey, camera: Camera, theme: Theme, seconds: F
   pen.scale(camera.scale, camera.scale)
   pen.translate(-camera.x, -camera.y)
   aqueduct.draw(pen, camera, theme, journey.line.track)
+  rolling_stock.draw(pen, journey, journey.train.cars.map(_ => 0.0))
   pen.restore()
 }

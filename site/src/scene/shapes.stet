@@ -49,6 +49,25 @@ pub fn placed(pen: Pen, x: F64, y: F64, draw: fn(), angle: F64 = 0.0, size: F64 
   pen.restore()
 }
 
+// Writes words that are centered on x and y. Browsers round or refuse a very small font, so they're
+// set large and scaled down.
+pub fn lettering(pen: Pen, words: Str, color: Str, x: F64, y: F64, height: F64, edge: Str? = none) {
+  placed(pen, x, y, size: height / 40.0, () => {
+    pen.font = "bold 40px Palatino, 'Palatino Linotype', Georgia, 'Liberation Serif', serif"
+    pen.text_align = :center
+    pen.text_baseline = :middle
+    if edge is some(edge_color) {
+      pen.stroke_style = edge_color
+      pen.line_width = 9
+      pen.line_join = :round
+      pen.stroke_text(words, 0, 2)
+    }
+
+    pen.fill_style = color
+    pen.fill_text(words, 0, 2)
+  })
+}
+
 // A number from 0 to 1 that looks random, but is always the same for the same n and salt. It lets
 // scenery be scattered without being stored.
 pub fn scatter(n: Int, salt: Int) -> F64 {
