@@ -1,23 +1,25 @@
-import browser
-import ./rules/journey { Journey }
-import ./rules/lines { line_of }
-import ./scene/camera { Camera }
-import ./scene/scene
-import ./scene/theme { theme_of }
-
-fn paint(canvas: HTMLCanvasElement) {
-  pen = canvas.get_context("2d") else return
-  journey = Journey(line_of(:appia))
-  loop {
-    now = await Window.next_frame()
-    (width, height) = Window.size()
-    canvas.width = width
-    canvas.height = height
-    camera = Camera.on(journey, F64(width), F64(height))
-    scene.draw(pen, journey, camera, theme_of(:appia), now / 1_000.0)
-  }
-}
+// The Aqueduct Express. The rules are in rules/, the canvas is drawn by scene/, and what lies over
+// it is in views/.
+import ./controls
+import ./game
+import ./views/footplate { Footplate }
+import ./views/readouts { Readouts }
+import ./views/stage { Stage }
 
 view Page() {
-  <canvas role="img" aria-label="An aqueduct" on.mount={await paint(element)}></canvas>
+  <main on.keydown={press(event)} on.keyup={controls.let_go(:key(event.code))}>
+    <Stage/>
+    <header class="panel">
+      <h1>{game.journey.line.name}</h1>
+      <Readouts/>
+    </header>
+    <footer class="panel"><Footplate/></footer>
+  </main>
+}
+
+fn press(event: KeyEvent) {
+  if event.ctrl or event.alt or event.meta { return }
+  lever = controls.lever_for_key(event.code) else return
+  event.prevent_default()
+  game.pull(:key(event.code), lever)
 }

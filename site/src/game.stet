@@ -1,0 +1,42 @@
+// The journey that's under way, and the passing of time in it.
+import ./controls { Holder, Lever }
+import ./rules/journey { Journey }
+import ./rules/lines { Route, line_of }
+import ./rules/tally { tally_of }
+import ./rules/units { tick_ms }
+
+// While it's `ready`, the clock waits for the player to touch a lever.
+pub type Phase = ready | driving
+
+pub var phase = Phase.ready
+pub var route = Route.appia
+pub var journey = Journey(line_of(:appia))
+
+pub live figures = tally_of(@journey)
+
+// Time that has passed, but doesn't yet make a whole tick.
+var spare_ms = 0.0
+
+pub fn pull(holder: Holder, lever: Lever) {
+  @phase = :driving
+  controls.hold(holder, lever)
+}
+
+// Lets a frame's time pass, and returns how many seconds of it came to whole ticks.
+pub fn advance(ms: F64) -> F64 {
+  ticks = ((@spare_ms + ms) / F64(tick_ms)).floor().to_int_clamped(0, 1_000)
+  @spare_ms += ms - F64(ticks * tick_ms)
+  if @phase == :driving {
+    for _ in 0..ticks { @journey.tick(controls.levers) }
+  }
+
+  F64(ticks * tick_ms) / 1_000.0
+}
+
+// A key that's let go in another window is never reported.
+task notice_absence {
+  loop {
+    await Window.wait_for(["blur"])
+    controls.let_go_of_all()
+  }
+}

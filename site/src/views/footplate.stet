@@ -1,0 +1,40 @@
+// The three levers, each of which shows the pressure behind it.
+import ../controls { Lever }
+import ../game
+import ../rules/levers { Pressure, full }
+
+pub view Footplate() {
+  <div class="footplate" role="group" aria-label="Levers">
+    for lever in Lever.all { <LeverButton lever={lever}/> }
+  </div>
+}
+
+view LeverButton(lever: Lever) {
+  live percent = level_of(lever, game.journey.pressure) * 100 / full
+
+  <button
+    class="plain lever lever-{lever.name}"
+    aria-label={lever.label}
+    aria-pressed={controls.is_held(lever)}
+    on.pointerdown={if event.button == 0 { game.pull(:pointer(event.id), lever) }}
+    // With this handler, the button hears the pointer lift even if it has slid off.
+    on.pointermove={}
+    on.pointerup={controls.let_go(:pointer(event.id))}
+    on.pointercancel={controls.let_go(:pointer(event.id))}
+    on.keydown.enter={game.pull(:key(event.code), lever)}
+    on.contextmenu.prevent={}
+  >
+    <span class="level" style.width="{@percent}%"></span>
+    <kbd>{lever.key_name}</kbd>
+    <b>{lever.label}</b>
+    <small>"{@percent}%"</small>
+  </button>
+}
+
+fn level_of(lever: Lever, pressure: Pressure) -> Int {
+  match lever {
+    :astern => max(-pressure.steam, 0)
+    :brake => pressure.brake
+    :ahead => max(pressure.steam, 0)
+  }
+}

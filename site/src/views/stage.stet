@@ -1,0 +1,51 @@
+// The canvas, and the loop that runs the game a frame at a time.
+import browser
+import ../game
+import ../scene/camera { Camera }
+import ../scene/scene
+import ../scene/theme { theme_of }
+
+// A stalled tab mustn't send the train off by itself, so a longer gap between frames counts as
+// this.
+const longest_frame_ms = 250.0
+
+pub view Stage() {
+  <canvas
+    role="img"
+    aria-label="The train on the {game.journey.line.name}"
+    on.mount={await animate(element)}
+  ></canvas>
+}
+
+fn animate(canvas: HTMLCanvasElement) {
+  pen = canvas.get_context("2d") else return
+  var camera = aim()
+  var last_frame = await Window.next_frame()
+  loop {
+    now = await Window.next_frame()
+    seconds = game.advance(min(now - last_frame, longest_frame_ms))
+    last_frame = now
+    camera = camera.eased_toward(aim(), seconds)
+    fit(canvas, pen, camera)
+    scene.draw(pen, game.journey, camera, theme_of(game.route), now / 1_000.0)
+  }
+}
+
+fn aim() -> Camera {
+  (width, height) = Window.size()
+  Camera.on(game.journey, F64(max(width, 1)), F64(max(height, 1)))
+}
+
+// Gives the canvas a pixel for each of the screen's. More than two across would cost more than it
+// shows.
+fn fit(canvas: HTMLCanvasElement, pen: CanvasRenderingContext2D, camera: Camera) {
+  ratio = min(window.device_pixel_ratio, 2.0)
+  width = (camera.width * ratio).to_int_clamped(1, 16_384)
+  height = (camera.height * ratio).to_int_clamped(1, 16_384)
+  if (canvas.width, canvas.height) != (width, height) {
+    canvas.width = width
+    canvas.height = height
+  }
+
+  pen.set_transform(ratio, 0, 0, ratio, 0, 0)
+}
