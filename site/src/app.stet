@@ -3,6 +3,7 @@
 import ./controls
 import ./game
 import ./views/footplate { Footplate }
+import ./views/orders { Orders }
 import ./views/readouts { Readouts }
 import ./views/stage { Stage }
 
@@ -13,6 +14,7 @@ view Page() {
       <h1>{game.journey.line.name}</h1>
       <Readouts/>
     </header>
+    <Orders/>
     <footer class="panel"><Footplate/></footer>
   </main>
 }

@@ -1,0 +1,44 @@
+import ./rules/helpers { hold, yard }
+import ./rules/levers { Levers }
+import ./rules/lines { line_of }
+
+// Wagon II starts at 19.9 m.
+fn bound_for(x: Int) -> Journey { yard([Station { name: "Ostia", x, wagon: 2 }]) }
+
+test "the goal says where the wanted wagon is" {
+  expect [100, 23, 22, 17, 16].map(x => advice_for(bound_for(x)).goal) == [
+    "Ostia wants wagon II · 80 m", "Ostia wants wagon II · 3 m", "Wagon II is at Ostia",
+    "Wagon II is at Ostia", "Wagon II is 4 m past Ostia",
+  ]
+}
+
+test "the goal follows the porters' work" {
+  var journey = bound_for(20)
+  hold(edit journey, Levers {}, 100)
+  expect advice_for(journey).goal == "Unloading wagon II at Ostia"
+  hold(edit journey, Levers {}, 100)
+  expect advice_for(journey).goal == "Every station is served"
+}
+
+test "the hints come in order on a hurried run" {
+  var journey = bound_for(200), hints = List<Text>()
+  while journey.distance_to(journey.stops[0].station) > -2 * platform_reach {
+    hint = advice_for(journey).hint.first_bytes(5)
+    if hints.last() != hint { hints.push(hint) }
+    journey.tick(Levers { ahead: true })
+  }
+
+  expect hints == ["Give ", "Keep ", "That'", "Brake", "Stop ", "Rever"]
+}
+
+test "a snapped chain is named by the wagon that it left behind" {
+  var journey = Journey(line_of(:augusta))
+  while journey.snaps == 0 and journey.ms() < 30_000 {
+    journey.tick(
+      if journey.ms() % 8_000 < 4_000 { Levers { astern: true } } else { Levers { ahead: true } }
+    )
+  }
+
+  lost = journey.train.cars.find_where(car => not car.is_chained) else panic("nothing snapped")
+  expect advice_for(journey).goal == "The chain to wagon {roman(lost)} has snapped"
+}
