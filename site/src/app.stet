@@ -5,6 +5,8 @@ import ./game
 import ./views/footplate { Footplate }
 import ./views/orders { Orders }
 import ./views/readouts { Readouts }
+import ./views/route_map { RouteMap }
+import ./views/slack_gauge { SlackGauge }
 import ./views/stage { Stage }
 
 view Page() {
@@ -12,10 +14,14 @@ view Page() {
     <Stage/>
     <header class="panel">
       <h1>{game.journey.line.name}</h1>
+      <RouteMap/>
       <Readouts/>
     </header>
     <Orders/>
-    <footer class="panel"><Footplate/></footer>
+    <footer class="panel">
+      <SlackGauge/>
+      <Footplate/>
+    </footer>
   </main>
 }
 

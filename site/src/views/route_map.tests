@@ -1,0 +1,21 @@
+import test_tabs { css }
+import ../helpers { open_game, text_of }
+
+with test_tabs
+
+test "the map puts the stations and the engine where they are on the line" {
+  tab = open_game()
+  map = tab.bounding_box(css(".map"))
+  expect text_of(tab, ".map .stop") == "II | V"
+
+  // The line is 400 m long, and the engine starts 39.8 m along it.
+  stops = tab.bounding_boxes(css(".map .stop"))
+  expect stops.map(stop => ((stop.x - map.x) / map.width * 400.0).round()) == [190.0, 350.0]
+  engine = tab.bounding_box(css(".map .engine"))
+  expect ((engine.x + engine.width / 2.0 - map.x) / map.width * 400.0).round() == 40.0
+}
+
+test "higher ground is higher on the map" {
+  track = Track.of([(0, 2.0), (50, 10.0), (100, 6.0)])
+  expect [0.0, 50.0, 100.0].map(x => down(track, x)) == [88.0, 24.0, 56.0]
+}
