@@ -4,12 +4,21 @@ import ../rules/journey { Journey }
 import ./aqueduct
 import ./backdrop
 import ./camera { Camera, rail_level }
+import ./effects { Caption, Effects, Mote, caption_life }
+import ./figures
 import ./rolling_stock
-import ./shapes { Pen }
+import ./shapes { Pen, disc, lettering, placed, polygon }
 import ./stations
 import ./theme { Theme }
 
-pub fn draw(pen: Pen, journey: Journey, camera: Camera, theme: Theme, seconds: F64) {
+pub fn draw(
+  pen: Pen,
+  journey: Journey,
+  effects: Effects,
+  camera: Camera,
+  theme: Theme,
+  seconds: F64,
+) {
   backdrop.draw(pen, camera, theme, seconds)
 
   pen.save()
@@ -19,7 +28,31 @@ pub fn draw(pen: Pen, journey: Journey, camera: Camera, theme: Theme, seconds: F
   stations.draw(pen, camera, journey, seconds)
   aqueduct.draw(pen, camera, theme, journey.line.track)
   stations.draw_edges(pen, journey)
-  rolling_stock.draw(pen, journey, journey.train.cars.map(_ => 0.0))
+  rolling_stock.draw(pen, journey, effects.sways.map(sway => sway.angle))
   stations.mark_wanted_wagon(pen, journey, seconds)
+  for mote in effects.motes { draw_mote(pen, mote) }
+  for car, caption in effects.captions {
+    (x, y) = rolling_stock.point_on(journey.line.track, journey.train.cars[car], 0.0, -5.2)
+    draw_caption(pen, caption, x, y)
+  }
+
   pen.restore()
+}
+
+fn draw_mote(pen: Pen, mote: Mote) {
+  left = 1.0 - mote.age / mote.life
+  pen.global_alpha = if mote.look == :steam { 0.6 * left } else { min(3.0 * left, 1.0) }
+  match mote.look {
+    :steam => disc(pen, "#fffdf7", mote.x, mote.y, 0.3 + 0.75 * mote.age)
+    :wine => disc(pen, figures.wine, mote.x, mote.y, 0.17)
+    :spark => disc(pen, "#ffe066", mote.x, mote.y, 0.11)
+    :shard => placed(pen, mote.x, mote.y, angle: mote.age * mote.dx * 3.0, () => {
+      polygon(pen, figures.clay, [(-0.3, 0.2), (0.0, -0.3), (0.32, 0.15)])
+    })
+  }
+}
+
+fn draw_caption(pen: Pen, caption: Caption, x: F64, y: F64) {
+  pen.global_alpha = min(3.0 * (1.0 - caption.age / caption_life), 1.0)
+  lettering(pen, caption.words, caption.color, x, y - 1.8 * caption.age, 1.5, edge: "#fffaf0")
 }

@@ -10,7 +10,7 @@ svg { flex: 1; min-width: 0; max-height: 3.25rem }
 
 text { fill: var(--cream); text-anchor: middle }
 .number { font: 700 17px var(--font-heading) }
-.load { font-size: 10.5px }
+.load { font-size: 9.5px }
 
 .link path { fill: none; stroke: currentColor; stroke-width: 3; stroke-dasharray: 5 1.5 }
 .link.taut path { stroke-width: 7 }

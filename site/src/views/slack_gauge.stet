@@ -77,7 +77,10 @@ view Outline(car: Car, is_wanted: Bool) {
       rx="5"
     />
     if car.kind == :engine {
-      <path class="engine" d="M7 34 V12 h12 v8 h10 v-9 h6 v9 h3 v14 z"/>
+      <path
+        class="engine"
+        d="M6 29 V12 l7 -4 l7 4 v7 h9 v-9 h6 v9 h3 v10 z M8 34 a5 5 0 1 0 0 -0.1 M25 34 a5 5 0 1 0 0 -0.1"
+      />
     } else {
       <text class="number" x={car_width / 2.0} y="21">{roman(car.number)}</text>
       <text class="load" x={car_width / 2.0} y="36">{load_of(car)}</text>

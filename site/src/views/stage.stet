@@ -1,7 +1,9 @@
 // The canvas, and the loop that runs the game a frame at a time.
 import browser
 import ../game
+import ../happenings
 import ../scene/camera { Camera }
+import ../scene/effects { Effects }
 import ../scene/scene
 import ../scene/theme { theme_of }
 
@@ -19,15 +21,22 @@ pub view Stage() {
 
 fn animate(canvas: HTMLCanvasElement) {
   pen = canvas.get_context("2d") else return
-  var camera = aim()
+  var camera = aim(), effects = Effects(game.journey)
   var last_frame = await Window.next_frame()
   loop {
     now = await Window.next_frame()
+    before = copy game.journey
     seconds = game.advance(min(now - last_frame, longest_frame_ms))
     last_frame = now
+
+    effects.advance(before, game.journey, seconds)
+    for happening in happenings.between(before, game.journey) {
+      effects.show(game.journey, happening)
+    }
+
     camera = camera.eased_toward(aim(), seconds)
     fit(canvas, pen, camera)
-    scene.draw(pen, game.journey, camera, theme_of(game.route), now / 1_000.0)
+    scene.draw(pen, game.journey, effects, camera, theme_of(game.route), now / 1_000.0)
   }
 }
 

@@ -1,0 +1,40 @@
+import ./rules/helpers { yard }
+import ./rules/levers { Levers }
+import ./rules/lines { Station, line_of }
+
+fn watch(edit journey: Journey, levers: Levers, frames: Int) -> List<Happening> {
+  var seen = List<Happening>()
+  for _ in 0..frames {
+    before = copy journey
+    for _ in 0..4 { journey.tick(levers) }
+    seen += between(before, journey)
+  }
+
+  seen
+}
+
+test "a start snatches each chain in turn" {
+  var journey = yard([Station { name: "A", x: 200, wagon: 1 }])
+  snatched = watch(edit journey, Levers { ahead: true }, 150).filter_map(happening => {
+    if happening is :snatch(car, _) { some(car) } else { none }
+  })
+
+  expect snatched[..2] == [1, 2] and snatched.has(3)
+}
+
+test "a delivery is seen once, and nothing else happens to a train that stands" {
+  var journey = yard([Station { name: "A", x: 20, wagon: 2 }])
+  expect watch(edit journey, Levers {}, 100) == [:delivery(2, 12)]
+}
+
+test "every broken jar and every tumble is shown at its own wagon" {
+  var journey = Journey(line_of(:latina))
+  var broken = List.filled(8, 0), tumbles = List.filled(8, 0)
+  for happening in watch(edit journey, Levers { ahead: true }, 3_000) {
+    if happening is :breakage(car, jars) { broken[car] += jars }
+    if happening is :tumble(car) { tumbles[car] += 1 }
+  }
+
+  expect broken == journey.train.cars.map(car => car.jars.broken) and broken.sum() > 0
+  expect tumbles == journey.train.cars.map(car => car.tumbles) and tumbles[5] > 0
+}
