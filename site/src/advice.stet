@@ -12,8 +12,11 @@ pub data Advice { goal: Text, hint: Text, mood: Mood = :calm }
 const brisk_speed = 8.5
 
 pub fn advice_for(journey: Journey) -> Advice {
-  next = journey.next_stop()
-    else return Advice { goal: "Every station is served", hint: "Well driven.", mood: :good }
+  next = journey.next_stop() else return Advice {
+    goal: "Every station is served",
+    hint: "The mason is at work.",
+    mood: :good,
+  }
 
   if journey.stops.first_where(stop => stop.ticks_worked > 0 and not stop.is_served())
       is some(stop) {

@@ -8,6 +8,7 @@ import ./views/readouts { Readouts }
 import ./views/route_map { RouteMap }
 import ./views/slack_gauge { SlackGauge }
 import ./views/stage { Stage }
+import ./views/tablet { Tablet }
 
 view Page() {
   <main on.keydown={press(event)} on.keyup={controls.let_go(:key(event.code))}>
@@ -22,6 +23,7 @@ view Page() {
       <SlackGauge/>
       <Footplate/>
     </footer>
+    if game.phase == :carved { <Tablet/> }
   </main>
 }
 

@@ -1,23 +1,39 @@
 // The journey that's under way, and the passing of time in it.
 import ./controls { Holder, Lever }
+import ./records
+import ./rules/best { Best }
 import ./rules/journey { Journey }
 import ./rules/lines { Route, line_of }
 import ./rules/tally { tally_of }
 import ./rules/units { tick_ms }
 
-// While it's `ready`, the clock waits for the player to touch a lever.
-pub type Phase = ready | driving
+// While it's `ready`, the clock waits for the player to touch a lever. Once it has `arrived`,
+// the porters have a moment to cheer before the tablet is `carved`.
+pub type Phase = ready | driving | arrived | carved
 
 pub var phase = Phase.ready
 pub var route = Route.appia
 pub var journey = Journey(line_of(:appia))
+pub var is_record = false
+
+// This counts the journeys that have been begun, so that the canvas can tell one from the next.
+pub var outing = 0
 
 pub live figures = tally_of(@journey)
 
 // Time that has passed, but doesn't yet make a whole tick.
 var spare_ms = 0.0
 
+pub fn start(chosen: Route) {
+  @route = chosen
+  @journey = Journey(line_of(chosen))
+  @outing += 1
+  @phase = :ready
+  controls.let_go_of_all()
+}
+
 pub fn pull(holder: Holder, lever: Lever) {
+  if @phase is not (:ready | :driving) { return }
   @phase = :driving
   controls.hold(holder, lever)
 }
@@ -28,9 +44,23 @@ pub fn advance(ms: F64) -> F64 {
   @spare_ms += ms - F64(ticks * tick_ms)
   if @phase == :driving {
     for _ in 0..ticks { @journey.tick(controls.levers) }
+    if @journey.is_over() { arrive() }
   }
 
   F64(ticks * tick_ms) / 1_000.0
+}
+
+fn arrive() {
+  @phase = :arrived
+  @is_record = records.enter(@route, Best.of(@figures, @journey.line))
+  controls.let_go_of_all()
+}
+
+task carve_tablet {
+  run while @phase == :arrived
+
+  await sleep(1_500ms)
+  @phase = :carved
 }
 
 // A key that's let go in another window is never reported.

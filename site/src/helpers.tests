@@ -1,4 +1,9 @@
 import test_tabs { BrowserTab, css, open_tab, wait }
+import ./rules/journey { Journey }
+import ./rules/levers { Levers }
+import ./rules/lines { Route, line_of }
+import ./rules/old_hand
+import ./rules/units { in_meters }
 
 // Opens the first line in a small window, at ten frames a second, so that long runs are quick.
 pub fn open_game() -> BrowserTab {
@@ -19,3 +24,37 @@ pub fn hold_key(tab: BrowserTab, key: Str, time: Duration) {
 
 // The percentages on the reverse, brake and steam levers.
 pub fn pressures(tab: BrowserTab) -> Text { text_of(tab, ".lever small") }
+
+// Drives the page by its keys, and a journey of the test's own by the same levers, until that one
+// is over. `choose` decides the levers four times a second.
+pub fn drive_to_the_end(tab: BrowserTab, route: Route, choose: fn(Journey) -> Levers) -> Journey {
+  tab.set_frame_rate(4)
+  wait(1s)
+  var journey = Journey(line_of(route)), held = Levers {}
+  while not journey.is_over() and journey.ms() < 300_000 {
+    levers = choose(journey)
+    set_key(tab, "right", held.ahead, levers.ahead)
+    set_key(tab, "left", held.astern, levers.astern)
+    set_key(tab, "down", held.brake, levers.brake)
+    held = levers
+    wait(250ms)
+    for _ in 0..50 { journey.tick(levers) }
+  }
+
+  journey
+}
+
+fn set_key(tab: BrowserTab, key: Str, was_down: Bool, is_down: Bool) {
+  if is_down and not was_down { tab.key_down(key) }
+  if was_down and not is_down { tab.key_up(key) }
+}
+
+// Hurries at full steam and then full brake, and leaves the last few meters to the old hand.
+pub fn hurriedly(journey: Journey) -> Levers {
+  stop = journey.next_stop() else return Levers {}
+  distance = in_meters(journey.distance_to(stop.station))
+  speed = in_meters(journey.train.cars[0].speed)
+  if distance < 8.0 { return old_hand.levers_for(journey) }
+  is_far = distance > speed * speed / 4.0 + speed * 1.6
+  Levers { ahead: is_far, brake: not is_far }
+}

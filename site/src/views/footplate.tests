@@ -6,7 +6,7 @@ with test_tabs
 test "the clock waits for the first lever" {
   tab = open_game()
   wait(3s)
-  expect text_of(tab, ".readouts dd") == "0 km/h | 0:00 / 1:15 | 0 / 2"
+  expect text_of(tab, ".readouts dd") == "0 km/h | 0:00 / 1:15 | 0 / 2 | 0 / 0"
   hold_key(tab, "down", 2_500ms)
   expect text_of(tab, "#time dd") == "0:02 / 1:15"
 }

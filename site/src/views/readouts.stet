@@ -20,5 +20,9 @@ pub view Readouts() {
       <dt>"Broken"</dt>
       <dd>{game.figures.broken} <small>" / {@line.par_broken}"</small></dd>
     </div>
+    <div id="upsets" class.over={not game.figures.earns(:dignity, @line)}>
+      <dt>"Upsets"</dt>
+      <dd>{game.figures.tumbles + game.figures.snaps} <small>" / 0"</small></dd>
+    </div>
   </dl>
 }

@@ -5,6 +5,7 @@ import ../happenings
 import ../scene/camera { Camera }
 import ../scene/effects { Effects }
 import ../scene/scene
+import ../scene/shapes { Pen }
 import ../scene/theme { theme_of }
 
 // A stalled tab mustn't send the train off by itself, so a longer gap between frames counts as
@@ -21,22 +22,29 @@ pub view Stage() {
 
 fn animate(canvas: HTMLCanvasElement) {
   pen = canvas.get_context("2d") else return
-  var camera = aim(), effects = Effects(game.journey)
+  loop { await show_outing(canvas, pen) }
+}
+
+// Runs one journey, and returns when another has taken its place.
+fn show_outing(canvas: HTMLCanvasElement, pen: Pen) {
   var last_frame = await Window.next_frame()
+  outing = game.outing
+  var camera = aim(), effects = Effects(game.journey)
   loop {
+    fit(canvas, pen, camera)
+    scene.draw(pen, game.journey, effects, camera, theme_of(game.route), last_frame / 1_000.0)
+
     now = await Window.next_frame()
+    if game.outing != outing { return }
     before = copy game.journey
     seconds = game.advance(min(now - last_frame, longest_frame_ms))
     last_frame = now
 
+    camera = camera.eased_toward(aim(), seconds)
     effects.advance(before, game.journey, seconds)
     for happening in happenings.between(before, game.journey) {
       effects.show(game.journey, happening)
     }
-
-    camera = camera.eased_toward(aim(), seconds)
-    fit(canvas, pen, camera)
-    scene.draw(pen, game.journey, effects, camera, theme_of(game.route), now / 1_000.0)
   }
 }
 
@@ -47,7 +55,7 @@ fn aim() -> Camera {
 
 // Gives the canvas a pixel for each of the screen's. More than two across would cost more than it
 // shows.
-fn fit(canvas: HTMLCanvasElement, pen: CanvasRenderingContext2D, camera: Camera) {
+fn fit(canvas: HTMLCanvasElement, pen: Pen, camera: Camera) {
   ratio = min(window.device_pixel_ratio, 2.0)
   width = (camera.width * ratio).to_int_clamped(1, 16_384)
   height = (camera.height * ratio).to_int_clamped(1, 16_384)

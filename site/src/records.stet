@@ -1,0 +1,20 @@
+// Each line's best journey, kept in the browser.
+import json { Json }
+import storage
+import ./rules/best { Best, better_of }
+import ./rules/lines { Route }
+
+// These are keyed by the route's name.
+data Records { lines: Map<Text, Best> = Map() }
+Records is Json
+
+live saved = storage.slot("records", Records {})
+
+pub fn best_on(route: Route) -> Best? { @saved.value.lines.get(route.name) }
+
+// Returns whether this is the line's new record.
+pub fn enter(route: Route, latest: Best) -> Bool {
+  is_record = best_on(route).map(kept => latest.beats(kept)) else true
+  @saved.change(it => it.lines[route.name] = better_of(it.lines.get(route.name), latest))
+  is_record
+}

@@ -1,0 +1,50 @@
+import test_tabs { css, wait }
+import ../helpers { drive_to_the_end, hurriedly, open_game, text_of }
+import ../rules/old_hand
+
+with test_tabs
+
+test "a hurried journey is carved with its time, and its breakage wagon by wagon" {
+  set_time_limit(5m)
+  tab = open_game()
+  twin = drive_to_the_end(tab, :appia, hurriedly)
+  expect twin.ms() / 1_000 == 42
+    and twin.train.cars.map(car => car.jars.broken) == [0, 0, 0, 0, 7, 9]
+  expect text_of(tab, ".readouts dd") == "0 km/h | 0:42 / 1:15 | 16 / 2 | 2 / 0"
+  expect text_of(tab, ".gauge .load") == "12 jars | empty | senators | 5 jars | empty"
+  expect text_of(tab, ".map .served") == "II | V"
+
+  // The brake is still held as the tablet comes up, and mustn't press one of its buttons.
+  tab.key_down("space")
+  wait(2s)
+  tab.key_repeat("space")
+  tab.key_up("space")
+
+  expect text_of(tab, ".carved dd") == "XLII | 42 seconds | XVI | 16 jars broken"
+  expect text_of(tab, ".wagons b") == "V | IV | III | II | I"
+  expect text_of(tab, ".wagons span") == "−9 | −7 | 2 fell | whole | whole"
+  expect text_of(tab, "#ledger") == "15 delivered + 16 broken + 17 aboard = 48 loaded"
+  expect text_of(tab, ".wreaths .lost b") == "Integritas | Dignitas"
+  expect tab.count(css(".wreaths .laurel.won")) == 1
+  expect text_of(tab, ".wreaths small")
+    == "0:42, of 1:15 allowed | 16 broken, of 2 allowed | 2 senators toppled, 0 chains snapped"
+  expect text_of(tab, "#record") == "Your best on this line."
+
+  tab.click("Drive it again")
+  wait(1s)
+  expect text_of(tab, ".readouts dd") == "0 km/h | 0:00 / 1:15 | 0 / 2 | 0 / 0"
+}
+
+test "a careful journey wins every wreath, and a worse one doesn't replace its record" {
+  set_time_limit(5m)
+  tab = open_game()
+  _ = drive_to_the_end(tab, :appia, old_hand.levers_for)
+  wait(2s)
+  expect text_of(tab, ".carved dd") == "LXXIII | 73 seconds | NIHIL | 0 jars broken"
+  expect tab.count(css(".wreaths .laurel.won")) == 3
+
+  tab.click("Drive it again")
+  _ = drive_to_the_end(tab, :appia, hurriedly)
+  wait(2s)
+  expect text_of(tab, "#record") == "Your best: 3 wreaths, 1:13, 0 broken."
+}
