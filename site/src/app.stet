@@ -3,6 +3,7 @@
 import ./controls
 import ./game
 import ./views/footplate { Footplate }
+import ./views/menu { Menu }
 import ./views/orders { Orders }
 import ./views/readouts { Readouts }
 import ./views/route_map { RouteMap }
@@ -13,22 +14,27 @@ import ./views/tablet { Tablet }
 view Page() {
   <main on.keydown={press(event)} on.keyup={controls.let_go(:key(event.code))}>
     <Stage/>
-    <header class="panel">
-      <h1>{game.journey.line.name}</h1>
-      <RouteMap/>
-      <Readouts/>
-    </header>
-    <Orders/>
-    <footer class="panel">
-      <SlackGauge/>
-      <Footplate/>
-    </footer>
+    if game.phase == :choosing { <Menu/> } else { <Cab/> }
     if game.phase == :carved { <Tablet/> }
   </main>
 }
 
+// What the driver has in front of them.
+view Cab() {
+  <header class="panel">
+    <h1>{game.journey.line.name}</h1>
+    <RouteMap/>
+    <Readouts/>
+  </header>
+  <Orders/>
+  <footer class="panel">
+    <SlackGauge/>
+    <Footplate/>
+  </footer>
+}
+
 fn press(event: KeyEvent) {
-  if event.ctrl or event.alt or event.meta { return }
+  if game.phase == :choosing or event.ctrl or event.alt or event.meta { return }
   lever = controls.lever_for_key(event.code) else return
   event.prevent_default()
   game.pull(:key(event.code), lever)

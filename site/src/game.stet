@@ -4,16 +4,23 @@ import ./records
 import ./rules/best { Best }
 import ./rules/journey { Journey }
 import ./rules/lines { Route, line_of }
+import ./rules/old_hand
 import ./rules/tally { tally_of }
 import ./rules/units { tick_ms }
 
-// While it's `ready`, the clock waits for the player to touch a lever. Once it has `arrived`,
-// the porters have a moment to cheer before the tablet is `carved`.
-pub type Phase = ready | driving | arrived | carved
+pub type Phase =
+  // The menu is up, and the old hand drives behind it.
+  | choosing
+  // The clock waits for the player to touch a lever.
+  | ready
+  | driving
+  // The porters have a moment to cheer before the tablet is carved.
+  | arrived
+  | carved
 
-pub var phase = Phase.ready
+pub var phase = Phase.choosing
 pub var route = Route.appia
-pub var journey = Journey(line_of(:appia))
+pub var journey = under_way(:appia)
 pub var is_record = false
 
 // This counts the journeys that have been begun, so that the canvas can tell one from the next.
@@ -32,6 +39,20 @@ pub fn start(chosen: Route) {
   controls.let_go_of_all()
 }
 
+pub fn show_menu() {
+  start(@route)
+  @journey = under_way(@route)
+  @phase = :choosing
+}
+
+// A journey that has got as far as its first hill, which is more to look at than its start.
+fn under_way(shown: Route) -> Journey {
+  var begun = Journey(line_of(shown))
+  while begun.ms() < 16_000 { old_hand.drive(edit begun) }
+
+  begun
+}
+
 pub fn pull(holder: Holder, lever: Lever) {
   if @phase is not (:ready | :driving) { return }
   @phase = :driving
@@ -42,9 +63,16 @@ pub fn pull(holder: Holder, lever: Lever) {
 pub fn advance(ms: F64) -> F64 {
   ticks = ((@spare_ms + ms) / F64(tick_ms)).floor().to_int_clamped(0, 1_000)
   @spare_ms += ms - F64(ticks * tick_ms)
-  if @phase == :driving {
-    for _ in 0..ticks { @journey.tick(controls.levers) }
-    if @journey.is_over() { arrive() }
+  match @phase {
+    :choosing => {
+      levers = old_hand.levers_for(@journey)
+      for _ in 0..ticks { @journey.tick(levers) }
+    }
+    :driving => {
+      for _ in 0..ticks { @journey.tick(controls.levers) }
+      if @journey.is_over() { arrive() }
+    }
+    :ready | :arrived | :carved => {}
   }
 
   F64(ticks * tick_ms) / 1_000.0
@@ -54,6 +82,14 @@ fn arrive() {
   @phase = :arrived
   @is_record = records.enter(@route, Best.of(@figures, @journey.line))
   controls.let_go_of_all()
+}
+
+task tour_the_lines {
+  run while @phase == :choosing and @journey.is_over()
+
+  await sleep(2s)
+  @route = @route.next() else :appia
+  show_menu()
 }
 
 task carve_tablet {

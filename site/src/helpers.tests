@@ -5,11 +5,12 @@ import ./rules/lines { Route, line_of }
 import ./rules/old_hand
 import ./rules/units { in_meters }
 
-// Opens the first line in a small window, at ten frames a second, so that long runs are quick.
-pub fn open_game() -> BrowserTab {
+// Starts a line in a small window, at ten frames a second, so that long runs are quick.
+pub fn open_game(line: Str = "Via Appia") -> BrowserTab {
   tab = open_tab("/")
   tab.resize(900, 600)
   tab.set_frame_rate(10)
+  tab.click("Drive the {line}")
   wait(300ms)
   tab
 }

@@ -18,3 +18,5 @@ pub fn enter(route: Route, latest: Best) -> Bool {
   @saved.change(it => it.lines[route.name] = better_of(it.lines.get(route.name), latest))
   is_record
 }
+
+pub fn first_undriven() -> Route? { Route.all.first_where(route => best_on(route) is none) }

@@ -18,6 +18,10 @@ pub data Line {
 
 pub type Route = appia | latina | flaminia | campana | augusta
 
+pub fn Route.next(self) -> Route? { Route.all.get(Int(self) + 1) }
+
+expect Route.appia.next() == :latina and Route.augusta.next() is none
+
 pub table line_of(route: Route) -> Line {
   :appia    => appia
   :latina   => latina

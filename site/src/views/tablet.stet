@@ -4,7 +4,7 @@ import ../game
 import ../numerals { clock, roman }
 import ../records
 import ../rules/car { Car }
-import ../rules/lines { Line }
+import ../rules/lines { Line, line_of }
 import ../rules/tally { Tally, Wreath }
 import ./laurel { Laurel }
 
@@ -12,11 +12,7 @@ pub view Tablet() {
   live line = game.journey.line
   live figures = game.figures
 
-  <dialog.AlertDialog
-    class="stone"
-    aria-labelledby="tablet-title"
-    on.close={game.start(game.route)}
-  >
+  <dialog.AlertDialog class="stone" aria-labelledby="tablet-title" on.close={game.show_menu()}>
     // The player may still be holding Space for the brake, so the focus mustn't land on a button.
     <h2 id="tablet-title" tabindex="-1" autofocus><small>"S·P·Q·R"</small> {@line.name}</h2>
     <dl class="carved">
@@ -54,6 +50,12 @@ pub view Tablet() {
     <RecordLine/>
     <footer>
       <button on.click={game.start(game.route)}>"Drive it again"</button>
+      <button on.click={game.show_menu()}>"All lines"</button>
+      if game.route.next() is some(next) {
+        <button class="primary" on.click={game.start(next)}>
+          "On to the {line_of(next).name}"
+        </button>
+      }
     </footer>
   </dialog.AlertDialog>
 }

@@ -47,4 +47,10 @@ test "a careful journey wins every wreath, and a worse one doesn't replace its r
   _ = drive_to_the_end(tab, :appia, hurriedly)
   wait(2s)
   expect text_of(tab, "#record") == "Your best: 3 wreaths, 1:13, 0 broken."
+
+  tab.click("On to the Via Latina")
+  expect text_of(tab, "h1") == "Via Latina"
+  tab.reload()
+  expect text_of(tab, ".best small")
+    == "1:13, 0 broken | Not yet driven | Not yet driven | Not yet driven | Not yet driven"
 }
