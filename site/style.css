@@ -95,3 +95,22 @@ dialog.stone > * { margin: 0 }
 .stone h2 small { display: block; color: #8a2a1c; font-size: 0.8rem; letter-spacing: 0.4em }
 .stone footer { display: flex; flex-wrap: wrap; justify-content: center; gap: 0.5rem }
 .stone button:not(.primary) { border-color: #8f7b57; background: #f6edd8; color: inherit }
+
+.tools { display: flex; margin-right: -0.5rem }
+.tools button { color: var(--cream) }
+.tools button:hover { background: #ffffff22 }
+
+@media (max-width: 860px) {
+  main > header { column-gap: 0.75rem }
+  main > header h1 { position: absolute; clip-path: inset(50%) }
+}
+
+@media (max-width: 600px), (max-height: 480px) {
+  main { gap: 0.35rem; padding: 0.35rem }
+  main > header { padding: 0.2rem 0.6rem }
+  main > footer { gap: 0.3rem; padding: 0.3rem 0.4rem 0.5rem }
+}
+
+@media (max-width: 600px) {
+  main > header { flex-wrap: wrap; justify-content: space-between; column-gap: 0 }
+}

@@ -1,10 +1,13 @@
 // The Aqueduct Express. The rules are in rules/, the canvas is drawn by scene/, and what lies over
 // it is in views/.
+import icons { Icon }
+import ./commands
 import ./controls
 import ./game
 import ./views/footplate { Footplate }
 import ./views/menu { Menu }
 import ./views/orders { Orders }
+import ./views/pause { Pause }
 import ./views/readouts { Readouts }
 import ./views/route_map { RouteMap }
 import ./views/slack_gauge { SlackGauge }
@@ -12,10 +15,11 @@ import ./views/stage { Stage }
 import ./views/tablet { Tablet }
 
 view Page() {
-  <main on.keydown={press(event)} on.keyup={controls.let_go(:key(event.code))}>
+  <main class="light" on.keydown={press(event)} on.keyup={controls.let_go(:key(event.code))}>
     <Stage/>
     if game.phase == :choosing { <Menu/> } else { <Cab/> }
     if game.phase == :carved { <Tablet/> }
+    if game.is_paused { <Pause/> }
   </main>
 }
 
@@ -25,6 +29,11 @@ view Cab() {
     <h1>{game.journey.line.name}</h1>
     <RouteMap/>
     <Readouts/>
+    <div class="tools">
+      <button class="ghost icon" aria-label="Pause" disabled={game.phase == :arrived} on.click={game.pause()}>
+        <Icon name={icons.pause}/>
+      </button>
+    </div>
   </header>
   <Orders/>
   <footer class="panel">
@@ -34,8 +43,13 @@ view Cab() {
 }
 
 fn press(event: KeyEvent) {
-  if game.phase == :choosing or event.ctrl or event.alt or event.meta { return }
-  lever = controls.lever_for_key(event.code) else return
-  event.prevent_default()
-  game.pull(:key(event.code), lever)
+  if not game.is_at_the_levers { return }
+
+  is_plain = not (event.ctrl or event.alt or event.meta)
+  if is_plain and controls.lever_for_key(event.code) is some(lever) {
+    event.prevent_default()
+    game.pull(:key(event.code), lever)
+  } else {
+    commands.press(event)
+  }
 }

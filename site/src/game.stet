@@ -21,11 +21,13 @@ pub type Phase =
 pub var phase = Phase.choosing
 pub var route = Route.appia
 pub var journey = under_way(:appia)
+pub var is_paused = false
 pub var is_record = false
 
 // This counts the journeys that have been begun, so that the canvas can tell one from the next.
 pub var outing = 0
 
+pub live is_at_the_levers = @phase is (:ready | :driving) and not @is_paused
 pub live figures = tally_of(@journey)
 
 // Time that has passed, but doesn't yet make a whole tick.
@@ -36,6 +38,7 @@ pub fn start(chosen: Route) {
   @journey = Journey(line_of(chosen))
   @outing += 1
   @phase = :ready
+  @is_paused = false
   controls.let_go_of_all()
 }
 
@@ -54,13 +57,23 @@ fn under_way(shown: Route) -> Journey {
 }
 
 pub fn pull(holder: Holder, lever: Lever) {
-  if @phase is not (:ready | :driving) { return }
+  if not @is_at_the_levers { return }
   @phase = :driving
   controls.hold(holder, lever)
 }
 
+pub fn pause() {
+  if not @is_at_the_levers { return }
+  @is_paused = true
+  controls.let_go_of_all()
+}
+
+pub fn resume() { @is_paused = false }
+
 // Lets a frame's time pass, and returns how many seconds of it came to whole ticks.
 pub fn advance(ms: F64) -> F64 {
+  if @is_paused { return 0.0 }
+
   ticks = ((@spare_ms + ms) / F64(tick_ms)).floor().to_int_clamped(0, 1_000)
   @spare_ms += ms - F64(ticks * tick_ms)
   match @phase {
@@ -99,10 +112,10 @@ task carve_tablet {
   @phase = :carved
 }
 
-// A key that's let go in another window is never reported.
+// The train waits for a player who has gone to another window, where no key would be heard.
 task notice_absence {
   loop {
     await Window.wait_for(["blur"])
-    controls.let_go_of_all()
+    if @phase == :driving { pause() }
   }
 }

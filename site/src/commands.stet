@@ -1,0 +1,21 @@
+// The keys that are pressed once, unlike the levers' keys, which are held.
+import widgets/shortcuts
+import ./game
+
+pub type Command = pause | restart
+
+pub const all: List<shortcuts.Command<Command>> = [
+  shortcuts.Command { id: :pause, label: "Pause", keys: "escape" },
+  shortcuts.Command { id: :restart, label: "Start over", keys: "r" },
+]
+
+var listener = shortcuts.Listener()
+
+pub fn press(event: KeyEvent) {
+  if event.repeat { return }
+  command = @listener.press(event, all) else return
+  match command {
+    :pause => if game.is_paused { game.resume() } else { game.pause() }
+    :restart => game.start(game.route)
+  }
+}

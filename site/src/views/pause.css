@@ -1,0 +1,13 @@
+ul {
+  display: grid;
+  gap: 0.5rem;
+  padding: 0.8rem 0;
+  border-block: 2px groove #f7eedb;
+  list-style: none;
+  text-align: left;
+}
+
+li { margin: 0 }
+b { color: #8a2a1c }
+
+div :global(dl.shortcuts) { display: grid; grid-template-columns: 1fr 1fr; gap: 0 2rem; margin: 0; text-align: left }

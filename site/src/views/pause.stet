@@ -1,0 +1,40 @@
+// The pause, which is also where the game is explained in full.
+import widgets/dialog
+import widgets/shortcuts
+import ../commands
+import ../game
+
+pub view Pause() {
+  <dialog.Dialog
+    class="stone"
+    aria-labelledby="pause-title"
+    on.close={game.resume()}
+    on.keydown={commands.press(event)}
+  >
+    <h2 id="pause-title" tabindex="-1" autofocus><small>"Festina lente"</small> "Paused"</h2>
+    <ul>
+      <li>
+        <b>"Hold a lever and its pressure builds."</b>
+        " Tap it for a little. The keys are ← ↓ →, or A S D, and Space brakes too."
+      </li>
+      <li>
+        <b>"Jolts break jars."</b>
+        " Taut chains and touching wagons are both safe. The harm comes in rushing from one to the other."
+      </li>
+      <li>
+        <b>"Stop the marked wagon between the banners,"</b>
+        " and keep it there for a second. If you overshoot, reverse."
+      </li>
+      <li>
+        <b>"There are three wreaths to win:"</b>
+        " for time, for breakage, and for no upsets. An upset is a toppled senator or a snapped chain."
+      </li>
+    </ul>
+    <div class="wide-only"><shortcuts.Sheet commands={commands.all}/></div>
+    <footer>
+      <button class="primary" on.click={game.resume()}>"Carry on"</button>
+      <button on.click={game.start(game.route)}>"Start over"</button>
+      <button on.click={game.show_menu()}>"All lines"</button>
+    </footer>
+  </dialog.Dialog>
+}

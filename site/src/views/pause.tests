@@ -1,0 +1,62 @@
+import test_tabs { wait }
+import ../helpers { hold_key, open_game, pressures, text_of }
+
+with test_tabs
+
+test "a pause stops the clock and the train, and lets go of the levers" {
+  tab = open_game()
+  tab.key_down("right")
+  wait(2_500ms)
+  tab.press("escape")
+  before = (text_of(tab, ".readouts dd"), text_of(tab, "#goal"))
+  hold_key(tab, "down", 3s)
+  expect (text_of(tab, ".readouts dd"), text_of(tab, "#goal")) == before
+
+  tab.press("escape")
+  wait(2s)
+  expect text_of(tab, "#time dd") == "0:04 / 1:15" and pressures(tab) == "0% | 0% | 0%"
+}
+
+test "leaving the window pauses the game" {
+  tab = open_game()
+  hold_key(tab, "right", 500ms)
+  tab.hide()
+  wait(1m)
+  tab.show()
+  wait(1s)
+  expect tab.is_visible("Carry on") and text_of(tab, "#time dd") == "0:00 / 1:15"
+}
+
+test "after carrying on, Space is the brake, and doesn't press Pause again" {
+  tab = open_game()
+  tab.click("Pause")
+  tab.click("Carry on")
+  hold_key(tab, "space", 1s)
+  expect pressures(tab) == "0% | 40% | 0%" and not tab.is_visible("Carry on")
+}
+
+test "starting over, by the key or the button, puts the train back and waits" {
+  tab = open_game()
+  hold_key(tab, "right", 3s)
+  (is_paused, by_key) = each((false, true), (true, true), (true, false))
+  if is_paused { tab.click("Pause") }
+  if by_key { tab.press("r") } else { tab.click("Start over") }
+
+  wait(2s)
+  expect text_of(tab, ".readouts dd") == "0 km/h | 0:00 / 1:15 | 0 / 2 | 0 / 0"
+  expect text_of(tab, "#goal") == "Bovillae wants wagon II · 160 m"
+  hold_key(tab, "right", 1s)
+  expect pressures(tab) == "0% | 0% | 40%"
+}
+
+test "a journey that's given up leaves no record, and another line can be chosen" {
+  tab = open_game()
+  hold_key(tab, "right", 1s)
+  tab.click("Pause")
+  tab.click("All lines")
+  expect text_of(tab, "#best-appia small") == "Not yet driven"
+  tab.click("Drive the Via Campana")
+  wait(300ms)
+  hold_key(tab, "down", 1s)
+  expect text_of(tab, "h1") == "Via Campana" and pressures(tab) == "0% | 40% | 0%"
+}
