@@ -1,12 +1,15 @@
 // The keys that are pressed once, unlike the levers' keys, which are held.
 import widgets/shortcuts
 import ./game
+import ./sound
 
-pub type Command = pause | restart
+pub type Command = pause | restart | whistle | mute
 
 pub const all: List<shortcuts.Command<Command>> = [
   shortcuts.Command { id: :pause, label: "Pause", keys: "escape" },
   shortcuts.Command { id: :restart, label: "Start over", keys: "r" },
+  shortcuts.Command { id: :whistle, label: "Whistle", keys: "w" },
+  shortcuts.Command { id: :mute, label: "Sound on or off", keys: "m" },
 ]
 
 var listener = shortcuts.Listener()
@@ -17,5 +20,7 @@ pub fn press(event: KeyEvent) {
   match command {
     :pause => if game.is_paused { game.resume() } else { game.pause() }
     :restart => game.start(game.route)
+    :whistle => sound.whistle()
+    :mute => sound.toggle()
   }
 }

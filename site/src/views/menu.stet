@@ -3,6 +3,7 @@ import ../game
 import ../numerals { clock, roman }
 import ../records
 import ../rules/lines { Route, line_of }
+import ../sound
 import ./laurel { Laurel }
 import ./route_map { Profile }
 
@@ -30,7 +31,7 @@ view LineCard(route: Route) {
     aria-label="Drive the {@line.name}"
     aria-describedby="about-{route.name} best-{route.name}"
     autofocus={route == records.first_undriven()}
-    on.click={game.start(route)}
+    on.click={sound.wake(); game.start(route)}
   >
     <b><span>{roman(Int(route) + 1)}</span> {@line.name}</b>
     <span class="hills"><Profile track={@line.track}/></span>

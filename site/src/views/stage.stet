@@ -7,6 +7,7 @@ import ../scene/effects { Effects }
 import ../scene/scene
 import ../scene/shapes { Pen }
 import ../scene/theme { theme_of }
+import ../sound
 
 // A stalled tab mustn't send the train off by itself, so a longer gap between frames counts as
 // this.
@@ -44,6 +45,7 @@ fn show_outing(canvas: HTMLCanvasElement, pen: Pen) {
     effects.advance(before, game.journey, seconds)
     for happening in happenings.between(before, game.journey) {
       effects.show(game.journey, happening)
+      if game.phase != :choosing { sound.play(happening) }
     }
   }
 }
