@@ -58,7 +58,7 @@ fn coaching(journey: Journey, distance: F64) -> (Text, Mood) {
   } else if distance < 20.0 {
     ("Creep up until its number is between the banners.", :calm)
   } else if tail_speed < 1.0 {
-    ("Give short bursts of steam until the last wagon rolls.", :calm)
+    ("Hold Steam in short bursts until the last wagon rolls.", :calm)
   } else {
     ("Keep an even pace: steam uphill, and brake downhill.", :calm)
   }

@@ -28,7 +28,7 @@ test "the hints come in order on a hurried run" {
     journey.tick(Levers { ahead: true })
   }
 
-  expect hints == ["Give ", "Keep ", "That'", "Brake", "Stop ", "Rever"]
+  expect hints == ["Hold ", "Keep ", "That'", "Brake", "Stop ", "Rever"]
 }
 
 test "a snapped chain is named by the wagon that it left behind" {

@@ -31,10 +31,21 @@ view Cab() {
     <RouteMap/>
     <Readouts/>
     <div class="tools">
-      <button class="ghost icon" role="switch" aria-label="Sound" aria-checked={sound.is_on} on.click={sound.toggle()}>
+      <button
+        class="ghost icon"
+        role="switch"
+        aria-label="Sound"
+        aria-checked={sound.is_on}
+        on.click={sound.toggle()}
+      >
         <Icon name={if sound.is_on { icons.volume_2 } else { icons.volume_x }}/>
       </button>
-      <button class="ghost icon" aria-label="Pause" disabled={game.phase == :arrived} on.click={game.pause()}>
+      <button
+        class="ghost icon"
+        aria-label="Pause"
+        disabled={game.phase == :arrived}
+        on.click={game.pause()}
+      >
         <Icon name={icons.pause}/>
       </button>
     </div>

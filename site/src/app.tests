@@ -1,9 +1,29 @@
 import test_tabs { css, open_tab, wait }
+import ./helpers { open_game }
 
-test "the canvas has sky above and grass below" with test_tabs {
+with test_tabs
+
+test "the canvas has sky above and grass below" {
   tab = open_tab("/")
   wait(100ms)
   (sky, grass) = (tab.color_at(css("canvas"), 5.0, 5.0), tab.color_at(css("canvas"), 5.0, 790.0))
   expect sky.b > sky.g > sky.r
   expect grass.g > grass.r > grass.b
+}
+
+test "the longest train's controls fit a phone, whichever way it's held" {
+  (width, height) = each((360, 740), (740, 360))
+  tab = open_game(line: "Via Augusta")
+  tab.resize(width, height)
+  wait(200ms)
+  for box in tab.bounding_boxes(css("main button, .readouts, .orders, .gauge, .map")) {
+    expect box.x >= 0.0 and box.x + box.width <= F64(width) and box.y + box.height <= F64(height)
+  }
+
+  expect tab.bounding_box(css("main > header")).height < 90.0
+}
+
+test "clicking and typing at random breaks nothing" {
+  set_time_limit(5m)
+  open_game().run_random_steps(40)
 }

@@ -85,7 +85,8 @@ fn buffer_stop(pen: Pen, theme: Theme) {
 // The ground has the same hills as the rails but larger, so the arches are tallest in the valleys.
 fn ground_y(track: Track, x: F64) -> F64 {
   around = [-45.0, -22.0, 22.0, 45.0].map(step => rail_y(track, x + step)).sum() / 4.0
-  rail_y(track, x) + 8.5 + 1.2 * (rail_y(track, x) - around) + 0.4 * (x / 7.0).sin()
+  depth = 8.5 + 1.2 * (rail_y(track, x) - around) + 0.4 * (x / 7.0).sin()
+  rail_y(track, x) + depth.hypot(1.8)
 }
 
 fn ground(pen: Pen, camera: Camera, theme: Theme, track: Track) {

@@ -31,7 +31,8 @@ pub fn Camera.on(journey: Journey, width: F64, height: F64) -> Camera {
 
   whole_train = in_meters(cars[0].at) + (room_ahead - length - room_behind) / 2.0
   subject = subject_of(journey)
-  x = whole_train.clamp(subject - span * 0.3, subject + span * 0.3)
+  least_ahead = min(room_ahead, span * 0.42)
+  x = whole_train.clamp(subject + least_ahead - span / 2.0, subject + span * 0.3)
   y = [-0.25, -0.12, 0.0, 0.12, 0.25].map(part => rail_y(journey.line.track, x + span * part)).sum()
     / 5.0
   Camera { x, y, scale, width, height }

@@ -76,14 +76,14 @@ fn Mote.advance(edit self, seconds: F64) {
 
 fn Effects.let_off_steam(edit self, journey: Journey, seconds: F64) {
   fire = F64(journey.pressure.steam.abs()) / F64(full)
-  @steam_due += seconds * (3.0 + 22.0 * fire)
+  @steam_due += seconds * (7.0 + 18.0 * fire)
   while @steam_due >= 1.0 {
     @steam_due -= 1.0
     car = journey.train.cars[0]
     (x, y) = point_on(journey.line.track, car, chimney_top.0, chimney_top.1)
     dx = in_meters(car.speed) * 0.6 + @rng.float() - 0.5
     dy = -1.5 - 5.0 * fire - @rng.float()
-    @motes.push(Mote { look: :steam, x, y, dx, dy, life: 1.4 + fire + @rng.float() })
+    @motes.push(Mote { look: :steam, x, y, dx, dy, life: 0.7 + 1.9 * fire + 0.5 * @rng.float() })
   }
 }
 

@@ -11,6 +11,7 @@ import ./camera { rail_angle, rail_y }
 import ./engine
 import ./figures
 import ./shapes { Pen, Point, box, disc, lettering, placed, polygon, stroke }
+import ./theme { Theme }
 
 // The body ends here, on either side of the middle, and the buffers make up the rest.
 const body_end = 1.95
@@ -21,11 +22,13 @@ const timber = "#7a4a28"
 const iron = "#2b211c"
 
 // `leans` has the angle to which each car's load has swayed.
-pub fn draw(pen: Pen, journey: Journey, leans: [F64]) {
+pub fn draw(pen: Pen, theme: Theme, journey: Journey, leans: [F64]) {
   (train, track) = (journey.train, journey.line.track)
   for i in 1..train.cars.size {
     ahead = point_on(track, train.cars[i - 1], -body_end, -hook_height)
-    chain(pen, train.coupling(i), point_on(track, train.cars[i], body_end, -hook_height), ahead)
+    behind = point_on(track, train.cars[i], body_end, -hook_height)
+    glow(pen, train.coupling(i), behind, ahead)
+    chain(pen, theme.chain, train.coupling(i), behind, ahead)
   }
 
   for i, car in train.cars {
@@ -59,8 +62,8 @@ fn buffer(pen: Pen, coupling: Coupling, side: F64) {
   stroke(pen, color, 0.13, [(face - side * 0.06, -1.52), (face - side * 0.06, -0.98)])
 }
 
-// A chain hangs lower the more slack it has. A glow shows the force that the coupling carries.
-fn chain(pen: Pen, coupling: Coupling, from: Point, to: Point) {
+// The more force a coupling carries, the larger its glow.
+fn glow(pen: Pen, coupling: Coupling, from: Point, to: Point) {
   (middle_x, middle_y) = ((from.0 + to.0) / 2.0, (from.1 + to.1) / 2.0)
   load = min(F64(coupling.tension().abs()) / F64(chain_strength), 1.0).sqrt()
   match coupling.grip() {
@@ -68,21 +71,20 @@ fn chain(pen: Pen, coupling: Coupling, from: Point, to: Point) {
     :touching => disc(pen, "#58b6ffb0", middle_x, middle_y, 0.5 + 0.9 * load)
     :slack | :parted => {}
   }
+}
 
+// A chain hangs lower the more slack it has.
+fn chain(pen: Pen, color: Str, coupling: Coupling, from: Point, to: Point) {
   pen.set_line_dash([0.2, 0.06])
   if coupling.is_chained {
     whole = in_meters(chain_length) + 2.0 * buffer_length
     spanned = min(in_meters(coupling.gap) + 2.0 * buffer_length, whole)
-    pen.stroke_style = iron
+    sag = (whole * whole - spanned * spanned).sqrt()
+    pen.stroke_style = color
     pen.line_width = 0.19
     pen.begin_path()
     pen.move_to(from.0, from.1)
-    pen.quadratic_curve_to(
-      middle_x,
-      middle_y + (whole * whole - spanned * spanned).sqrt(),
-      to.0,
-      to.1,
-    )
+    pen.quadratic_curve_to((from.0 + to.0) / 2.0, (from.1 + to.1) / 2.0 + sag, to.0, to.1)
     pen.stroke()
   } else {
     stroke(pen, "#d02c20", 0.19, [from, (from.0 + 0.2, from.1 + 0.8)])

@@ -28,11 +28,11 @@ pub fn draw(
   stations.draw(pen, camera, journey, seconds)
   aqueduct.draw(pen, camera, theme, journey.line.track)
   stations.draw_edges(pen, journey)
-  rolling_stock.draw(pen, journey, effects.sways.map(sway => sway.angle))
+  rolling_stock.draw(pen, theme, journey, effects.sways.map(sway => sway.angle))
   stations.mark_wanted_wagon(pen, journey, seconds)
   for mote in effects.motes { draw_mote(pen, mote) }
   for car, caption in effects.captions {
-    (x, y) = rolling_stock.point_on(journey.line.track, journey.train.cars[car], 0.0, -5.2)
+    (x, y) = rolling_stock.point_on(journey.line.track, journey.train.cars[car], 0.0, -6.4)
     draw_caption(pen, caption, x, y)
   }
 

@@ -20,6 +20,8 @@ pub data Theme {
   leaves: Text,
   stone: Text,
   stone_shade: Text,
+  // The chains have to stand out from the hills behind them.
+  chain: Text = "#2b211c",
   is_night: Bool = false,
 }
 
@@ -94,6 +96,7 @@ const sunset = Theme {
   leaves: "#2a2a1f",
   stone: "#dc9f6e",
   stone_shade: "#9c6549",
+  chain: "#f6e3c8",
 }
 
 const night = Theme {
@@ -111,5 +114,6 @@ const night = Theme {
   leaves: "#13253a",
   stone: "#8d8fa6",
   stone_shade: "#5c5f7c",
+  chain: "#e3e7f2",
   is_night: true,
 }

@@ -31,7 +31,10 @@ view LineCard(route: Route) {
     aria-label="Drive the {@line.name}"
     aria-describedby="about-{route.name} best-{route.name}"
     autofocus={route == records.first_undriven()}
-    on.click={sound.wake(); game.start(route)}
+    on.click={
+      sound.wake()
+      game.start(route)
+    }
   >
     <b><span>{roman(Int(route) + 1)}</span> {@line.name}</b>
     <span class="hills"><Profile track={@line.track}/></span>

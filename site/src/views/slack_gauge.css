@@ -37,3 +37,9 @@ text { fill: var(--cream); text-anchor: middle }
   svg { max-height: 2rem }
   .key { display: none }
 }
+
+/* On a phone there's room only for the numbers. */
+@media (max-width: 600px) {
+  .load { display: none }
+  .number { font-size: 22px; letter-spacing: -1px; translate: 0 10px }
+}
