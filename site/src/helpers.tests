@@ -4,6 +4,7 @@ import ./rules/levers { Levers }
 import ./rules/lines { Route, line_of }
 import ./rules/old_hand
 import ./rules/units { in_meters }
+import ./scene/camera { Camera, rail_level, rail_y }
 
 // Starts a line in a small window, at ten frames a second, so that long runs are quick.
 pub fn open_game(line: Str = "Via Appia") -> BrowserTab {
@@ -58,4 +59,16 @@ pub fn hurriedly(journey: Journey) -> Levers {
   if distance < 8.0 { return old_hand.levers_for(journey) }
   is_far = distance > speed * speed / 4.0 + speed * 1.6
   Levers { ahead: is_far, brake: not is_far }
+}
+
+// The canvas's color at x meters along the line, and `down` meters below the rails, once the camera
+// has come to rest on this journey.
+pub fn color_in_scene(tab: BrowserTab, journey: Journey, x: F64, down: F64) -> Text {
+  camera = Camera.on(journey, 900.0, 600.0)
+  color = tab.color_at(
+    css("canvas"),
+    450.0 + (x - camera.x) * camera.scale,
+    600.0 * rail_level + (rail_y(journey.line.track, x) + down - camera.y) * camera.scale,
+  )
+  "#{color.r.hex(2)}{color.g.hex(2)}{color.b.hex(2)}"
 }

@@ -1,6 +1,7 @@
 import test_tabs { css, wait }
-import ../helpers { drive_to_the_end, hurriedly, open_game, text_of }
+import ../helpers { color_in_scene, drive_to_the_end, hurriedly, open_game, text_of }
 import ../rules/old_hand
+import ../rules/units { in_meters }
 
 with test_tabs
 
@@ -29,6 +30,13 @@ test "a hurried journey is carved with its time, and its breakage wagon by wagon
   expect text_of(tab, ".wreaths small")
     == "0:42, of 1:15 allowed | 16 broken, of 2 allowed | 2 senators toppled, 0 chains snapped"
   expect text_of(tab, "#record") == "Your best on this line."
+
+  // The canvas shows wagon IV's five jars and no sixth, and Aricia's platform as served.
+  first_jar = in_meters(twin.train.cars[4].at) - 1.62
+  expect color_in_scene(tab, twin, first_jar + 4.0 * 0.62, -2.1) == "#c8642f"
+  expect color_in_scene(tab, twin, first_jar + 5.0 * 0.62, -2.1) != "#c8642f"
+  expect [346.7, 347.3, 352.7, 353.3].map(x => color_in_scene(tab, twin, x, 0.7))
+    == ["#f4ecdb", "#3f9b4b", "#3f9b4b", "#f4ecdb"]
 
   tab.click("Drive it again")
   wait(1s)
