@@ -50,6 +50,8 @@ pub fn Journey.tick(edit self, levers: Levers) {
   spec before = old @train.cars
   claim @train.cars.size == before.size and @stops.size == old @stops.size
 
+  claim every i, car in @train.cars { car.jars.loaded == before[i].jars.loaded }
+
   // The clock stops with the last delivery.
   claim if old @is_over() { identical(self, old self) } else { @ticks == old @ticks + 1 }
 
@@ -77,8 +79,8 @@ pub fn Journey.tick(edit self, levers: Levers) {
     invariant every j, stop in @stops { stop.station == (old @stops)[j].station }
     invariant every j, car in @train.cars {
       was = moved.cars[j]
-      (car.at, car.speed, car.jolt, car.jars.broken)
-          == (was.at, was.speed, was.jolt, was.jars.broken)
+      (car.at, car.speed, car.jolt, car.kind, car.jars.broken)
+          == (was.at, was.speed, was.jolt, was.kind, was.jars.broken)
         and (car.jars.delivered == was.jars.delivered or is_wanted_here(was, old @stops))
     }
 

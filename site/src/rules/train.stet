@@ -53,31 +53,33 @@ pub fn Train.coupling(self, i: Int) -> Coupling {
   }
 }
 
-// Whether car i touches nothing, and has no taut chain. This is worked out afresh from where the
-// cars are, so that it checks `coupling`.
-spec fn Train.is_loose(self, i: Int) -> Bool {
+// These two say what's ahead of car i. They go by where the cars are, and not by `coupling`, so
+// that the claims check that too.
+spec fn Train.touches(self, i: Int) -> Bool {
+  require 0 <= i <= @cars.size
+
+  ahead_at = if i == 0 { @end } else { @cars[i - 1].at }
+  ahead_at - (if i == @cars.size { 0 } else { @cars[i].at }) < car_length
+}
+
+spec fn Train.is_taut(self, i: Int) -> Bool {
+  0 < i < @cars.size
+    and @cars[i].is_chained
+    and @cars[i - 1].at - @cars[i].at > car_length + chain_length
+}
+
+// A car is thrown forward only by a taut chain ahead or a touch behind, and back only by the
+// opposite. With none of those it takes no jolt, and rolls as it would if it were alone.
+spec fn Train.obeys_couplings(self, i: Int, next: Car, track: Track, pressure: Pressure) -> Bool {
   require 0 <= i < @cars.size
 
-  is_clear_ahead = if i == 0 { @end - @cars[0].at >= car_length } else { @hangs_loose(i) }
-  is_clear_behind = if i == @cars.size - 1 {
-    @cars[i].at >= car_length
-  } else {
-    @hangs_loose(i + 1)
-  }
-
-  is_clear_ahead and is_clear_behind
-}
-
-spec fn Train.hangs_loose(self, i: Int) -> Bool {
-  require 0 < i < @cars.size
-
-  spacing = @cars[i - 1].at - @cars[i].at
-  spacing >= car_length and (spacing <= car_length + chain_length or not @cars[i].is_chained)
-}
-
-spec fn rolls_freely(car: Car, next: Car, track: Track, pressure: Pressure) -> Bool {
-  next.jolt == 0
-    and next.speed == car.next_speed(track.downhill(car.at), 0, pressure)
+  car = @cars[i]
+  speed_alone = car.next_speed(track.downhill(car.at), 0, pressure)
+  may_gain = @is_taut(i) or @touches(i + 1)
+  may_lose = @touches(i) or @is_taut(i + 1)
+  (may_gain or next.speed <= speed_alone)
+    and (may_lose or next.speed >= speed_alone)
+    and (may_gain or may_lose or next.jolt == 0)
     and next.at == car.at + next.speed / ticks_a_second
 }
 
@@ -89,10 +91,8 @@ pub fn Train.after_tick(self, track: Track, pressure: Pressure) -> Train {
   claim every i, car in @cars { result.cars[i].jars == car.jars.shaken(result.cars[i].jolt) }
   claim every i, car in @cars { result.cars[i].kind == car.kind }
 
-  // A loose car takes no jolt, and moves as it would if the rest of the train weren't there.
-  claim every i, car in @cars {
-    if @is_loose(i) { rolls_freely(car, result.cars[i], track, pressure) }
-  }
+  // A chain pulls only when taut, and wagons push only when touching.
+  claim every i in 0..@cars.size { @obeys_couplings(i, result.cars[i], track, pressure) }
 
   var cars = List<Car>()
   for i in 0..@cars.size {
@@ -119,7 +119,7 @@ spec fn Train.leads_to(self, i: Int, next: Car, track: Track, pressure: Pressure
     and next.jars == car.jars.shaken(next.jolt)
     and next.at >= (@cars.size - i) * closest
     and next.at >= car.at - longest_step
-    and (if @is_loose(i) { rolls_freely(car, next, track, pressure) } else { true })
+    and @obeys_couplings(i, next, track, pressure)
 }
 
 // Car i one tick later, once whatever is ahead of it has moved to `ahead_at`.
