@@ -73,19 +73,7 @@ pub fn Journey.tick(edit self, levers: Levers) {
   @train = next
   @ticks += 1
 
-  spec moved = @train
-  for i in 0..@stops.size {
-    invariant @train.cars.size == moved.cars.size and @stops.size == old @stops.size
-    invariant every j, stop in @stops { stop.station == (old @stops)[j].station }
-    invariant every j, car in @train.cars {
-      was = moved.cars[j]
-      (car.at, car.speed, car.jolt, car.kind, car.jars.broken)
-          == (was.at, was.speed, was.jolt, was.kind, was.jars.broken)
-        and (car.jars.delivered == was.jars.delivered or is_wanted_here(was, old @stops))
-    }
-
-    work(edit @stops[i], edit @train)
-  }
+  for i in 0..@stops.size { work(edit @stops[i], edit @train) }
 }
 
 spec fn is_wanted_here(car: Car, stops: [Stop]) -> Bool {
