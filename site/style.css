@@ -114,3 +114,8 @@ dialog.stone > * { margin: 0 }
 @media (max-width: 600px) {
   main > header { flex-wrap: wrap; justify-content: space-between; column-gap: 0 }
 }
+
+@media (max-height: 480px) {
+  dialog.stone { gap: 0.5rem; width: min(100% - 1rem, 46rem); padding-block: 1.25rem }
+  .stone h2 { font-size: 1.2rem }
+}

@@ -21,6 +21,10 @@ test "the longest train's controls fit a phone, whichever way it's held" {
   }
 
   expect tab.bounding_box(css("main > header")).height < 90.0
+
+  tab.click("Pause")
+  way_out = tab.bounding_box("Carry on")
+  expect way_out.y + way_out.height <= F64(height)
 }
 
 test "clicking and typing at random breaks nothing" {

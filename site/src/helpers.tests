@@ -1,8 +1,9 @@
-import test_tabs { BrowserTab, css, open_tab, wait }
+import test_tabs { BrowserTab, TestColor, css, open_tab, wait }
 import ./rules/journey { Journey }
 import ./rules/levers { Levers }
 import ./rules/lines { Route, line_of }
 import ./rules/old_hand
+import ./rules/track { Track }
 import ./rules/units { in_meters }
 import ./scene/camera { Camera, rail_level, rail_y }
 
@@ -61,14 +62,17 @@ pub fn hurriedly(journey: Journey) -> Levers {
   Levers { ahead: is_far, brake: not is_far }
 }
 
-// The canvas's color at x meters along the line, and `down` meters below the rails, once the camera
-// has come to rest on this journey.
-pub fn color_in_scene(tab: BrowserTab, journey: Journey, x: F64, down: F64) -> Text {
-  camera = Camera.on(journey, 900.0, 600.0)
-  color = tab.color_at(
+// The canvas's color at x meters along the line, and `down` meters below the rails.
+pub fn color_seen(tab: BrowserTab, camera: Camera, track: Track, x: F64, down: F64) -> TestColor {
+  tab.color_at(
     css("canvas"),
-    450.0 + (x - camera.x) * camera.scale,
-    600.0 * rail_level + (rail_y(journey.line.track, x) + down - camera.y) * camera.scale,
+    camera.width / 2.0 + (x - camera.x) * camera.scale,
+    camera.height * rail_level + (rail_y(track, x) + down - camera.y) * camera.scale,
   )
+}
+
+// The same, once the camera has come to rest on this journey.
+pub fn color_in_scene(tab: BrowserTab, journey: Journey, x: F64, down: F64) -> Text {
+  color = color_seen(tab, Camera.on(journey, 900.0, 600.0), journey.line.track, x, down)
   "#{color.r.hex(2)}{color.g.hex(2)}{color.b.hex(2)}"
 }

@@ -11,3 +11,7 @@ li { margin: 0 }
 b { color: #8a2a1c }
 
 div :global(dl.shortcuts) { display: grid; grid-template-columns: 1fr 1fr; gap: 0 2rem; margin: 0; text-align: left }
+
+@media (max-width: 600px), (max-height: 480px) {
+  .keys { display: none }
+}

@@ -30,7 +30,7 @@ pub view Pause() {
         " for time, for breakage, and for no upsets. An upset is a toppled senator or a snapped chain."
       </li>
     </ul>
-    <div class="wide-only"><shortcuts.Sheet commands={commands.all}/></div>
+    <div class="keys"><shortcuts.Sheet commands={commands.all}/></div>
     <footer>
       <button class="primary" on.click={game.resume()}>"Carry on"</button>
       <button on.click={game.start(game.route)}>"Start over"</button>

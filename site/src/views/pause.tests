@@ -37,7 +37,8 @@ test "after carrying on, Space is the brake, and doesn't press Pause again" {
 
 test "starting over, by the key or the button, puts the train back and waits" {
   tab = open_game()
-  hold_key(tab, "right", 3s)
+  tab.key_down("right")
+  wait(3s)
   (is_paused, by_key) = each((false, true), (true, true), (true, false))
   if is_paused { tab.click("Pause") }
   if by_key { tab.press("r") } else { tab.click("Start over") }
@@ -45,6 +46,8 @@ test "starting over, by the key or the button, puts the train back and waits" {
   wait(2s)
   expect text_of(tab, ".readouts dd") == "0 km/h | 0:00 / 1:15 | 0 / 2 | 0 / 0"
   expect text_of(tab, "#goal") == "Bovillae wants wagon II · 160 m"
+  expect tab.attribute("Steam", "aria-pressed") == "false"
+  tab.key_up("right")
   hold_key(tab, "right", 1s)
   expect pressures(tab) == "0% | 0% | 40%"
 }

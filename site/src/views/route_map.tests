@@ -13,6 +13,10 @@ test "the map puts the stations and the engine where they are on the line" {
   expect stops.map(stop => ((stop.x - map.x) / map.width * 400.0).round()) == [190.0, 350.0]
   engine = tab.bounding_box(css(".map .engine"))
   expect ((engine.x + engine.width / 2.0 - map.x) / map.width * 400.0).round() == 40.0
+
+  // The hills crest at 120 m and 270 m, which are 30% and 67.5% of the way along.
+  points = tab.attribute(css(".map polygon"), "points") else ""
+  expect points.contains(" 0,78.9 ") and points.contains(" 30,56 ") and points.contains(" 100,88 ")
 }
 
 test "higher ground is higher on the map" {

@@ -1,7 +1,9 @@
-import test_tabs
-import ../helpers { color_in_scene, open_game }
+import test_tabs { wait }
+import ../helpers { color_in_scene, color_seen, hold_key, open_game }
 import ../rules/journey { Journey }
+import ../rules/levers { Levers }
 import ../rules/lines { line_of }
+import ../rules/units { in_meters }
 
 with test_tabs
 
@@ -15,4 +17,21 @@ test "the senators' canopy is over wagon III, and the marker is over wagon II" {
     == [false, false, true, false, false]
   expect wagons.map(x => color_in_scene(tab, journey, x, -5.3) == "#a8322a")
     == [false, true, false, false, false]
+}
+
+test "chains glow orange under steam, and buffers glow blue under the brake" {
+  tab = open_game()
+  var twin = Journey(line_of(:appia)), camera = Camera.on(twin, 900.0, 600.0)
+  for (key, levers) in [("right", Levers { ahead: true }), ("down", Levers { brake: true })] {
+    hold_key(tab, key, 4s)
+    for _ in 0..40 {
+      for _ in 0..20 { twin.tick(levers) }
+      camera = camera.eased_toward(Camera.on(twin, 900.0, 600.0), 0.1)
+    }
+
+    expect twin.train.coupling(2).grip() == (if levers.ahead { :taut } else { :touching })
+    between = in_meters(twin.train.cars[1].at + twin.train.cars[2].at) / 2.0
+    glow = color_seen(tab, camera, twin.line.track, between, -1.7)
+    expect if levers.ahead { glow.r > glow.b + 100 } else { glow.b > glow.r + 80 }
+  }
 }
