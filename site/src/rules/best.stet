@@ -1,4 +1,6 @@
 // The best that a player has done on one line.
+must not panic
+
 import json { Json }
 import ./lines { Line }
 import ./tally { Tally }

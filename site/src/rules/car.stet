@@ -1,8 +1,9 @@
 // One vehicle of the train, which is the engine or a wagon.
 import ./coupling { buffer_travel }
 import ./jars { Jars }
-import ./levers { Pressure, full }
-import ./units { centimeter, meter, tick_ms, ticks_a_second }
+import ./levers { Pressure, Steam, full }
+import ./track { Downhill }
+import ./units { Counter, Place, centimeter, counted, meter, tick_ms, ticks_a_second }
 
 // From buffer to buffer.
 pub const car_length = 460 * centimeter
@@ -30,21 +31,24 @@ const free_speed = 19 * meter
 pub const brake_force = 60_000
 const rolling_friction = 60
 
+// The acceleration that a car's couplings give it. They're proved to stay within this.
+pub type Tug = Int where -1_000_000_000_000 <= it <= 1_000_000_000_000
+
 pub data Car {
   // The engine is 0, and the wagons count from 1.
   number: Int,
   kind: Kind,
   // Where its middle is.
-  at: Int,
+  at: Place,
   jars: Jars,
   speed: Speed = 0,
   // Whether it's chained to the car ahead.
   is_chained: Bool = true,
   is_unloaded: Bool = false,
   // The jolt that it took in the latest tick.
-  jolt: Int = 0,
-  tumbles: Int = 0,
-  ticks_sprawled: Int = 0,
+  jolt: Size = 0,
+  tumbles: Counter = 0,
+  ticks_sprawled: Size = 0,
 }
 
 pub fn Car.mass(self) -> Int {
@@ -53,7 +57,7 @@ pub fn Car.mass(self) -> Int {
 
 // Its speed after one tick, where `downhill` and `tug` are the accelerations that the slope and its
 // couplings give it.
-pub fn Car.next_speed(self, downhill: Int, tug: Int, pressure: Pressure) -> Speed {
+pub fn Car.next_speed(self, downhill: Downhill, tug: Tug, pressure: Pressure) -> Speed {
   // Only the engine has steam or a brake.
   claim if @kind != :engine {
     result == slowed(@speed + (downhill + tug) * tick_ms, rolling_friction * tick_ms)
@@ -65,27 +69,27 @@ pub fn Car.next_speed(self, downhill: Int, tug: Int, pressure: Pressure) -> Spee
   slowed(@speed + (downhill + tug + drive) * tick_ms, (rolling_friction + braking) * tick_ms)
 }
 
-pub fn steam_force(steam: Int, speed: Speed) -> Int {
+pub fn steam_force(steam: Steam, speed: Speed) -> Int {
   speed_that_way = (if steam >= 0 { speed } else { -speed }).clamp(0, free_speed)
   engine_pull * steam / full * (free_speed - speed_that_way) / free_speed
 }
 
 // Friction can stop a car, but never sends it the other way.
-pub fn slowed(speed: Int, loss: Int) -> Speed {
-  claim if loss >= 0 { min(speed, 0) <= result <= max(speed, 0) }
+pub fn slowed(speed: Int, loss: Size) -> Speed {
+  claim min(speed, 0) <= result <= max(speed, 0)
 
   if speed > 0 { (speed - loss).clamp(0, top_speed) } else { (speed + loss).clamp(-top_speed, 0) }
 }
 
 // The car after its load has taken a jolt.
-pub fn Car.jolted(self, jolt: Int) -> Car {
+pub fn Car.jolted(self, jolt: Size) -> Car {
   has_senators = @kind == :senators and not @is_unloaded
   does_tumble = has_senators and jolt > dignified_jolt and @ticks_sprawled == 0
   Car {
     ..self,
     jolt,
     jars: @jars.shaken(jolt),
-    tumbles: if does_tumble { @tumbles + 1 } else { @tumbles },
+    tumbles: if does_tumble { counted(@tumbles, 1) } else { @tumbles },
     ticks_sprawled: if does_tumble { sprawl_ticks } else { max(@ticks_sprawled - 1, 0) },
   }
 }

@@ -1,7 +1,8 @@
 // What passes between two neighbors in the train. Their gap is measured from buffer to buffer, so
 // it's negative while the buffers are squeezed, and over `chain_length` while the chain is
 // strained.
-import ./units { centimeter, meter }
+import ./car { top_speed }
+import ./units { centimeter, longest_line, meter }
 
 pub const chain_length = 75 * centimeter
 
@@ -17,7 +18,10 @@ const damping = 14_000
 
 pub type Grip = touching | slack | taut | parted
 
-pub data Coupling { gap: Int, parting_speed: Int, is_chained: Bool }
+pub type Gap = Int where -longest_line <= it <= longest_line
+pub type PartingSpeed = Int where -2 * top_speed <= it <= 2 * top_speed
+
+pub data Coupling { gap: Gap, parting_speed: PartingSpeed, is_chained: Bool }
 
 pub fn Coupling.grip(self) -> Grip {
   claim (result == :touching) == (@gap < 0)
@@ -46,7 +50,7 @@ pub fn Coupling.tension(self) -> Int {
   }
 }
 
-fn spring(strain: Int, rate: Int) -> Int { (strain * stiffness + rate * damping) / meter }
+fn spring(strain: Gap, rate: PartingSpeed) -> Int { (strain * stiffness + rate * damping) / meter }
 
 // Whether the neighbors are chained a moment later. The crew hook on a spare chain as soon as two
 // parted wagons touch.

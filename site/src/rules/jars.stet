@@ -6,15 +6,16 @@ pub const safe_jolt = 16_000
 // What's over the safe jolt is added up at each tick, and a jar breaks each time it comes to this.
 const wear_per_jar = 100_000
 
+pub type JarCount = Int where 0 <= it <= 255
+
 pub type Jars {
-  pub readonly loaded: Int,
-  pub readonly aboard: Int,
-  pub readonly broken: Int,
-  pub readonly delivered: Int,
+  pub readonly loaded: JarCount,
+  pub readonly aboard: JarCount,
+  pub readonly broken: JarCount,
+  pub readonly delivered: JarCount,
   wear: Int,
 }
   claim @delivered + @broken + @aboard == @loaded
-  claim @delivered >= 0 and @broken >= 0 and @aboard >= 0
   claim 0 <= @wear < wear_per_jar
 
 pub fn Jars.new(count: u8) -> Jars {
@@ -24,7 +25,7 @@ pub fn Jars.new(count: u8) -> Jars {
 }
 
 // The jars after one tick of a jolt.
-pub fn Jars.shaken(self, jolt: Int) -> Jars {
+pub fn Jars.shaken(self, jolt: Size) -> Jars {
   claim result.loaded == @loaded and result.delivered == @delivered and result.broken >= @broken
   claim if jolt <= safe_jolt { result == self }
   claim if jolt >= safe_jolt + wear_per_jar and @aboard > 0 { result.broken > @broken }

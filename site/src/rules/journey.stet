@@ -4,7 +4,7 @@ import ./jars { safe_jolt }
 import ./levers { Levers, Pressure }
 import ./lines { Line, Station }
 import ./train { Train }
-import ./units { centimeter, meter, tick_ms, ticks_a_second }
+import ./units { Counter, centimeter, counted, meter, tick_ms, ticks_a_second }
 
 // A wagon is at a platform if its middle is this near to the platform's.
 pub const platform_reach = 3 * meter
@@ -22,8 +22,8 @@ pub type Journey {
   pub readonly train: Train,
   pub readonly stops: List<Stop>,
   pub readonly pressure: Pressure = Pressure {},
-  pub readonly ticks: Int = 0,
-  pub readonly snaps: Int = 0,
+  pub readonly ticks: Counter = 0,
+  pub readonly snaps: Counter = 0,
 }
   claim every stop in @stops { 1 <= stop.station.wagon < @train.cars.size }
 
@@ -39,10 +39,12 @@ pub fn Journey.is_over(self) -> Bool { @stops.all(stop => stop.is_served()) }
 
 pub fn Journey.next_stop(self) -> Stop? { @stops.first_where(stop => not stop.is_served()) }
 
-pub fn Journey.ms(self) -> Int { @ticks * tick_ms }
+pub fn Journey.ms(self) -> Size { @ticks * tick_ms }
 
 // How far the wagon that a station wants has to go. It's negative if the wagon has overshot.
 pub fn Journey.distance_to(self, station: Station) -> Int {
+  require 0 <= station.wagon < @train.cars.size
+
   station.x * meter - @train.cars[station.wagon].at
 }
 
@@ -53,7 +55,7 @@ pub fn Journey.tick(edit self, levers: Levers) {
   claim every i, car in @train.cars { car.jars.loaded == before[i].jars.loaded }
 
   // The clock stops with the last delivery.
-  claim if old @is_over() { identical(self, old self) } else { @ticks == old @ticks + 1 }
+  claim if old @is_over() { identical(self, old self) } else { @ticks == counted(old @ticks, 1) }
 
   // A jar breaks only on a wagon that has itself just taken a hard jolt.
   claim every i, car in @train.cars {
@@ -69,9 +71,10 @@ pub fn Journey.tick(edit self, levers: Levers) {
 
   @pressure = @pressure.after_tick(levers)
   next = @train.after_tick(@line.track, @pressure)
-  @snaps += @train.cars.count(car => car.is_chained and not next.cars[car.number].is_chained)
+  snapped = @train.cars.count(car => car.is_chained and not next.cars[car.number].is_chained)
+  @snaps = counted(@snaps, snapped)
   @train = next
-  @ticks += 1
+  @ticks = counted(@ticks, 1)
 
   for i in 0..@stops.size { work(edit @stops[i], edit @train) }
 }
@@ -86,6 +89,8 @@ spec fn is_wanted_here(car: Car, stops: [Stop]) -> Bool {
 
 // One tick of the porters' work. If the wagon slips away from them, they have to begin again.
 fn work(edit stop: Stop, edit train: Train) {
+  require 0 <= stop.station.wagon < train.cars.size
+
   if stop.is_served() { return }
 
   wagon = train.cars[stop.station.wagon]

@@ -1,5 +1,6 @@
 import ./helpers { hold, yard }
 import ./lines { Route, line_of }
+import ./units { counter_limit }
 
 fn delivered(journey: Journey) -> List<Int> { journey.train.cars.map(car => car.jars.delivered) }
 
@@ -55,4 +56,11 @@ test "every line has room for its train at each platform, which is level" {
     expect line.track.height(F64(station.x - 6)) == line.track.height(F64(station.x + 6))
     expect line.stations.count(other => other.wagon == station.wagon) == 1
   }
+}
+
+test "a journey whose clock has run out can still be finished" {
+  var journey = yard([Station { name: "A", x: 22, wagon: 2 }])
+  journey.ticks = counter_limit - 1
+  hold(edit journey, Levers {}, 200)
+  expect journey.is_over() and journey.ticks == counter_limit
 }

@@ -4,13 +4,13 @@
 pub const full = 1_000
 
 pub type Steam = Int where -full <= it <= full
-pub type Brake = Int where 0 <= it <= full
+pub type Level = Int where 0 <= it <= full
 
 // The levers that the driver is holding.
 pub data Levers { ahead: Bool = false, astern: Bool = false, brake: Bool = false }
 
 // Steam is negative in reverse.
-pub data Pressure { steam: Steam = 0, brake: Brake = 0 }
+pub data Pressure { steam: Steam = 0, brake: Level = 0 }
 
 // These are changes in one tick.
 const rise = 2
@@ -27,6 +27,6 @@ pub fn Pressure.after_tick(self, levers: Levers) -> Pressure {
   Pressure { steam: ahead - astern, brake: eased(@brake, levers.brake) }
 }
 
-fn eased(level: Int, is_held: Bool) -> Int {
+fn eased(level: Level, is_held: Bool) -> Level {
   if is_held { min(level + rise, full) } else { max(level - fall, 0) }
 }

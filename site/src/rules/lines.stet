@@ -1,9 +1,11 @@
 // The five lines of the railway.
 import ./car { Kind }
 import ./track { Track }
+import ./train { can_form }
+import ./units { WholeMeters }
 
 // `x` is the middle of the platform in meters, and `wagon` is the number of the one that it wants.
-pub data Station { name: Text, x: Int, wagon: Int }
+pub data Station { name: Text, x: WholeMeters, wagon: Int }
 
 pub data Line {
   name: Text,
@@ -14,7 +16,7 @@ pub data Line {
   // A journey earns a wreath for keeping within each of these.
   par_seconds: Int,
   par_broken: Int,
-} where stations.all(station => 1 <= station.wagon <= wagons.size)
+} where can_form(wagons, track.end()) and stations.all(station => 1 <= station.wagon <= wagons.size)
 
 pub type Route = appia | latina | flaminia | campana | augusta
 

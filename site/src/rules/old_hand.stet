@@ -1,5 +1,7 @@
 // A careful driver, who has only the player's levers. He drives behind the menu, and the tests use
 // him to show that each line's wreaths can be won. He thinks in meters and seconds.
+must not panic
+
 import ./car { Car, brake_force, steam_force }
 import ./journey { Journey }
 import ./levers { Levers, full }
@@ -37,6 +39,8 @@ pub fn levers_for(journey: Journey) -> Levers {
 }
 
 fn wanted_acceleration(cars: [Car], speed: F64, distance: F64) -> F64 {
+  require cars.size > 0
+
   stopping_speed = min((2.0 * slowing_rate * distance.abs()).sqrt(), distance.abs() / 2.0)
   change = (min(cruising_speed, stopping_speed) * distance.sign() - speed) * eagerness
 

@@ -3,13 +3,13 @@ import ./journey { Journey }
 import ./lines { Line }
 
 pub data Tally {
-  ms: Int,
-  loaded: Int,
-  delivered: Int,
-  broken: Int,
-  aboard: Int,
-  tumbles: Int,
-  snaps: Int,
+  ms: Size,
+  loaded: Size,
+  delivered: Size,
+  broken: Size,
+  aboard: Size,
+  tumbles: Size,
+  snaps: Size,
 }
 
 pub fn tally_of(journey: Journey) -> Tally {

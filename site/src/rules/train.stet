@@ -4,10 +4,10 @@ import ./coupling { Coupling, chain_length }
 import ./jars { Jars }
 import ./levers { Pressure }
 import ./track { Track }
-import ./units { tick_ms, ticks_a_second }
+import ./units { Place, tick_ms, ticks_a_second }
 
 // The cars are listed from the front. The buffer stops act as cars that stand at 0 and at `end`.
-pub type Train { pub readonly cars: List<Car>, pub readonly end: Int }
+pub type Train { pub readonly cars: List<Car>, pub readonly end: Place }
   claim @cars.size >= 1
   // Wagons never change order, in the list or on the rails.
   claim every i, car in @cars { car.number == i and (car.kind == :engine) == (i == 0) }
@@ -26,9 +26,13 @@ const first_spacing = car_length + chain_length / 2
 // The last wagon stands three wagons' lengths from the buffer stop.
 const room_behind = 3
 
-pub fn Train.new(wagons: [Kind], end: Int) -> Train {
-  require not wagons.has(:engine)
-  require end >= (wagons.size + room_behind + 1) * first_spacing
+// Whether these can be drawn up behind an engine, on a line that ends at `end`.
+pub fn can_form(wagons: [Kind], end: Place) -> Bool {
+  not wagons.has(:engine) and end >= (wagons.size + room_behind + 1) * first_spacing
+}
+
+pub fn Train.new(wagons: [Kind], end: Place) -> Train {
+  require can_form(wagons, end)
 
   var cars = List<Car>()
   for number in 0..=wagons.size {
@@ -123,7 +127,7 @@ spec fn Train.leads_to(self, i: Int, next: Car, track: Track, pressure: Pressure
 }
 
 // Car i one tick later, once whatever is ahead of it has moved to `ahead_at`.
-fn Train.moved(self, i: Int, track: Track, pressure: Pressure, ahead_at: Int) -> Car {
+fn Train.moved(self, i: Int, track: Track, pressure: Pressure, ahead_at: Place) -> Car {
   proved require 0 <= i < @cars.size
   proved require ahead_at >= (@cars.size - i + 1) * closest
   proved require ahead_at >= (if i == 0 { @end } else { @cars[i - 1].at - longest_step })
