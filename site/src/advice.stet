@@ -33,6 +33,8 @@ pub fn advice_for(journey: Journey) -> Advice {
 }
 
 fn approach(journey: Journey, station: Station) -> Advice {
+  require 0 <= station.wagon < journey.train.cars.size
+
   (wagon, distance) = (roman(station.wagon), journey.distance_to(station))
   if distance.abs() <= platform_reach {
     return Advice { goal: "Wagon {wagon} is at {station.name}", hint: "Stop here.", mood: :good }

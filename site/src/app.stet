@@ -1,5 +1,10 @@
 // The Aqueduct Express. The rules are in rules/, the canvas is drawn by scene/, and what lies over
 // it is in views/.
+
+// `must not panic` can't go here, since Stet's sheet of shortcuts in the pause doesn't meet it.
+// It's in the other views, and covers all that they import.
+must only panic explicitly
+
 import icons { Icon }
 import ./commands
 import ./controls

@@ -24,7 +24,7 @@ pub var journey = under_way(:appia)
 pub var is_paused = false
 pub var is_record = false
 
-// This counts the journeys that have been begun, so that the canvas can tell one from the next.
+// This changes with each journey that's begun, so that the canvas can tell one from the next.
 pub var outing = 0
 
 pub live is_at_the_levers = @phase is (:ready | :driving) and not @is_paused
@@ -36,7 +36,7 @@ var spare_ms = 0.0
 pub fn start(chosen: Route) {
   @route = chosen
   @journey = Journey(line_of(chosen))
-  @outing += 1
+  @outing = @outing +% 1
   @phase = :ready
   @is_paused = false
   controls.let_go_of_all()

@@ -1,4 +1,5 @@
 // What there is to see and hear between two moments of a journey.
+import ./rules/jars { JarCount }
 import ./rules/journey { Journey }
 import ./rules/levers { full }
 import ./rules/units { centimeter, in_meters }
@@ -9,15 +10,26 @@ pub type Happening =
   | bump(car: Int, speed: F64)
   | snap(car: Int)
   | rehook(car: Int)
-  | breakage(car: Int, jars: Int)
+  | breakage(car: Int, jars: JarCount)
   | tumble(car: Int)
   | delivery(car: Int, jars: Int)
   | chuff(strength: F64)
+
+pub fn Happening.car(self) -> Int {
+  match self {
+    :snatch(car, _) | :bump(car, _) | :breakage(car, _) | :delivery(car, _) => car
+    :snap(car) | :rehook(car) | :tumble(car) => car
+    :chuff(_) => 0
+  }
+}
 
 // The engine chuffs four times for each turn of its wheels.
 const chuff_spacing = 126 * centimeter
 
 pub fn between(before: Journey, after: Journey) -> List<Happening> {
+  require before.train.cars.size == after.train.cars.size
+  claim every happening in result { 0 <= happening.car() < after.train.cars.size }
+
   var found = List<Happening>()
   for i, car in after.train.cars {
     was = before.train.cars[i]
@@ -39,6 +51,8 @@ pub fn between(before: Journey, after: Journey) -> List<Happening> {
 }
 
 fn at_coupling(before: Journey, after: Journey, i: Int) -> Happening? {
+  require 0 <= i < before.train.cars.size and before.train.cars.size == after.train.cars.size
+
   (was, now) = (before.train.coupling(i), after.train.coupling(i))
   if was.is_chained != now.is_chained {
     return if now.is_chained { :rehook(i) } else { :snap(i) }

@@ -1,6 +1,4 @@
 // The best that a player has done on one line.
-must not panic
-
 import json { Json }
 import ./lines { Line }
 import ./tally { Tally }

@@ -1,7 +1,5 @@
 // A careful driver, who has only the player's levers. He drives behind the menu, and the tests use
 // him to show that each line's wreaths can be won. He thinks in meters and seconds.
-must not panic
-
 import ./car { Car, brake_force, steam_force }
 import ./journey { Journey }
 import ./levers { Levers, full }

@@ -3,7 +3,7 @@ import random
 import ../happenings { Happening }
 import ../rules/journey { Journey }
 import ../rules/levers { full }
-import ../rules/units { in_meters }
+import ../rules/units { Counter, counted, in_meters }
 import ./engine { chimney_top }
 import ./rolling_stock { point_on }
 
@@ -13,7 +13,7 @@ pub type Look = steam | shard | wine | spark
 pub data Mote { look: Look, x: F64, y: F64, dx: F64, dy: F64, life: F64, age: F64 = 0.0 }
 
 // Words that ride above a car. Each car has one at most, so jars that break together are added up.
-pub data Caption { words: Text, color: Literal, jars_lost: Int = 0, age: F64 = 0.0 }
+pub data Caption { words: Text, color: Literal, jars_lost: Counter = 0, age: F64 = 0.0 }
 
 pub const caption_life = 1.6
 
@@ -36,7 +36,12 @@ pub fn Effects.new(journey: Journey) -> Effects {
   Effects { sways: journey.train.cars.map(_ => Sway {}) }
 }
 
+// Whether these have a load to sway for each of that journey's cars.
+pub fn Effects.suit(self, journey: Journey) -> Bool { @sways.size == journey.train.cars.size }
+
 pub fn Effects.advance(edit self, before: Journey, journey: Journey, seconds: F64) {
+  require @suit(before) and @suit(journey)
+
   for i, car in journey.train.cars {
     @sways[i].advance(in_meters(car.speed - before.train.cars[i].speed), seconds)
   }
@@ -88,6 +93,8 @@ fn Effects.let_off_steam(edit self, journey: Journey, seconds: F64) {
 }
 
 pub fn Effects.show(edit self, journey: Journey, happening: Happening) {
+  require 0 <= happening.car() < journey.train.cars.size
+
   coupling = (2.3, -1.1)
   match happening {
     :snatch(car, speed) | :bump(car, speed) => {
@@ -101,7 +108,7 @@ pub fn Effects.show(edit self, journey: Journey, happening: Happening) {
     :breakage(car, jars) => {
       @burst(journey, car, (0.0, -3.0), :shard, 5)
       @burst(journey, car, (0.0, -3.0), :wine, 10)
-      jars_lost = jars + (@captions.get(car)?.jars_lost else 0)
+      jars_lost = counted(@captions.get(car)?.jars_lost else 0, jars)
       @captions[car] = Caption { words: "−{jars_lost}", color: "#a3123f", jars_lost }
     }
     :tumble(car) => {
@@ -113,6 +120,8 @@ pub fn Effects.show(edit self, journey: Journey, happening: Happening) {
 }
 
 fn Effects.burst(edit self, journey: Journey, car: Int, from: (F64, F64), look: Look, count: Int) {
+  require 0 <= car < journey.train.cars.size
+
   (x, y) = point_on(journey.line.track, journey.train.cars[car], from.0, from.1)
   for _ in 0..count {
     dx = in_meters(journey.train.cars[car].speed) * 0.8 + 8.0 * (@rng.float() - 0.5)

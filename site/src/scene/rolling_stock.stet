@@ -23,6 +23,8 @@ const iron = "#2b211c"
 
 // `leans` has the angle to which each car's load has swayed.
 pub fn draw(pen: Pen, theme: Theme, journey: Journey, leans: [F64]) {
+  require leans.size == journey.train.cars.size
+
   (train, track) = (journey.train, journey.line.track)
   for i in 1..train.cars.size {
     ahead = point_on(track, train.cars[i - 1], -body_end, -hook_height)

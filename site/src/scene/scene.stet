@@ -19,6 +19,8 @@ pub fn draw(
   theme: Theme,
   seconds: F64,
 ) {
+  require effects.suit(journey)
+
   backdrop.draw(pen, camera, theme, seconds)
 
   pen.save()
@@ -31,8 +33,9 @@ pub fn draw(
   rolling_stock.draw(pen, theme, journey, effects.sways.map(sway => sway.angle))
   stations.mark_wanted_wagon(pen, journey, seconds)
   for mote in effects.motes { draw_mote(pen, mote) }
-  for car, caption in effects.captions {
-    (x, y) = rolling_stock.point_on(journey.line.track, journey.train.cars[car], 0.0, -6.4)
+  for car in journey.train.cars {
+    caption = effects.captions.get(car.number) else continue
+    (x, y) = rolling_stock.point_on(journey.line.track, car, 0.0, -6.4)
     draw_caption(pen, caption, x, y)
   }
 

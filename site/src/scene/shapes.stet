@@ -40,7 +40,7 @@ pub fn stroke(pen: Pen, color: Str, width: F64, points: [Point]) {
 }
 
 // Draws with the origin moved to x and y, and then puts it back.
-pub fn placed(pen: Pen, x: F64, y: F64, draw: fn(), angle: F64 = 0.0, size: F64 = 1.0) {
+pub inline fn placed(pen: Pen, x: F64, y: F64, draw: fn(), angle: F64 = 0.0, size: F64 = 1.0) {
   pen.save()
   pen.translate(x, y)
   pen.rotate(angle)

@@ -20,10 +20,11 @@ pub fn draw(pen: Pen, camera: Camera, journey: Journey, seconds: F64) {
   for stop in journey.stops {
     x = F64(stop.station.x)
     if not (camera.left() - 12.0 < x < camera.right() + 12.0) { continue }
+    wagon = journey.train.cars[stop.station.wagon]
     placed(pen, x, rail_y(journey.line.track, x), () => {
       portico(pen, stop.station.name)
       platform(pen, stop)
-      porters(pen, stop, journey.train.cars[stop.station.wagon], seconds)
+      porters(pen, stop, wagon, seconds)
     })
   }
 }

@@ -1,4 +1,6 @@
 // The three levers, each of which shows the pressure behind it.
+must not panic
+
 import ../controls { Lever }
 import ../game
 import ../rules/levers { Pressure, full }

@@ -1,4 +1,6 @@
 // The first screen, which says what the game is and offers its lines.
+must not panic
+
 import ../game
 import ../numerals { clock, roman }
 import ../records

@@ -1,4 +1,6 @@
 // The next goal, and a hint on how to reach it.
+must not panic
+
 import ../advice { advice_for }
 import ../game
 

@@ -1,4 +1,6 @@
 // The figures that a driver keeps an eye on.
+must not panic
+
 import ../game
 import ../numerals { clock }
 import ../rules/units { in_meters }

@@ -1,4 +1,6 @@
 // The whole line in profile, with its stations and the train.
+must not panic
+
 import ../game
 import ../numerals { roman }
 import ../rules/track { Track }

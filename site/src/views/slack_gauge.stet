@@ -1,5 +1,7 @@
 // The train in outline, with its gaps drawn much wider than they are, so that the slack can be
 // watched as it runs from end to end.
+must not panic
+
 import ../game
 import ../numerals { roman }
 import ../rules/car { Car }
@@ -13,15 +15,14 @@ const slack_width = 26.0
 pub view SlackGauge() {
   live train = game.journey.train
   live width = F64(@train.cars.size) * (car_width + buffers_width + slack_width * 1.2)
-  live lefts = left_edges(@train, @width)
   live wanted = game.journey.next_stop()?.station.wagon
 
   <div class="gauge">
     <svg viewBox="0 0 {@width} 46" role="img" aria-label="The slack in each chain">
-      for i, car in @train.cars key i {
-        <g transform="translate({@lefts[i].round_to(1)} 0)">
-          if i > 0 { <Link coupling={@train.coupling(i)}/> }
-          <Outline car={car} is_wanted={@wanted == i}/>
+      for i, berth in berths(@train, @width) key i {
+        <g transform="translate({berth.left.round_to(1)} 0)">
+          if i > 0 { <Link coupling={berth.ahead}/> }
+          <Outline car={berth.car} is_wanted={@wanted == i}/>
         </g>
       }
     </svg>
@@ -37,15 +38,21 @@ fn gap_width(coupling: Coupling) -> F64 {
   buffers_width + slack_width * (F64(coupling.gap) / F64(chain_length)).clamp(0.0, 1.2)
 }
 
-// Where each car's outline begins, if the train is centered in this width.
-fn left_edges(train: Train, width: F64) -> List<F64> {
+// A car, the coupling ahead of it, and where its outline begins.
+data Berth { car: Car, ahead: Coupling, left: F64 }
+
+// The train's cars, if it's centered in this width.
+fn berths(train: Train, width: F64) -> List<Berth> {
   var offsets = List<F64>(), behind = 0.0
   for i in 0..train.cars.size {
     behind += car_width + (if i > 0 { gap_width(train.coupling(i)) } else { 0.0 })
     offsets.push(behind)
   }
 
-  offsets.map(offset => (width + behind) / 2.0 - offset)
+  front = (width + behind) / 2.0
+  List.filled_by(offsets.size, i => {
+    Berth { car: train.cars[i], ahead: train.coupling(i), left: front - offsets[i] }
+  })
 }
 
 view Link(coupling: Coupling) {

@@ -1,4 +1,6 @@
 // The canvas, and the loop that runs the game a frame at a time.
+must not panic
+
 import browser
 import ../game
 import ../happenings
@@ -30,21 +32,25 @@ fn animate(canvas: HTMLCanvasElement) {
 fn show_outing(canvas: HTMLCanvasElement, pen: Pen) {
   var last_frame = await Window.next_frame()
   outing = game.outing
-  var camera = aim(), effects = Effects(game.journey)
+  var shown = copy game.journey
+  var camera = aim(), effects = Effects(shown)
   loop {
     fit(canvas, pen, camera)
-    scene.draw(pen, game.journey, effects, camera, theme_of(game.route), last_frame / 1_000.0)
+    scene.draw(pen, shown, effects, camera, theme_of(game.route), last_frame / 1_000.0)
 
     now = await Window.next_frame()
     if game.outing != outing { return }
-    before = copy game.journey
     seconds = game.advance(min(now - last_frame, longest_frame_ms))
     last_frame = now
 
+    // A train of another length is another journey's, whatever `outing` says.
+    before = replace(edit shown, game.journey)
+    if not effects.suit(shown) { return }
+
     camera = camera.eased_toward(aim(), seconds)
-    effects.advance(before, game.journey, seconds)
-    for happening in happenings.between(before, game.journey) {
-      effects.show(game.journey, happening)
+    effects.advance(before, shown, seconds)
+    for happening in happenings.between(before, shown) {
+      effects.show(shown, happening)
       if game.phase != :choosing { sound.play(happening) }
     }
   }

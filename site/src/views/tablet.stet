@@ -1,4 +1,6 @@
 // The stone on which a finished journey is carved.
+must not panic
+
 import widgets/dialog
 import ../game
 import ../numerals { clock, roman }
