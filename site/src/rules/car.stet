@@ -29,7 +29,7 @@ pub const sprawl_ticks = 2 * ticks_a_second
 pub const engine_pull = 75_000
 const free_speed = 19 * meter
 pub const brake_force = 60_000
-const rolling_friction = 60
+pub const rolling_friction = 60
 
 // The acceleration that a car's couplings give it. They're proved to stay within this.
 pub type Tug = Int where -1_000_000_000_000 <= it <= 1_000_000_000_000
@@ -52,16 +52,23 @@ pub data Car {
 }
 
 pub fn Car.mass(self) -> Int {
+  claim result == if @is_unloaded { @kind.tare } else { @kind.tare + @kind.freight }
+
   @kind.tare + (if @is_unloaded { 0 } else { @kind.freight })
 }
 
 // Its speed after one tick, where `downhill` and `tug` are the accelerations that the slope and its
 // couplings give it.
 pub fn Car.next_speed(self, downhill: Downhill, tug: Tug, pressure: Pressure) -> Speed {
+  spec rolling = slowed(@speed + (downhill + tug) * tick_ms, rolling_friction * tick_ms)
+
   // Only the engine has steam or a brake.
-  claim if @kind != :engine {
-    result == slowed(@speed + (downhill + tug) * tick_ms, rolling_friction * tick_ms)
-  }
+  claim if @kind != :engine or pressure == Pressure {} { result == rolling }
+
+  // The brake only ever slows it, and steam only sends it the way that the lever says.
+  claim if pressure.steam == 0 { min(rolling, 0) <= result <= max(rolling, 0) }
+  claim if pressure.brake == 0 and pressure.steam > 0 { result >= rolling }
+  claim if pressure.brake == 0 and pressure.steam < 0 { result <= rolling }
 
   is_engine = @kind == :engine
   drive = if is_engine { steam_force(pressure.steam, @speed) * 1_000 / @mass() } else { 0 }
@@ -77,6 +84,7 @@ pub fn steam_force(steam: Steam, speed: Speed) -> Int {
 // Friction can stop a car, but never sends it the other way.
 pub fn slowed(speed: Int, loss: Size) -> Speed {
   claim min(speed, 0) <= result <= max(speed, 0)
+  claim result.abs() == min(max(speed.abs() - loss, 0), top_speed)
 
   if speed > 0 { (speed - loss).clamp(0, top_speed) } else { (speed + loss).clamp(-top_speed, 0) }
 }

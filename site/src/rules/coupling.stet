@@ -13,8 +13,8 @@ pub const buffer_travel = 30 * centimeter
 pub const chain_strength = 110_000
 
 // These are newtons for each meter of strain, and for each meter a second at which it grows.
-const stiffness = 300_000
-const damping = 14_000
+pub const stiffness = 300_000
+pub const damping = 14_000
 
 pub type Grip = touching | slack | taut | parted
 

@@ -2,6 +2,7 @@
 import ./car { Car, Kind, Speed, car_length, closest, top_speed }
 import ./coupling { Coupling, chain_length }
 import ./jars { Jars }
+import ./laws
 import ./levers { Pressure }
 import ./track { Track }
 import ./units { Place, tick_ms, ticks_a_second }
@@ -57,36 +58,6 @@ pub fn Train.coupling(self, i: Int) -> Coupling {
   }
 }
 
-// These two say what's ahead of car i. They go by where the cars are, and not by `coupling`, so
-// that the claims check that too.
-spec fn Train.touches(self, i: Int) -> Bool {
-  require 0 <= i <= @cars.size
-
-  ahead_at = if i == 0 { @end } else { @cars[i - 1].at }
-  ahead_at - (if i == @cars.size { 0 } else { @cars[i].at }) < car_length
-}
-
-spec fn Train.is_taut(self, i: Int) -> Bool {
-  0 < i < @cars.size
-    and @cars[i].is_chained
-    and @cars[i - 1].at - @cars[i].at > car_length + chain_length
-}
-
-// A car is thrown forward only by a taut chain ahead or a touch behind, and back only by the
-// opposite. With none of those it takes no jolt, and rolls as it would if it were alone.
-spec fn Train.obeys_couplings(self, i: Int, next: Car, track: Track, pressure: Pressure) -> Bool {
-  require 0 <= i < @cars.size
-
-  car = @cars[i]
-  speed_alone = car.next_speed(track.downhill(car.at), 0, pressure)
-  may_gain = @is_taut(i) or @touches(i + 1)
-  may_lose = @touches(i) or @is_taut(i + 1)
-  (may_gain or next.speed <= speed_alone)
-    and (may_lose or next.speed >= speed_alone)
-    and (may_gain or may_lose or next.jolt == 0)
-    and next.at == car.at + next.speed / ticks_a_second
-}
-
 // The train one tick later.
 pub fn Train.after_tick(self, track: Track, pressure: Pressure) -> Train {
   claim result.cars.size == @cars.size and result.end == @end
@@ -96,14 +67,19 @@ pub fn Train.after_tick(self, track: Track, pressure: Pressure) -> Train {
   claim every i, car in @cars { result.cars[i].kind == car.kind }
 
   // A chain pulls only when taut, and wagons push only when touching.
-  claim every i in 0..@cars.size { @obeys_couplings(i, result.cars[i], track, pressure) }
+  claim every i, next in result.cars { laws.obeys_couplings(self, i, next, track, pressure) }
+
+  // Nothing else moves a wagon, and that includes the brake.
+  claim every i, next in result.cars {
+    ahead_at = laws.place_ahead(result.cars, i, @end)
+    laws.moves_by_its_forces(self, i, next, ahead_at, track, pressure)
+  }
 
   var cars = List<Car>()
   for i in 0..@cars.size {
     invariant cars.size == i
-    invariant every j in 0..i { @leads_to(j, cars[j], track, pressure) }
     invariant every j in 0..i {
-      cars[j].at + closest <= (if j == 0 { @end } else { cars[j - 1].at })
+      @leads_to(j, cars[j], laws.place_ahead(cars, j, @end), track, pressure)
     }
 
     ahead_at = if i == 0 { @end } else { cars[i - 1].at }
@@ -113,8 +89,29 @@ pub fn Train.after_tick(self, track: Track, pressure: Pressure) -> Train {
   Train { cars, end: @end }
 }
 
+// Only the engine has a brake. However the levers stand, a tick moves every wagon alike, unless the
+// first one has crashed into the engine.
+pub proof fn wagons_dont_feel_the_levers(
+  train: Train,
+  track: Track,
+  one: Pressure,
+  other: Pressure,
+) {
+  (a, b) = (train.after_tick(track, one).cars, train.after_tick(track, other).cars)
+  claim if train.cars.size > 1 and a[0].at - a[1].at > closest and b[0].at - b[1].at > closest {
+    every i in 1..train.cars.size { a[i].at == b[i].at and a[i].speed == b[i].speed }
+  }
+}
+
 // What one tick may make of car i.
-spec fn Train.leads_to(self, i: Int, next: Car, track: Track, pressure: Pressure) -> Bool {
+spec fn Train.leads_to(
+  self,
+  i: Int,
+  next: Car,
+  ahead_at: Int,
+  track: Track,
+  pressure: Pressure,
+) -> Bool {
   require 0 <= i < @cars.size
 
   car = @cars[i]
@@ -123,7 +120,9 @@ spec fn Train.leads_to(self, i: Int, next: Car, track: Track, pressure: Pressure
     and next.jars == car.jars.shaken(next.jolt)
     and next.at >= (@cars.size - i) * closest
     and next.at >= car.at - longest_step
-    and @obeys_couplings(i, next, track, pressure)
+    and next.at + closest <= ahead_at
+    and laws.obeys_couplings(self, i, next, track, pressure)
+    and laws.moves_by_its_forces(self, i, next, ahead_at, track, pressure)
 }
 
 // Car i one tick later, once whatever is ahead of it has moved to `ahead_at`.
@@ -131,7 +130,7 @@ fn Train.moved(self, i: Int, track: Track, pressure: Pressure, ahead_at: Place) 
   proved require 0 <= i < @cars.size
   proved require ahead_at >= (@cars.size - i + 1) * closest
   proved require ahead_at >= (if i == 0 { @end } else { @cars[i - 1].at - longest_step })
-  claim @leads_to(i, result, track, pressure) and result.at + closest <= ahead_at
+  claim @leads_to(i, result, ahead_at, track, pressure)
 
   car = @cars[i]
   (ahead, behind) = (@coupling(i), @coupling(i + 1))

@@ -1,0 +1,110 @@
+// What one tick has to do to each car, for the claims of the train and the journey. None of this is
+// ever run. It goes by where the cars are, and not by `Train.coupling` or `Coupling.tension`, so
+// that the claims check those too. Don't merge it with them.
+//
+// Throughout, `train` is the train before the tick, and `next` is its car i afterward.
+import ./car { Car, Tug, car_length, closest, rolling_friction, slowed }
+import ./coupling { chain_length, damping, stiffness }
+import ./levers { Pressure }
+import ./track { Track }
+import ./train { Train }
+import ./units { meter, tick_ms, ticks_a_second }
+
+// Where the middle of whatever is ahead of car i is. For the engine, that's the far buffer stop.
+pub spec fn place_ahead(cars: [Car], i: Int, end: Int) -> Int {
+  require 0 <= i <= cars.size
+
+  if i == 0 { end } else { cars[i - 1].at }
+}
+
+// These four are about the coupling ahead of car i. The one past the last car is at a buffer stop.
+spec fn gap(train: Train, i: Int) -> Int {
+  require 0 <= i <= train.cars.size
+
+  at = if i == train.cars.size { 0 } else { train.cars[i].at }
+  place_ahead(train.cars, i, train.end) - at - car_length
+}
+
+spec fn touches(train: Train, i: Int) -> Bool {
+  require 0 <= i <= train.cars.size
+
+  gap(train, i) < 0
+}
+
+spec fn is_taut(train: Train, i: Int) -> Bool {
+  0 < i < train.cars.size and train.cars[i].is_chained and gap(train, i) > chain_length
+}
+
+// A taut chain and squeezed buffers are damped springs, but a chain can't push and buffers can't
+// pull. A push is negative.
+spec fn pull(train: Train, i: Int) -> Int {
+  require 0 <= i <= train.cars.size
+
+  speed_ahead = if i == 0 { 0 } else { train.cars[i - 1].speed }
+  drag = (speed_ahead - (if i == train.cars.size { 0 } else { train.cars[i].speed })) * damping
+  if is_taut(train, i) {
+    max(((gap(train, i) - chain_length) * stiffness + drag) / meter, 0)
+  } else if touches(train, i) {
+    min((gap(train, i) * stiffness + drag) / meter, 0)
+  } else {
+    0
+  }
+}
+
+// The acceleration that a car gets from its own two couplings.
+spec fn tug(train: Train, i: Int) -> Tug {
+  require 0 <= i < train.cars.size
+
+  (pull(train, i) - pull(train, i + 1)) * 1_000 / train.cars[i].mass()
+}
+
+// A car's next speed under this tug. A wagon's has nothing to do with the levers.
+spec fn speed_under(car: Car, tugged: Tug, track: Track, pressure: Pressure) -> Int {
+  downhill = track.downhill(car.at)
+  if car.kind == :engine { return car.next_speed(downhill, tugged, pressure) }
+  slowed(car.speed + (downhill + tugged) * tick_ms, rolling_friction * tick_ms)
+}
+
+// A car moves just as the slope, friction and its own two couplings send it, unless it crashes. It
+// then stops hard against what's ahead of it, which has moved to `ahead_at`, or against the wagons
+// that are packed between it and the buffer stop behind.
+pub spec fn moves_by_its_forces(
+  train: Train,
+  i: Int,
+  next: Car,
+  ahead_at: Int,
+  track: Track,
+  pressure: Pressure,
+) -> Bool {
+  require 0 <= i < train.cars.size
+
+  car = train.cars[i]
+  speed = speed_under(car, tug(train, i), track, pressure)
+  at = car.at + speed / ticks_a_second
+  (rearmost, foremost) = ((train.cars.size - i) * closest, ahead_at - closest)
+  if rearmost <= at <= foremost { return next.at == at and next.speed == speed }
+
+  next.at == (if at < rearmost { rearmost } else { foremost })
+    and next.speed == (next.at - car.at) * ticks_a_second
+}
+
+// A car is thrown forward only by a taut chain ahead or a touch behind, and back only by the
+// opposite. With none of those it takes no jolt, and rolls as it would if it were alone.
+pub spec fn obeys_couplings(
+  train: Train,
+  i: Int,
+  next: Car,
+  track: Track,
+  pressure: Pressure,
+) -> Bool {
+  require 0 <= i < train.cars.size
+
+  car = train.cars[i]
+  speed_alone = speed_under(car, 0, track, pressure)
+  may_gain = is_taut(train, i) or touches(train, i + 1)
+  may_lose = touches(train, i) or is_taut(train, i + 1)
+  (may_gain or next.speed <= speed_alone)
+    and (may_lose or next.speed >= speed_alone)
+    and (may_gain or may_lose or next.jolt == 0)
+    and next.at == car.at + next.speed / ticks_a_second
+}
