@@ -6,6 +6,9 @@ pub const safe_jolt = 16_000
 // What's over the safe jolt is added up at each tick, and a jar breaks each time it comes to this.
 const wear_per_jar = 100_000
 
+// So a jolt like this breaks one at once.
+pub const hard_jolt = safe_jolt + wear_per_jar
+
 pub type JarCount = Int where 0 <= it <= 255
 
 pub type Jars {
@@ -28,7 +31,12 @@ pub fn Jars.new(count: u8) -> Jars {
 pub fn Jars.shaken(self, jolt: Size) -> Jars {
   claim result.loaded == @loaded and result.delivered == @delivered and result.broken >= @broken
   claim if jolt <= safe_jolt { result == self }
-  claim if jolt >= safe_jolt + wear_per_jar and @aboard > 0 { result.broken > @broken }
+  claim if jolt >= hard_jolt and @aboard > 0 { result.broken > @broken }
+
+  // For as long as there are jars to break, all of the excess is accounted for, and no more.
+  spec excess = max(jolt - safe_jolt, 0)
+  spec worn = (result.broken - @broken) * wear_per_jar + result.wear - @wear
+  claim if result.aboard > 0 { worn == excess } else { worn <= excess }
 
   if jolt <= safe_jolt { return self }
   wear = @wear + jolt - safe_jolt

@@ -3,7 +3,7 @@
 // that the claims check those too. Don't merge it with them.
 //
 // Throughout, `train` is the train before the tick, and `next` is its car i afterward.
-import ./car { Car, Tug, car_length, closest, rolling_friction, slowed }
+import ./car { Car, Tug, car_length, closest, rolling_friction, slowed, top_speed }
 import ./coupling { chain_length, damping, stiffness }
 import ./levers { Pressure }
 import ./track { Track }
@@ -107,4 +107,38 @@ pub spec fn obeys_couplings(
     and (may_lose or next.speed >= speed_alone)
     and (may_gain or may_lose or next.jolt == 0)
     and next.at == car.at + next.speed / ticks_a_second
+}
+
+// A car's jolt is the tug of its own couplings, and in a crash the blow that stops it too.
+pub spec fn takes_its_own_jolt(
+  train: Train,
+  i: Int,
+  next: Car,
+  track: Track,
+  pressure: Pressure,
+) -> Bool {
+  require 0 <= i < train.cars.size
+
+  blow = next.speed - speed_under(train.cars[i], tug(train, i), track, pressure)
+  next.jolt == tug(train, i).abs() + blow.abs() / tick_ms
+}
+
+// Whatever the forces were, the jolt fits what was seen to happen, which is how far the car's speed
+// was thrown from what it would have been alone. No blow goes uncharged. Nor is a wagon charged for
+// more than it felt, give or take what friction hid, unless it has crashed or is at top speed.
+pub spec fn jolt_fits_what_happened(
+  train: Train,
+  i: Int,
+  next: Car,
+  ahead_at: Int,
+  track: Track,
+  pressure: Pressure,
+) -> Bool {
+  require 0 <= i < train.cars.size
+
+  speed_alone = speed_under(train.cars[i], 0, track, pressure)
+  thrown = (next.speed - speed_alone).abs() / tick_ms
+  is_clear = (train.cars.size - i) * closest < next.at < ahead_at - closest
+  is_free = is_clear and max(next.speed.abs(), speed_alone.abs()) < top_speed
+  thrown <= next.jolt and (i == 0 or not is_free or next.jolt <= thrown + 2 * rolling_friction)
 }

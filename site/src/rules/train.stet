@@ -65,6 +65,11 @@ pub fn Train.after_tick(self, track: Track, pressure: Pressure) -> Train {
   // Each wagon's breakage comes from its own jolt, and from nothing else.
   claim every i, car in @cars { result.cars[i].jars == car.jars.shaken(result.cars[i].jolt) }
   claim every i, car in @cars { result.cars[i].kind == car.kind }
+  claim every i, next in result.cars { laws.takes_its_own_jolt(self, i, next, track, pressure) }
+  claim every i, next in result.cars {
+    ahead_at = laws.place_ahead(result.cars, i, @end)
+    laws.jolt_fits_what_happened(self, i, next, ahead_at, track, pressure)
+  }
 
   // A chain pulls only when taut, and wagons push only when touching.
   claim every i, next in result.cars { laws.obeys_couplings(self, i, next, track, pressure) }
@@ -123,6 +128,8 @@ spec fn Train.leads_to(
     and next.at + closest <= ahead_at
     and laws.obeys_couplings(self, i, next, track, pressure)
     and laws.moves_by_its_forces(self, i, next, ahead_at, track, pressure)
+    and laws.takes_its_own_jolt(self, i, next, track, pressure)
+    and laws.jolt_fits_what_happened(self, i, next, ahead_at, track, pressure)
 }
 
 // Car i one tick later, once whatever is ahead of it has moved to `ahead_at`.
