@@ -4,7 +4,7 @@
 //
 // Throughout, `train` is the train before the tick, and `next` is its car i afterward.
 import ./car { Car, Tug, car_length, closest, rolling_friction, slowed, top_speed }
-import ./coupling { chain_length, damping, stiffness }
+import ./coupling { chain_length, chain_strength, damping, stiffness }
 import ./levers { Pressure }
 import ./track { Track }
 import ./train { Train }
@@ -25,19 +25,19 @@ spec fn gap(train: Train, i: Int) -> Int {
   place_ahead(train.cars, i, train.end) - at - car_length
 }
 
-spec fn touches(train: Train, i: Int) -> Bool {
+pub spec fn touches(train: Train, i: Int) -> Bool {
   require 0 <= i <= train.cars.size
 
   gap(train, i) < 0
 }
 
-spec fn is_taut(train: Train, i: Int) -> Bool {
+pub spec fn is_taut(train: Train, i: Int) -> Bool {
   0 < i < train.cars.size and train.cars[i].is_chained and gap(train, i) > chain_length
 }
 
 // A taut chain and squeezed buffers are damped springs, but a chain can't push and buffers can't
 // pull. A push is negative.
-spec fn pull(train: Train, i: Int) -> Int {
+pub spec fn pull(train: Train, i: Int) -> Int {
   require 0 <= i <= train.cars.size
 
   speed_ahead = if i == 0 { 0 } else { train.cars[i - 1].speed }
@@ -141,4 +141,21 @@ pub spec fn jolt_fits_what_happened(
   is_clear = (train.cars.size - i) * closest < next.at < ahead_at - closest
   is_free = is_clear and max(next.speed.abs(), speed_alone.abs()) < top_speed
   thrown <= next.jolt and (i == 0 or not is_free or next.jolt <= thrown + 2 * rolling_friction)
+}
+
+// A chain snaps just when it's pulled too hard, and a lost wagon is hooked on just when it touches.
+pub spec fn keeps_its_chain(train: Train, i: Int, next: Car) -> Bool {
+  require 0 <= i < train.cars.size
+
+  holds = pull(train, i) <= chain_strength
+  next.is_chained == if train.cars[i].is_chained { holds } else { touches(train, i) }
+}
+
+// However the forces are worked out, a slack chain never snaps, and none is hooked on across a gap.
+pub spec fn chain_changes_fairly(train: Train, i: Int, next: Car) -> Bool {
+  require 0 <= i < train.cars.size
+
+  was_chained = train.cars[i].is_chained
+  (not was_chained or next.is_chained or is_taut(train, i))
+    and (was_chained or not next.is_chained or touches(train, i))
 }

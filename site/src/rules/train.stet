@@ -15,6 +15,11 @@ pub type Train { pub readonly cars: List<Car>, pub readonly end: Place }
   claim every i in 1..@cars.size { @cars[i].at + closest <= @cars[i - 1].at }
   // Each wagon accounts for the jars that it set out with.
   claim every car in @cars { car.jars.loaded == car.kind.jars }
+  // The engine is never lost, and no chain spans a gap that a wagon would fit in.
+  claim @cars[0].is_chained
+  claim every i in 1..@cars.size {
+    not @cars[i].is_chained or @cars[i - 1].at - @cars[i].at < 2 * car_length
+  }
   // Nothing passes a buffer stop.
   claim @cars[0].at + closest <= @end
   claim every i, car in @cars { car.at >= (@cars.size - i) * closest }
@@ -34,6 +39,15 @@ pub fn can_form(wagons: [Kind], end: Place) -> Bool {
 
 pub fn Train.new(wagons: [Kind], end: Place) -> Train {
   require can_form(wagons, end)
+  claim result.cars.size == wagons.size + 1 and result.end == end
+  claim every i, kind in wagons { result.cars[i + 1].kind == kind }
+
+  // It stands with its loads whole, and every chain hooked on and slack.
+  claim every car in result.cars {
+    car == Car { number: car.number, kind: car.kind, at: car.at, jars: Jars(car.kind.jars) }
+  }
+
+  claim every i in 1..result.cars.size { result.coupling(i).grip() == :slack }
 
   var cars = List<Car>()
   for number in 0..=wagons.size {
@@ -48,6 +62,11 @@ pub fn Train.new(wagons: [Kind], end: Place) -> Train {
 // The coupling ahead of car i. The first and the last are against the buffer stops, with no chain.
 pub fn Train.coupling(self, i: Int) -> Coupling {
   require 0 <= i <= @cars.size
+
+  // The gauge and the canvas show a coupling's grip, so it has to be the one that moves the cars.
+  claim (result.grip() == :touching) == laws.touches(self, i)
+  claim (result.grip() == :taut) == laws.is_taut(self, i)
+  claim result.tension() == laws.pull(self, i)
 
   (ahead_at, ahead_speed) = if i == 0 { (@end, 0) } else { (@cars[i - 1].at, @cars[i - 1].speed) }
   (at, speed) = if i == @cars.size { (0, 0) } else { (@cars[i].at, @cars[i].speed) }
@@ -79,6 +98,10 @@ pub fn Train.after_tick(self, track: Track, pressure: Pressure) -> Train {
     ahead_at = laws.place_ahead(result.cars, i, @end)
     laws.moves_by_its_forces(self, i, next, ahead_at, track, pressure)
   }
+
+  // Chains snap and are hooked on only as they should.
+  claim every i, next in result.cars { laws.keeps_its_chain(self, i, next) }
+  claim every i, next in result.cars { laws.chain_changes_fairly(self, i, next) }
 
   var cars = List<Car>()
   for i in 0..@cars.size {
@@ -128,6 +151,8 @@ spec fn Train.leads_to(
     and next.at + closest <= ahead_at
     and laws.obeys_couplings(self, i, next, track, pressure)
     and laws.moves_by_its_forces(self, i, next, ahead_at, track, pressure)
+    and laws.keeps_its_chain(self, i, next)
+    and laws.chain_changes_fairly(self, i, next)
     and laws.takes_its_own_jolt(self, i, next, track, pressure)
     and laws.jolt_fits_what_happened(self, i, next, ahead_at, track, pressure)
 }
