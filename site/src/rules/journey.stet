@@ -1,6 +1,7 @@
 // One run of a line, from the first puff of steam to the last delivery.
 import ./car { Car }
-import ./jars { safe_jolt }
+import ./jars { hard_jolt, safe_jolt }
+import ./laws
 import ./levers { Levers, Pressure }
 import ./lines { Line, Station }
 import ./train { Train }
@@ -51,16 +52,36 @@ pub fn Journey.distance_to(self, station: Station) -> Int {
 pub fn Journey.tick(edit self, levers: Levers) {
   spec before = old @train.cars
   claim @train.cars.size == before.size and @stops.size == old @stops.size
+  claim identical(@line, old @line)
 
   claim every i, car in @train.cars { car.jars.loaded == before[i].jars.loaded }
 
   // The clock stops with the last delivery.
   claim if old @is_over() { identical(self, old self) } else { @ticks == counted(old @ticks, 1) }
 
+  // Until then the levers work the engine, and the train keeps the laws on this line's hills.
+  claim if not old @is_over() {
+    @pressure == (old @pressure).after_tick(levers)
+      and laws.are_kept(old @train, @train.cars, @line.track, @pressure)
+  }
+
   // A jar breaks only on a wagon that has itself just taken a hard jolt.
   claim every i, car in @train.cars {
     car.jars.broken == before[i].jars.broken or car.jolt > safe_jolt
   }
+
+  // A very hard one always breaks a jar, even in the tick in which the wagon is unloaded.
+  claim if not old @is_over() {
+    every i, car in @train.cars {
+      car.jolt < hard_jolt or before[i].jars.aboard == 0 or car.jars.broken > before[i].jars.broken
+    }
+  }
+
+  // Each chain that snaps is counted, and only once.
+  claim @snaps == counted(
+    old @snaps,
+    before.count(car => car.is_chained and not @train.cars[car.number].is_chained),
+  )
 
   // Jars leave a wagon whole only where it's wanted, and while it's standing at the platform.
   claim every i, car in @train.cars {

@@ -3,12 +3,41 @@
 // that the claims check those too. Don't merge it with them.
 //
 // Throughout, `train` is the train before the tick, and `next` is its car i afterward.
-import ./car { Car, Tug, car_length, closest, rolling_friction, slowed, top_speed }
+import ./car {
+  Car, Tug, car_length, closest, dignified_jolt, rolling_friction, slowed, sprawl_ticks, top_speed,
+}
 import ./coupling { chain_length, chain_strength, damping, stiffness }
 import ./levers { Pressure }
 import ./track { Track }
 import ./train { Train }
-import ./units { meter, tick_ms, ticks_a_second }
+import ./units { counted, meter, tick_ms, ticks_a_second }
+
+// All of the laws below, for every car.
+pub spec fn are_kept(train: Train, cars: [Car], track: Track, pressure: Pressure) -> Bool {
+  cars.size == train.cars.size and every i, next in cars {
+    are_kept_by(train, i, next, place_ahead(cars, i, train.end), track, pressure)
+  }
+}
+
+// The same for one car, once whatever is ahead of it has moved to `ahead_at`.
+pub spec fn are_kept_by(
+  train: Train,
+  i: Int,
+  next: Car,
+  ahead_at: Int,
+  track: Track,
+  pressure: Pressure,
+) -> Bool {
+  require 0 <= i < train.cars.size
+
+  moves_by_its_forces(train, i, next, ahead_at, track, pressure)
+    and obeys_couplings(train, i, next, track, pressure)
+    and takes_its_own_jolt(train, i, next, track, pressure)
+    and jolt_fits_what_happened(train, i, next, ahead_at, track, pressure)
+    and keeps_its_chain(train, i, next)
+    and chain_changes_fairly(train, i, next)
+    and suffers_by_its_jolt(train.cars[i], next)
+}
 
 // Where the middle of whatever is ahead of car i is. For the engine, that's the far buffer stop.
 pub spec fn place_ahead(cars: [Car], i: Int, end: Int) -> Int {
@@ -68,7 +97,7 @@ spec fn speed_under(car: Car, tugged: Tug, track: Track, pressure: Pressure) -> 
 // A car moves just as the slope, friction and its own two couplings send it, unless it crashes. It
 // then stops hard against what's ahead of it, which has moved to `ahead_at`, or against the wagons
 // that are packed between it and the buffer stop behind.
-pub spec fn moves_by_its_forces(
+spec fn moves_by_its_forces(
   train: Train,
   i: Int,
   next: Car,
@@ -90,13 +119,7 @@ pub spec fn moves_by_its_forces(
 
 // A car is thrown forward only by a taut chain ahead or a touch behind, and back only by the
 // opposite. With none of those it takes no jolt, and rolls as it would if it were alone.
-pub spec fn obeys_couplings(
-  train: Train,
-  i: Int,
-  next: Car,
-  track: Track,
-  pressure: Pressure,
-) -> Bool {
+spec fn obeys_couplings(train: Train, i: Int, next: Car, track: Track, pressure: Pressure) -> Bool {
   require 0 <= i < train.cars.size
 
   car = train.cars[i]
@@ -110,7 +133,7 @@ pub spec fn obeys_couplings(
 }
 
 // A car's jolt is the tug of its own couplings, and in a crash the blow that stops it too.
-pub spec fn takes_its_own_jolt(
+spec fn takes_its_own_jolt(
   train: Train,
   i: Int,
   next: Car,
@@ -126,7 +149,7 @@ pub spec fn takes_its_own_jolt(
 // Whatever the forces were, the jolt fits what was seen to happen, which is how far the car's speed
 // was thrown from what it would have been alone. No blow goes uncharged. Nor is a wagon charged for
 // more than it felt, give or take what friction hid, unless it has crashed or is at top speed.
-pub spec fn jolt_fits_what_happened(
+spec fn jolt_fits_what_happened(
   train: Train,
   i: Int,
   next: Car,
@@ -144,7 +167,7 @@ pub spec fn jolt_fits_what_happened(
 }
 
 // A chain snaps just when it's pulled too hard, and a lost wagon is hooked on just when it touches.
-pub spec fn keeps_its_chain(train: Train, i: Int, next: Car) -> Bool {
+spec fn keeps_its_chain(train: Train, i: Int, next: Car) -> Bool {
   require 0 <= i < train.cars.size
 
   holds = pull(train, i) <= chain_strength
@@ -152,10 +175,19 @@ pub spec fn keeps_its_chain(train: Train, i: Int, next: Car) -> Bool {
 }
 
 // However the forces are worked out, a slack chain never snaps, and none is hooked on across a gap.
-pub spec fn chain_changes_fairly(train: Train, i: Int, next: Car) -> Bool {
+spec fn chain_changes_fairly(train: Train, i: Int, next: Car) -> Bool {
   require 0 <= i < train.cars.size
 
   was_chained = train.cars[i].is_chained
   (not was_chained or next.is_chained or is_taut(train, i))
     and (was_chained or not next.is_chained or touches(train, i))
+}
+
+// A wagon's jars break, and its senators fall, by its own jolt and by nothing else.
+spec fn suffers_by_its_jolt(car: Car, next: Car) -> Bool {
+  is_seated = car.kind == :senators and not car.is_unloaded and car.ticks_sprawled == 0
+  falls = is_seated and next.jolt > dignified_jolt
+  next.jars.broken == car.jars.shaken(next.jolt).broken
+    and next.tumbles == counted(car.tumbles, if falls { 1 } else { 0 })
+    and next.ticks_sprawled == if falls { sprawl_ticks } else { max(car.ticks_sprawled - 1, 0) }
 }

@@ -80,28 +80,13 @@ pub fn Train.coupling(self, i: Int) -> Coupling {
 // The train one tick later.
 pub fn Train.after_tick(self, track: Track, pressure: Pressure) -> Train {
   claim result.cars.size == @cars.size and result.end == @end
+  claim laws.are_kept(self, result.cars, track, pressure)
 
-  // Each wagon's breakage comes from its own jolt, and from nothing else.
+  // Each wagon's breakage comes from its own jolt, and nothing else happens to its load.
   claim every i, car in @cars { result.cars[i].jars == car.jars.shaken(result.cars[i].jolt) }
-  claim every i, car in @cars { result.cars[i].kind == car.kind }
-  claim every i, next in result.cars { laws.takes_its_own_jolt(self, i, next, track, pressure) }
-  claim every i, next in result.cars {
-    ahead_at = laws.place_ahead(result.cars, i, @end)
-    laws.jolt_fits_what_happened(self, i, next, ahead_at, track, pressure)
+  claim every i, car in @cars {
+    result.cars[i].kind == car.kind and result.cars[i].is_unloaded == car.is_unloaded
   }
-
-  // A chain pulls only when taut, and wagons push only when touching.
-  claim every i, next in result.cars { laws.obeys_couplings(self, i, next, track, pressure) }
-
-  // Nothing else moves a wagon, and that includes the brake.
-  claim every i, next in result.cars {
-    ahead_at = laws.place_ahead(result.cars, i, @end)
-    laws.moves_by_its_forces(self, i, next, ahead_at, track, pressure)
-  }
-
-  // Chains snap and are hooked on only as they should.
-  claim every i, next in result.cars { laws.keeps_its_chain(self, i, next) }
-  claim every i, next in result.cars { laws.chain_changes_fairly(self, i, next) }
 
   var cars = List<Car>()
   for i in 0..@cars.size {
@@ -145,16 +130,12 @@ spec fn Train.leads_to(
   car = @cars[i]
   next.number == i
     and next.kind == car.kind
+    and next.is_unloaded == car.is_unloaded
     and next.jars == car.jars.shaken(next.jolt)
     and next.at >= (@cars.size - i) * closest
     and next.at >= car.at - longest_step
     and next.at + closest <= ahead_at
-    and laws.obeys_couplings(self, i, next, track, pressure)
-    and laws.moves_by_its_forces(self, i, next, ahead_at, track, pressure)
-    and laws.keeps_its_chain(self, i, next)
-    and laws.chain_changes_fairly(self, i, next)
-    and laws.takes_its_own_jolt(self, i, next, track, pressure)
-    and laws.jolt_fits_what_happened(self, i, next, ahead_at, track, pressure)
+    and laws.are_kept_by(self, i, next, ahead_at, track, pressure)
 }
 
 // Car i one tick later, once whatever is ahead of it has moved to `ahead_at`.
@@ -181,7 +162,7 @@ fn Train.moved(self, i: Int, track: Track, pressure: Pressure, ahead_at: Place) 
 // Sets down all that one wagon carries.
 pub fn Train.unload(edit self, number: Int) {
   require 0 <= number < @cars.size
-  claim @cars.size == old @cars.size
+  claim @cars.size == old @cars.size and @end == old @end
   claim @cars[number]
     == Car { ..old @cars[number], jars: (old @cars[number]).jars.unloaded(), is_unloaded: true }
   claim every i, car in old @cars { i == number or @cars[i] == car }
