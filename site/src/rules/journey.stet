@@ -27,8 +27,22 @@ pub type Journey {
   pub readonly snaps: Counter = 0,
 }
   claim every stop in @stops { 1 <= stop.station.wagon < @train.cars.size }
+  // It has its line's stations, wagons and buffer stops.
+  claim @stops.size == @line.stations.size and @train.cars.size == @line.wagons.size + 1
+  claim every i, stop in @stops { stop.station == @line.stations[i] }
+  claim every i, kind in @line.wagons { @train.cars[i + 1].kind == kind }
+  claim @train.end == @line.track.end()
+  // A station is served just when its wagon has been unloaded, and no other wagon ever is.
+  claim every i, car in @train.cars {
+    car.is_unloaded == any stop in @stops { stop.station.wagon == i and stop.is_served() }
+  }
 
 pub fn Journey.new(line: Line) -> Journey {
+  claim identical(result.line.value, line)
+  claim identical(result.train, Train(line.wagons, line.track.end()))
+  claim result.ticks == 0 and result.snaps == 0 and result.pressure == Pressure {}
+  claim every stop in result.stops { stop.ticks_worked == 0 }
+
   Journey {
     line: Frozen.of(line),
     train: Train(line.wagons, line.track.end()),
@@ -36,7 +50,11 @@ pub fn Journey.new(line: Line) -> Journey {
   }
 }
 
-pub fn Journey.is_over(self) -> Bool { @stops.all(stop => stop.is_served()) }
+pub fn Journey.is_over(self) -> Bool {
+  claim result == every stop in @stops { stop.ticks_worked >= unloading_ticks }
+
+  @stops.all(stop => stop.is_served())
+}
 
 pub fn Journey.next_stop(self) -> Stop? { @stops.first_where(stop => not stop.is_served()) }
 
@@ -50,6 +68,8 @@ pub fn Journey.distance_to(self, station: Station) -> Int {
 }
 
 pub fn Journey.tick(edit self, levers: Levers) {
+  claim terminates
+
   spec before = old @train.cars
   claim @train.cars.size == before.size and @stops.size == old @stops.size
   claim identical(@line, old @line)
@@ -88,6 +108,17 @@ pub fn Journey.tick(edit self, levers: Levers) {
     car.jars.delivered == before[i].jars.delivered or is_wanted_here(car, old @stops)
   }
 
+  // The porters count the ticks for which their wagon has stood there without a break.
+  claim every i, stop in old @stops {
+    worked = if stands_at(@train.cars[stop.station.wagon], stop.station) {
+      stop.ticks_worked + 1
+    } else {
+      0
+    }
+
+    @stops[i].ticks_worked == if stop.is_served() { stop.ticks_worked } else { worked }
+  }
+
   if @is_over() { return }
 
   @pressure = @pressure.after_tick(levers)
@@ -102,10 +133,12 @@ pub fn Journey.tick(edit self, levers: Levers) {
 
 spec fn is_wanted_here(car: Car, stops: [Stop]) -> Bool {
   any stop in stops {
-    stop.station.wagon == car.number
-      and (car.at - stop.station.x * meter).abs() <= platform_reach
-      and car.speed.abs() <= walking_pace
+    stop.station.wagon == car.number and stands_at(car, stop.station)
   }
+}
+
+spec fn stands_at(car: Car, station: Station) -> Bool {
+  (car.at - station.x * meter).abs() <= platform_reach and car.speed.abs() <= walking_pace
 }
 
 // One tick of the porters' work. If the wagon slips away from them, they have to begin again.

@@ -43,4 +43,8 @@ pub fn Track.downhill(self, at: Int) -> Downhill {
   (-@slope(in_meters(at)) * F64(gravity)).round().to_int_clamped(-gravity, gravity)
 }
 
-pub fn Track.end(self) -> Place { @length() * meter }
+pub fn Track.end(self) -> Place {
+  claim result == @knots[@knots.size - 1].x * meter
+
+  @length() * meter
+}

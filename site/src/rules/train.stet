@@ -15,6 +15,10 @@ pub type Train { pub readonly cars: List<Car>, pub readonly end: Place }
   claim every i in 1..@cars.size { @cars[i].at + closest <= @cars[i - 1].at }
   // Each wagon accounts for the jars that it set out with.
   claim every car in @cars { car.jars.loaded == car.kind.jars }
+  // Its jars are set down all at once.
+  claim every car in @cars {
+    if car.is_unloaded { car.jars.aboard == 0 } else { car.jars.delivered == 0 }
+  }
   // The engine is never lost, and no chain spans a gap that a wagon would fit in.
   claim @cars[0].is_chained
   claim every i in 1..@cars.size {
@@ -34,7 +38,9 @@ const room_behind = 3
 
 // Whether these can be drawn up behind an engine, on a line that ends at `end`.
 pub fn can_form(wagons: [Kind], end: Place) -> Bool {
-  not wagons.has(:engine) and end >= (wagons.size + room_behind + 1) * first_spacing
+  claim never panics
+
+  not wagons.has(:engine) and wagons.size + room_behind + 1 <= end / first_spacing
 }
 
 pub fn Train.new(wagons: [Kind], end: Place) -> Train {
