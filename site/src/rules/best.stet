@@ -9,6 +9,9 @@ pub data Best { wreaths: Count, broken: Count, seconds: Count } where wreaths <=
 pub Best is Json
 
 pub fn Best.of(tally: Tally, line: Line) -> Best {
+  claim result.wreaths == tally.wreaths(line).size and result.broken == tally.broken
+  claim result.seconds * 1_000 <= tally.ms < (result.seconds + 1) * 1_000
+
   Best { wreaths: tally.wreaths(line).size, broken: tally.broken, seconds: tally.seconds() }
 }
 
@@ -22,6 +25,13 @@ pub fn better_of(kept: Best?, latest: Best) -> Best {
   claim result.wreaths >= latest.wreaths
   claim if kept is some(earlier) { result.wreaths >= earlier.wreaths }
   claim result == latest or result == kept
+
+  // Of two with as many wreaths, it has the less breakage, and failing that the less time.
+  claim if kept is some(earlier) and earlier.wreaths == latest.wreaths {
+    result.broken == min(earlier.broken, latest.broken)
+      and (earlier.broken != latest.broken
+        or result.seconds == min(earlier.seconds, latest.seconds))
+  }
 
   if kept is some(earlier) and not latest.beats(earlier) { earlier } else { latest }
 }

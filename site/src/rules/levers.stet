@@ -22,6 +22,17 @@ pub fn Pressure.after_tick(self, levers: Levers) -> Pressure {
   claim if not levers.astern { result.steam >= min(@steam, 0) }
   claim if levers.brake { result.brake >= @brake } else { result.brake <= @brake }
 
+  // It does build while the lever is held, and falls away once it's let go.
+  claim if levers.brake {
+    result.brake > @brake or result.brake == full
+  } else {
+    result.brake < @brake or result.brake == 0
+  }
+
+  claim if levers.ahead and not levers.astern { result.steam > @steam or result.steam == full }
+  claim if levers.astern and not levers.ahead { result.steam < @steam or result.steam == -full }
+  claim if levers.ahead == levers.astern { result.steam.abs() < @steam.abs() or result.steam == 0 }
+
   ahead = eased(max(@steam, 0), levers.ahead and not levers.astern and @steam >= 0)
   astern = eased(max(-@steam, 0), levers.astern and not levers.ahead and @steam <= 0)
   Pressure { steam: ahead - astern, brake: eased(@brake, levers.brake) }

@@ -1,6 +1,7 @@
 // The figures that are carved on the tablet, and the wreaths that they earn.
 import ./journey { Journey }
 import ./lines { Line }
+import ./units { ticks_a_second }
 
 pub data Tally {
   ms: Size,
@@ -18,6 +19,10 @@ pub fn tally_of(journey: Journey) -> Tally {
   claim result.loaded == journey.train.cars.sum(car => Int(car.kind.jars))
   claim result.broken == journey.train.cars.sum(car => car.jars.broken)
   claim result.delivered == journey.train.cars.sum(car => car.jars.delivered)
+
+  // The time and the upsets are the journey's own.
+  claim result.ms == journey.ticks * 1_000 / ticks_a_second and result.snaps == journey.snaps
+  claim result.tumbles == journey.train.cars.sum(car => car.tumbles)
 
   var loaded = 0, delivered = 0, broken = 0, aboard = 0
   for car in journey.train.cars {
@@ -49,5 +54,12 @@ pub fn Tally.earns(self, wreath: Wreath, line: Line) -> Bool {
 }
 
 pub fn Tally.wreaths(self, line: Line) -> List<Wreath> {
+  spec is_quick = @ms < (line.par_seconds + 1) * 1_000
+  spec is_careful = @broken <= line.par_broken
+  spec is_dignified = @tumbles + @snaps == 0
+  claim result.has(:speed) == is_quick and result.has(:care) == is_careful
+  claim result.has(:dignity) == is_dignified
+  claim result.size == [is_quick, is_careful, is_dignified].count(is_won => is_won)
+
   Wreath.all.filter(wreath => @earns(wreath, line))
 }
