@@ -30,6 +30,11 @@ pub var outing = 0
 pub live is_at_the_levers = @phase is (:ready | :driving) and not @is_paused
 pub live figures = tally_of(@journey)
 
+// A record is entered for the line that was driven, and only for a journey that was finished.
+tested claim @journey.line.name == line_of(@route).name
+tested claim if @phase is (:arrived | :carved) { @journey.is_over() }
+tested claim if @phase == :ready { @journey.ticks == 0 }
+
 // Time that has passed, but doesn't yet make a whole tick.
 var spare_ms = 0.0
 

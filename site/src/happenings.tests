@@ -38,3 +38,16 @@ test "every broken jar and every tumble is shown at its own wagon" {
   expect broken == journey.train.cars.map(car => car.jars.broken) and broken.sum() > 0
   expect tumbles == journey.train.cars.map(car => car.tumbles) and tumbles[5] > 0
 }
+
+test "a snap is shown once at its own chain, and so is hooking it on again" {
+  var journey = Journey(line_of(:augusta)), seen = List<Happening>()
+  for turn, seconds in [4, 4, 4, 4, 20] {
+    seen += watch(
+      edit journey,
+      Levers { astern: turn % 2 == 0, ahead: turn % 2 == 1 },
+      seconds * 50,
+    )
+  }
+
+  expect seen.filter(happening => happening is (:snap(_) | :rehook(_))) == [:snap(4), :rehook(4)]
+}

@@ -1,5 +1,5 @@
 import test_tabs { wait }
-import ../helpers { color_in_scene, color_seen, hold_key, open_game }
+import ../helpers { color_in_scene, color_seen, hold_key, open_game, pressures, text_of }
 import ../rules/journey { Journey }
 import ../rules/levers { Levers }
 import ../rules/lines { line_of }
@@ -34,4 +34,22 @@ test "chains glow orange under steam, and buffers glow blue under the brake" {
     glow = color_seen(tab, camera, twin.line.track, between, -1.7)
     expect if levers.ahead { glow.r > glow.b + 100 } else { glow.b > glow.r + 80 }
   }
+}
+
+test "the game keeps time when a frame isn't a whole number of ticks" {
+  tab = open_game()
+  tab.set_frame_rate(30)
+  wait(1s)
+
+  // A frame is six ticks and two thirds, so dropping the part would give 72%.
+  hold_key(tab, "down", 2s)
+  expect pressures(tab) == "0% | 80% | 0%"
+}
+
+test "a stalled frame counts as a quarter of a second" {
+  tab = open_game()
+  tab.set_frame_rate(1)
+  wait(2s)
+  hold_key(tab, "down", 40s)
+  expect text_of(tab, "#time dd") == "0:10 / 1:15"
 }

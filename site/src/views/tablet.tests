@@ -62,3 +62,24 @@ test "a careful journey wins every wreath, and a worse one doesn't replace its r
   expect text_of(tab, ".best small")
     == "1:13, 0 broken | Not yet driven | Not yet driven | Not yet driven | Not yet driven"
 }
+
+test "a better journey replaces the record, and keeps one that another tab set meanwhile" {
+  set_time_limit(5m)
+  tab = open_game()
+  slower = `"appia":{"wreaths":1,"broken":16,"seconds":43}`
+  tab.store(:local, "records", `{"lines":{` + slower + `}}`)
+  _ = drive_to_the_end(tab, :appia, journey => {
+    if journey.ms() == 20_000 {
+      latina = `"latina":{"wreaths":3,"broken":1,"seconds":99}`
+      tab.store(:local, "records", `{"lines":{` + slower + "," + latina + `}}`)
+    }
+
+    hurriedly(journey)
+  })
+
+  wait(2s)
+  expect text_of(tab, "#record") == "Your best on this line."
+  tab.click("All lines")
+  expect text_of(tab, ".best small")
+    == "0:42, 16 broken | 1:39, 1 broken | Not yet driven | Not yet driven | Not yet driven"
+}
