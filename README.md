@@ -36,36 +36,62 @@ The brief left these open:
 - The clock starts at the first lever, counts whole seconds, and pauses if you leave the window.
 - A line's best journey is kept in the browser. It's the one with the most wreaths, then the least
   breakage, then the least time.
+- In a crash, when the buffers run out of travel, the blow stops one car short, and is charged to
+  that one. The other feels only the buffers.
+- The clock and the counts of upsets stop at a trillion, which for the clock's ticks is 158 years.
 - Hills are drawn twice as steep as they are.
 
 ## The rules that it keeps
 
-These are proved for every train and every use of the levers, in site/src/rules. The proofs cover
-calls that return, and don't rule out a panic.
+These are proved for every train and every use of the levers, on any line of up to 100 km. They're
+claims on `Journey.tick`, which is the only way that the page moves a journey on, or on the types
+that it keeps. site/src/rules/laws.stet says what a tick has to do to each car.
 
 - **A chain pulls only when taut, and wagons push only when touching.** A wagon is thrown forward
   only by a taut chain ahead or a touch behind, and back only by the opposite. With none of those,
   it rolls as it would alone. The two buffer stops push as a wagon does.
-- **Breakage is charged to the wagon that took the jolt.** A wagon's jars break by its own jolt and
-  nothing else, only if that's over the safe limit, and always if it's far over. A wagon that
-  touches nothing and has no taut chain takes no jolt.
+- **Only the engine has a brake.** A wagon moves exactly as the slope, friction and its own two
+  couplings send it, or else stops hard in a crash. The levers make no difference to that in the
+  same tick, unless the first wagon has crashed into the engine.
+- **Breakage is charged to the wagon that took the jolt.** A wagon's jolt is exactly the tug of its
+  own couplings, plus the blow that stops it in a crash. That's never less than the change in its
+  speed shows. Apart from what friction hides, it's only more in a crash or at top speed. Its jars
+  break by that jolt and nothing else, only if it's over the safe limit, and always if it's far
+  over. Its senators topple by that jolt too.
 - **Wagons never change order,** even in a crash or after a chain has snapped, and none passes a
   buffer stop.
 - **Jars delivered, broken and aboard always equal jars loaded,** on each wagon and in the totals
   that the tablet is given. The number loaded never changes.
-- Only the engine feels the steam or the brake directly.
-- Jars are delivered only from a wagon that a station wants, while it's at that platform and no
-  faster than a slow walk.
-- Of two journeys, the one that's chosen as the best never has fewer wreaths.
+- A chain snaps just when it's taut and pulled past its strength, and each snap is counted once. A
+  lost wagon is hooked on just when it touches the car ahead.
+- A wagon is unloaded just when it has stood for a second without a break at the platform that
+  wants it, no faster than a slow walk. The journey is over when every station has been served.
+- Pressure builds only while its lever is held, and falls away once it's let go.
+- Each wreath is awarded just when its terms are met. Of two journeys, the best is the one with more
+  wreaths, then less breakage, then less time.
+- **The rules, the frame loop, the drawing and the sounds can't panic,** and a tick always ends.
+  Nor can the menu, the tablet or the cab's instruments and levers panic.
+
+The proofs stop here:
+- They take the slope from `Track.downhill`, and share the code's constants, such as the masses and
+  a chain's strength. Of the engine's steam and brake, they say which way each acts, and not how
+  hard.
+- In the pause, the page's frame and the keys' handlers, the page's own indexes and sums are proved
+  safe, but Stet's widgets may still panic. No proof covers the browser, or running out of memory.
+- No proof says what the page shows, or which levers and how many ticks it gives the rules.
 
 These are only tested:
-- How large the forces and jolts are, when a train's chain snaps, and when a senator topples.
-- That a wagon which stands at its platform does get unloaded, and how the wreaths are awarded.
+- The slopes, and how large the forces are. Each tick of careful, wild and random driving is checked
+  against a model that has its own figures. The jolts that break a jar and topple a senator are
+  checked by examples.
 - That all three wreaths can be won on every line. The computer's driver, who also runs the train
   behind the menu, wins them with the player's levers.
-- The page: its keys, pointer and touch, the pause, the saved records, and what it shows. Tests drive
-  whole journeys by the keys, and read back the figures, the gauge, the map, the tablet and some of
-  the canvas's pixels.
+- The page: its keys, pointer and touch, its timekeeping, the pause, the saved records, and what it
+  shows. Tests drive whole journeys by the keys, and read back the figures, the gauge, the map, the
+  tablet and some of the canvas's pixels.
+
+That each line has room for its train, and its knots in order, is checked as the page is built. No
+rule is left to a check at run time.
 
 The scenery was checked by eye. The sounds play in tests without an error, but nobody has heard them.
 
