@@ -43,9 +43,9 @@ The brief left these open:
 
 ## The rules that it keeps
 
-These are proved for every train and every use of the levers, on any line of up to 100 km. They're
-claims on `Journey.tick`, which is the only way that the page moves a journey on, or on the types
-that it keeps. site/src/rules/laws.stet says what a tick has to do to each car.
+These are proved for every train and every use of the levers, on any line of up to 100 km. Those
+about the train reach as far as `Journey.tick`, which is the only way that the page moves a journey
+on. site/src/rules/laws.stet says what a tick has to do to each car.
 
 - **A chain pulls only when taut, and wagons push only when touching.** A wagon is thrown forward
   only by a taut chain ahead or a touch behind, and back only by the opposite. With none of those,
@@ -54,10 +54,10 @@ that it keeps. site/src/rules/laws.stet says what a tick has to do to each car.
   couplings send it, or else stops hard in a crash. The levers make no difference to that in the
   same tick, unless the first wagon has crashed into the engine.
 - **Breakage is charged to the wagon that took the jolt.** A wagon's jolt is exactly the tug of its
-  own couplings, plus the blow that stops it in a crash. That's never less than the change in its
-  speed shows. Apart from what friction hides, it's only more in a crash or at top speed. Its jars
-  break by that jolt and nothing else, only if it's over the safe limit, and always if it's far
-  over. Its senators topple by that jolt too.
+  own couplings, plus the blow that stops it in a crash. That's never less than its speed shows,
+  when set against rolling alone. Apart from what friction hides, it's only more in a crash or at
+  top speed. Its jars break by that jolt and nothing else, only if it's over the safe limit, and
+  always if it's far over. Its senators topple by that jolt too.
 - **Wagons never change order,** even in a crash or after a chain has snapped, and none passes a
   buffer stop.
 - **Jars delivered, broken and aboard always equal jars loaded,** on each wagon and in the totals
@@ -76,8 +76,8 @@ The proofs stop here:
 - They take the slope from `Track.downhill`, and share the code's constants, such as the masses and
   a chain's strength. Of the engine's steam and brake, they say which way each acts, and not how
   hard.
-- In the pause, the page's frame and the keys' handlers, the page's own indexes and sums are proved
-  safe, but Stet's widgets may still panic. No proof covers the browser, or running out of memory.
+- In app.stet, the pause and the shortcut keys, the page's own indexes and sums are proved safe, but
+  Stet's widgets may still panic. No proof covers the browser, or running out of memory.
 - No proof says what the page shows, or which levers and how many ticks it gives the rules.
 
 These are only tested:
