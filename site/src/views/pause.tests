@@ -17,6 +17,17 @@ test "a pause stops the clock and the train, and lets go of the levers" {
   expect text_of(tab, "#time dd") == "0:04 / 1:15" and pressures(tab) == "0% | 0% | 0%"
 }
 
+test "the pause stays up while Esc is held" {
+  tab = open_game()
+  hold_key(tab, "right", 500ms)
+  tab.key_down("escape")
+  wait(500ms)
+  tab.key_repeat("escape")
+  tab.key_up("escape")
+  wait(2s)
+  expect tab.is_visible("Carry on") and text_of(tab, "#time dd") == "0:00 / 1:15"
+}
+
 test "leaving the window pauses the game" {
   tab = open_game()
   hold_key(tab, "right", 500ms)

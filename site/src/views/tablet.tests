@@ -15,11 +15,13 @@ test "a hurried journey is carved with its time, and its breakage wagon by wagon
   expect text_of(tab, ".gauge .load") == "12 jars | empty | senators | 5 jars | empty"
   expect text_of(tab, ".map .served") == "II | V"
 
-  // The brake is still held as the tablet comes up, and mustn't press one of its buttons.
-  tab.key_down("space")
+  // Keys that are still held as the tablet comes up mustn't press one of its buttons, or close it.
+  for key in ["space", "escape"] { tab.key_down(key) }
   wait(2s)
-  tab.key_repeat("space")
-  tab.key_up("space")
+  for key in ["space", "escape"] {
+    tab.key_repeat(key)
+    tab.key_up(key)
+  }
 
   expect text_of(tab, ".carved dd") == "XLII | 42 seconds | XVI | 16 jars broken"
   expect text_of(tab, ".wagons b") == "V | IV | III | II | I"
