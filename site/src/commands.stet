@@ -14,7 +14,13 @@ pub const all: List<shortcuts.Command<Command>> = [
 
 var listener = shortcuts.Listener()
 
+// The browser closes a dialog at each repeat of Esc, even one that was held before it opened.
+pub fn ignore_held_escape(event: KeyEvent) {
+  if event.repeat and event.key == "Escape" { event.prevent_default() }
+}
+
 pub fn press(event: KeyEvent) {
+  ignore_held_escape(event)
   if event.repeat { return }
   command = @listener.press(event, all) else return
   match command {

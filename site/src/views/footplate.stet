@@ -23,7 +23,8 @@ view LeverButton(lever: Lever) {
     on.pointermove={}
     on.pointerup={controls.let_go(:pointer(event.id))}
     on.pointercancel={controls.let_go(:pointer(event.id))}
-    on.keydown.enter={game.pull(:key(event.code), lever)}
+    // A repeat may be from the Enter that closed a dialog, and gave this button the focus back.
+    on.keydown.enter={if not event.repeat { game.pull(:key(event.code), lever) }}
     on.contextmenu.prevent={}
   >
     <span class="level" style.width="{@percent}%"></span>

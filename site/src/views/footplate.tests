@@ -37,6 +37,19 @@ test "a lever that two keys hold stays over until both are let go" {
   expect pressures(tab) == "0% | 40% | 0%"
 }
 
+test "Enter holds the lever that has the focus, until it's let go" {
+  tab = open_game()
+  tab.focus("Brake")
+  tab.key_down("enter")
+  wait(500ms)
+  tab.key_repeat("enter")
+  wait(500ms)
+  expect pressures(tab) == "0% | 40% | 0%"
+  tab.key_up("enter")
+  wait(600ms)
+  expect pressures(tab) == "0% | 0% | 0%"
+}
+
 test "a pointer that slides off a lever holds it until it lifts" {
   tab = open_game()
   tab.hover("Steam")

@@ -2,6 +2,7 @@
 must not panic
 
 import widgets/dialog
+import ../commands
 import ../game
 import ../numerals { clock, roman }
 import ../records
@@ -14,7 +15,12 @@ pub view Tablet() {
   live line = game.journey.line
   live figures = game.figures
 
-  <dialog.AlertDialog class="stone" aria-labelledby="tablet-title" on.close={game.show_menu()}>
+  <dialog.AlertDialog
+    class="stone"
+    aria-labelledby="tablet-title"
+    on.close={game.show_menu()}
+    on.keydown={commands.ignore_held_escape(event)}
+  >
     // The player may still be holding Space for the brake, so the focus mustn't land on a button.
     <h2 id="tablet-title" tabindex="-1" autofocus><small>"S·P·Q·R"</small> {@line.name}</h2>
     <dl class="carved">
