@@ -22,13 +22,13 @@ pub var phase = Phase.choosing
 pub var route = Route.appia
 pub var journey = under_way(:appia)
 pub var is_paused = false
-pub var is_record = false
 
 // This changes with each journey that's begun, so that the canvas can tell one from the next.
 pub var outing = 0
 
 pub live is_at_the_levers = @phase is (:ready | :driving) and not @is_paused
 pub live figures = tally_of(@journey)
+pub live score = Best.of(@figures, @journey.line)
 
 // A record is entered for the line that was driven, and only for a journey that was finished.
 tested claim @journey.line.name == line_of(@route).name
@@ -98,7 +98,7 @@ pub fn advance(ms: F64) -> F64 {
 
 fn arrive() {
   @phase = :arrived
-  @is_record = records.enter(@route, Best.of(@figures, @journey.line))
+  records.enter(@route, @score)
   controls.let_go_of_all()
 }
 

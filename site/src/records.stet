@@ -12,11 +12,8 @@ live saved = storage.slot("records", Records {})
 
 pub fn best_on(route: Route) -> Best? { @saved.value.lines.get(route.name) }
 
-// Returns whether this is the line's new record.
-pub fn enter(route: Route, latest: Best) -> Bool {
-  is_record = best_on(route).map(kept => latest.beats(kept)) else true
+pub fn enter(route: Route, latest: Best) {
   @saved.change(it => it.lines[route.name] = better_of(it.lines.get(route.name), latest))
-  is_record
 }
 
 pub fn first_undriven() -> Route? { Route.all.first_where(route => best_on(route) is none) }

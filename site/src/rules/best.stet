@@ -16,7 +16,7 @@ pub fn Best.of(tally: Tally, line: Line) -> Best {
 }
 
 // More wreaths win. Then less breakage does, and then less time.
-pub fn Best.beats(self, other: Best) -> Bool {
+fn Best.beats(self, other: Best) -> Bool {
   (-@wreaths, @broken, @seconds) < (-other.wreaths, other.broken, other.seconds)
 }
 

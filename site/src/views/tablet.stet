@@ -96,7 +96,7 @@ view RecordLine() {
   best = records.best_on(game.route) else return
 
   <p id="record">
-    if game.is_record {
+    if best == game.score {
       "Your best on this line."
     } else {
       "Your best: {best.wreaths.with_noun("wreath", "wreaths")}, {clock(best.seconds)}, {best.broken} broken."
