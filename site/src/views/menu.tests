@@ -20,6 +20,17 @@ test "the levers do nothing at the menu, and Enter starts the first line" {
   expect text_of(tab, "h1") == "Via Appia"
 }
 
+test "a double click on a card doesn't start the clock" {
+  tab = open_tab("/")
+  tab.set_frame_rate(10)
+
+  // Reverse appears under this part of the card.
+  tab.point_at("Drive the Via Latina", 100.0, 140.0)
+  tab.double_click("Drive the Via Latina")
+  wait(3s)
+  expect text_of(tab, "#time dd") == "0:00 / 1:55"
+}
+
 test "the cards show what was saved, and the focus goes to the first line that hasn't been driven" {
   tab = open_blank_tab()
   tab.store(:local, "records", `{"lines":{"appia":{"wreaths":2,"broken":5,"seconds":64}}}`)
