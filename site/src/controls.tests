@@ -34,3 +34,52 @@ test "a key that's held does no more than it did as it went down" {
     }
   }
 }
+
+// Presses a point of the window with the mouse or a finger, and returns whether it held a lever.
+fn does_pull(tab: BrowserTab, x: F64, y: F64, is_touch: Bool) -> Bool {
+  if is_touch {
+    tab.finger_down(css("main"), x, y)
+  } else {
+    tab.point_at(css("main"), x, y)
+    tab.pointer_down()
+  }
+
+  is_held = tab.count(css("[aria-pressed=true]")) > 0
+  if is_touch { tab.finger_up() } else { tab.pointer_up() }
+  is_held
+}
+
+test "a double press never pulls a lever that it uncovers, though a later press does" {
+  set_time_limit(5m)
+  (button, is_touch) = (each("Drive the Via Appia", "Carry on", "Start over"), each(false, true))
+  tab = open_game()
+
+  // On a phone that's held sideways, each of those buttons lies over a lever.
+  tab.resize(740, 360)
+  lever_boxes = tab.bounding_boxes(css(".lever"))
+  tab.press("escape")
+  if button == "Drive the Via Appia" { tab.press_in("All lines", "enter") }
+
+  wait(1s)
+  box = tab.bounding_box(button)
+  lever = lever_boxes.first_where(other => other.overlaps(box)) else panic("no lever is under it")
+  x = (max(box.x, lever.x) + min(box.x + box.width, lever.x + lever.width)) / 2.0
+  y = (max(box.y, lever.y) + min(box.y + box.height, lever.y + lever.height)) / 2.0
+  expect not does_pull(tab, x, y, is_touch)
+  wait(200ms)
+  expect not does_pull(tab, x, y, is_touch)
+  wait(2s)
+  expect text_of(tab, "#time dd") == "0:00 / 1:15"
+
+  // Quick presses on a lever all count.
+  expect does_pull(tab, x, y, is_touch) and does_pull(tab, x, y, is_touch)
+}
+
+test "a lever that's somewhere else can be pulled straight after carrying on" {
+  tab = open_game()
+  tab.click("Pause")
+  tab.click("Carry on")
+  tab.hover("Steam")
+  tab.pointer_down()
+  expect tab.attribute("Steam", "aria-pressed") == "true"
+}
