@@ -37,10 +37,12 @@ test "a key that's held does no more than it did as it went down" {
 
 // Presses a point of the window with the mouse or a finger, and returns whether it held a lever.
 fn does_pull(tab: BrowserTab, x: F64, y: F64, is_touch: Bool) -> Bool {
+  on_top = css(if tab.count(css("dialog")) > 0 { "dialog" } else { "main" })
+  corner = tab.bounding_box(on_top)
   if is_touch {
-    tab.finger_down(css("main"), x, y)
+    tab.finger_down(on_top, x - corner.x, y - corner.y)
   } else {
-    tab.point_at(css("main"), x, y)
+    tab.point_at(on_top, x - corner.x, y - corner.y)
     tab.pointer_down()
   }
 

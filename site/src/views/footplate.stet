@@ -18,7 +18,11 @@ view LeverButton(lever: Lever) {
     class="plain lever lever-{lever.name}"
     aria-label={lever.label}
     aria-pressed={controls.is_held(lever)}
-    on.pointerdown={if event.button == 0 { game.pull(:pointer(event.id), lever) }}
+    on.pointerdown={
+      if event.button == 0 and not controls.is_rest_of_double_press(event) {
+        game.pull(:pointer(event.id), lever)
+      }
+    }
     // With this handler, the button hears the pointer lift even if it has slid off.
     on.pointermove={}
     on.pointerup={controls.let_go(:pointer(event.id))}

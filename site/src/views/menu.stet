@@ -1,6 +1,7 @@
 // The first screen, which says what the game is and offers its lines.
 must not panic
 
+import ../controls
 import ../game
 import ../numerals { clock, roman }
 import ../records
@@ -18,7 +19,7 @@ pub view Menu() {
     </p>
   </hgroup>
   <h2 id="choose">"Choose a line to drive"</h2>
-  <ol aria-labelledby="choose">
+  <ol aria-labelledby="choose" on.pointerdown={controls.note_covering_press(event)}>
     for route in Route.all { <li><LineCard route={route}/></li> }
   </ol>
 }

@@ -2,6 +2,7 @@
 import widgets/dialog
 import widgets/shortcuts
 import ../commands
+import ../controls
 import ../game
 
 pub view Pause() {
@@ -10,6 +11,7 @@ pub view Pause() {
     aria-labelledby="pause-title"
     on.close={game.resume()}
     on.keydown={commands.press(event)}
+    on.pointerdown={controls.note_covering_press(event)}
   >
     <h2 id="pause-title" tabindex="-1" autofocus><small>"Festina lente"</small> "Paused"</h2>
     <ul>

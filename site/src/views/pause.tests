@@ -46,6 +46,15 @@ test "after carrying on, Space is the brake, and doesn't press Pause again" {
   expect pressures(tab) == "0% | 40% | 0%" and not tab.is_visible("Carry on")
 }
 
+test "a click outside the pause carries on" {
+  tab = open_game()
+  tab.hover("Sound")
+  tab.press("escape")
+  tab.pointer_down()
+  tab.pointer_up()
+  expect not tab.is_visible("Carry on") and tab.attribute("Sound", "aria-checked") == "true"
+}
+
 test "starting over, by the key or the button, puts the train back and waits" {
   tab = open_game()
   tab.key_down("right")

@@ -3,6 +3,7 @@ must not panic
 
 import widgets/dialog
 import ../commands
+import ../controls
 import ../game
 import ../numerals { clock, roman }
 import ../records
@@ -20,6 +21,7 @@ pub view Tablet() {
     aria-labelledby="tablet-title"
     on.close={game.show_menu()}
     on.keydown={commands.ignore_held_escape(event)}
+    on.pointerdown={controls.note_covering_press(event)}
   >
     // The player may still be holding Space for the brake, so the focus mustn't land on a button.
     <h2 id="tablet-title" tabindex="-1" autofocus><small>"S·P·Q·R"</small> {@line.name}</h2>

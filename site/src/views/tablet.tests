@@ -40,8 +40,10 @@ test "a hurried journey is carved with its time, and its breakage wagon by wagon
   expect [346.7, 347.3, 352.7, 353.3].map(x => color_in_scene(tab, twin, x, 0.7))
     == ["#f4ecdb", "#3f9b4b", "#3f9b4b", "#f4ecdb"]
 
-  tab.click("Drive it again")
-  wait(1s)
+  // In this window the button lies over a lever, which the second click mustn't pull.
+  tab.point_at("Drive it again", 20.0, 28.0)
+  tab.double_click("Drive it again")
+  wait(2s)
   expect text_of(tab, ".readouts dd") == "0 km/h | 0:00 / 1:15 | 0 / 2 | 0 / 0"
 }
 
