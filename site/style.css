@@ -94,7 +94,7 @@ dialog.stone > * { margin: 0 }
 
 .stone h2 small { display: block; color: #8a2a1c; font-size: 0.8rem; letter-spacing: 0.4em }
 .stone footer { display: flex; flex-wrap: wrap; justify-content: center; gap: 0.5rem }
-.stone button:not(.primary) { border-color: #8f7b57; background: #f6edd8; color: inherit }
+.stone footer button:not(.primary) { border-color: #8f7b57; background: #f6edd8; color: inherit }
 
 .tools { display: flex; margin-right: -0.5rem }
 .tools button { color: var(--cream) }
