@@ -76,6 +76,12 @@ pub fn Car.next_speed(self, downhill: Downhill, tug: Tug, pressure: Pressure) ->
   slowed(@speed + (downhill + tug + drive) * tick_ms, (rolling_friction + braking) * tick_ms)
 }
 
+// The brake only ever slows the engine, even while it has steam up.
+pub proof fn brake_only_slows(car: Car, downhill: Downhill, tug: Tug, pressure: Pressure) {
+  unbraked = car.next_speed(downhill, tug, Pressure { ..pressure, brake: 0 })
+  claim min(unbraked, 0) <= car.next_speed(downhill, tug, pressure) <= max(unbraked, 0)
+}
+
 pub fn steam_force(steam: Steam, speed: Speed) -> Int {
   speed_that_way = (if steam >= 0 { speed } else { -speed }).clamp(0, free_speed)
   engine_pull * steam / full * (free_speed - speed_that_way) / free_speed
