@@ -13,6 +13,18 @@ one has been tried only in Chromium.
     stet prove
     stet release        # writes the site to site/dist
 
+## Questions for the owner
+
+- **Should both wagons share the blow of a crash?** When the buffers run out of travel, the rear car
+  takes the whole blow, whichever ran into which, and the front one feels only the buffers. So two
+  like wagons that meet at 20 km/h each lose 3 jars and 12, and both roll backward. A long pull on
+  the brake can cause a crash on the longer trains. In a trial, sharing the blow by weight changed
+  hard stops by up to 3 jars a wagon, and the computer's careful journeys not at all. It would need
+  new proofs of how the cars move, and saved records would be from the old rule.
+- **Should the game guide a player who skips a station, or leaves lost wagons behind?** Both are
+  allowed, but the orders and the camera keep to the missed station or the snapped chain. So nothing
+  says "Stop here" at the next platform, and on a phone its wagon may be out of sight.
+
 ## How to play
 
 | Keys | |
@@ -22,13 +34,14 @@ one has been tried only in Chromium.
 | ← or A | Reverse |
 | Esc, R, M, W | Pause, start over, sound, whistle |
 
-The three levers are also buttons, for a mouse or fingers. Pressure builds while a lever is held, so
-tap it for a little. Start in short bursts, keep to about 20 km/h, and brake early. Taut chains glow
-orange and touching buffers glow blue. Both are safe, and the harm comes in rushing between them.
+A, S and D go by their places on a QWERTY keyboard. The three levers are also buttons, for a mouse
+or fingers. Pressure builds while a lever is held, so tap it for a little. Start in short bursts,
+keep to about 20 km/h, and brake early. Taut chains glow orange and touching buffers glow blue. Both
+are safe, and the harm comes in rushing between them.
 
-Each station wants one wagon, which has to stand between its banners for a second. After the last,
-a tablet gives the time and each wagon's breakage, and up to three wreaths: for time, for breakage,
-and for no toppled senator or snapped chain.
+Each station wants one wagon, whose middle has to stand between its banners for a second. After the
+last, a tablet gives the time and each wagon's breakage, and up to three wreaths: for time, for
+breakage, and for no toppled senator or snapped chain.
 
 The brief left these open:
 - A snapped chain doesn't end the journey. Back onto the lost wagons, and they're hooked on again.
@@ -36,8 +49,10 @@ The brief left these open:
 - The clock starts at the first lever, counts whole seconds, and pauses if you leave the window.
 - A line's best journey is kept in the browser. It's the one with the most wreaths, then the least
   breakage, then the least time.
-- In a crash, when the buffers run out of travel, the blow stops one car short, and is charged to
-  that one. The other feels only the buffers.
+- In a crash, when the buffers run out of travel, the rear car is forced to the speed of the one
+  ahead, and is charged with that blow. A car that hits a buffer stop is stopped dead.
+- Jolts over the safe limit add up, so a small one can break a jar that earlier ones have worn.
+- Nothing goes faster than 86 km/h.
 - The clock and the counts of upsets stop at a trillion, which for the clock's ticks is 158 years.
 - Hills are drawn twice as steep as they are.
 
@@ -51,13 +66,13 @@ on. site/src/rules/laws.stet says what a tick has to do to each car.
   only by a taut chain ahead or a touch behind, and back only by the opposite. With none of those,
   it rolls as it would alone. The two buffer stops push as a wagon does.
 - **Only the engine has a brake.** A wagon moves exactly as the slope, friction and its own two
-  couplings send it, or else stops hard in a crash. The levers make no difference to that in the
-  same tick, unless the first wagon has crashed into the engine.
+  couplings send it, up to the top speed, unless it's in a crash. The levers make no difference to
+  that in the same tick, unless the first wagon and the engine have crashed.
 - **Breakage is charged to the wagon that took the jolt.** A wagon's jolt is exactly the tug of its
-  own couplings, plus the blow that stops it in a crash. That's never less than its speed shows,
+  own couplings, plus any blow that it takes in a crash. That's never less than its speed shows,
   when set against rolling alone. Apart from what friction hides, it's only more in a crash or at
-  top speed. Its jars break by that jolt and nothing else, only if it's over the safe limit, and
-  always if it's far over. Its senators topple by that jolt too.
+  top speed. Its jars break by its own jolts and nothing else, only at one that's over the safe
+  limit, and always at one that's far over. Its senators topple by its own jolts too.
 - **Wagons never change order,** even in a crash or after a chain has snapped, and none passes a
   buffer stop.
 - **Jars delivered, broken and aboard always equal jars loaded,** on each wagon and in the totals
@@ -93,7 +108,8 @@ These are only tested:
 That each line has room for its train, and its knots in order, is checked as the page is built. No
 rule is left to a check at run time.
 
-The scenery was checked by eye. The sounds play in tests without an error, but nobody has heard them.
+The scenery and the colors were checked by eye. The sounds play in tests without an error, but nobody
+has heard them.
 
 ## The code
 
