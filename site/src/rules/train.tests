@@ -1,6 +1,6 @@
 import ./car { Kind }
 import ./levers { Pressure, full }
-import ./units { meter }
+import ./units { in_meters, meter }
 
 const plain = Track.of([(0, 0.0), (400, 0.0)])
 const hills = Track.of([(0, 0.0), (60, 0.0), (100, 6.0), (140, -2.0), (180, 5.0), (220, 0.0)])
@@ -77,4 +77,48 @@ test "any driving keeps the wagons in order, and accounts for every jar" (moves:
     expect places == places.sorted().reversed()
     expect train.cars.sum(car => car.jars.aboard + car.jars.broken) == 48
   }
+}
+
+fn from_kmh(kmh: Int) -> Speed { kmh * meter * 10 / 36 }
+
+fn kmh_of(car: Car) -> F64 { in_meters(car.speed) * 3.6 }
+
+// Two lost wagons, clear of all else, whose buffers are this far apart.
+fn lost_pair(kinds: (Kind, Kind), kmh: (Int, Int), gap: Int) -> Train {
+  var cars = Train([kinds.0, kinds.1], plain.end()).cars
+  cars[0].at = 350 * meter
+  cars[1] = Car { ..cars[1], at: 200 * meter, speed: from_kmh(kmh.0), is_chained: false }
+  cars[2] = Car { ..cars[2], at: 200 * meter - car_length - gap, speed: from_kmh(kmh.1) }
+  Train { cars, end: plain.end() }
+}
+
+// Two wine wagons, just after they've met at these speeds and parted.
+fn after_meeting(kmh: (Int, Int)) -> (Car, Car) {
+  var train = lost_pair((:wine, :wine), kmh, meter / 2)
+  while train.coupling(2).grip() != :touching { train = driven(train, plain, Pressure {}, 1) }
+  while train.coupling(2).grip() == :touching { train = driven(train, plain, Pressure {}, 1) }
+
+  (train.cars[1], train.cars[2])
+}
+
+test "like wagons that meet at the same speed lose alike, and part alike" {
+  (front, rear) = after_meeting((-20, 20))
+  expect front.jars.broken > 0 and (front.jars.broken - rear.jars.broken).abs() <= 1
+  expect front.speed > 0 and kmh_of(front).is_near(-kmh_of(rear), 0.1)
+}
+
+test "a wagon that hits a standing one shares its speed and the breakage" {
+  kmh = each((-40, 0), (0, 40))
+  (front, rear) = after_meeting(kmh)
+  expect front.jars.broken > 0 and (front.jars.broken - rear.jars.broken).abs() <= 1
+  expect (kmh_of(front) + kmh_of(rear)).is_near(F64(kmh.0 + kmh.1), 0.5)
+}
+
+test "a crash with marble changes a wine wagon's speed 60/31 times as much as the marble's" {
+  (kinds, wine, marble) = each(((Kind.wine, Kind.marble), 1, 2), ((:marble, :wine), 2, 1))
+  before = lost_pair(kinds, (-20, 20), closest - car_length)
+  after = driven(before, plain, Pressure {}, 1)
+  changes = after.cars.map(car => kmh_of(car) - kmh_of(before.cars[car.number]))
+  expect (changes[wine] / changes[marble]).is_near(-60.0 / 31.0, 0.001)
+  expect (F64(after.cars[wine].jolt) / F64(after.cars[marble].jolt)).is_near(60.0 / 31.0, 0.001)
 }
