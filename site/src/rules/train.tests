@@ -122,3 +122,57 @@ test "a crash with marble changes a wine wagon's speed 60/31 times as much as th
   expect (changes[wine] / changes[marble]).is_near(-60.0 / 31.0, 0.001)
   expect (F64(after.cars[wine].jolt) / F64(after.cars[marble].jolt)).is_near(60.0 / 31.0, 0.001)
 }
+
+type Spare = Int where 0 <= it <= 40_000
+data Drawn { kind: Kind, kmh: i8, spare: Spare, is_unloaded: Bool, is_chained: Bool }
+type Huddle = List<Drawn> where 2 <= it.size <= 13
+type Spot = near_stop | open_line | far_stop
+
+// A train whose buffers have little travel to spare, with each car at a speed of its own.
+fn huddled(huddle: Huddle, spot: Spot) -> Train {
+  kinds = huddle[1..].map(drawn => if drawn.kind == :engine { Kind.wine } else { drawn.kind })
+  var formed = Train(kinds, plain.end())
+  for i in 1..huddle.size {
+    if huddle[i].is_unloaded { formed.unload(i) }
+  }
+
+  var cars = formed.cars
+  var at = match spot {
+    :near_stop => closest + huddle[0].spare + huddle.sum(drawn => closest + drawn.spare)
+    :open_line => plain.end() / 2
+    :far_stop => plain.end()
+  }
+
+  for i, drawn in huddle {
+    at -= closest + drawn.spare
+    speed = from_kmh(Int(drawn.kmh) * 2 / 3)
+    cars[i] = Car { ..cars[i], at, speed, is_chained: i == 0 or drawn.is_chained }
+  }
+
+  Train { cars, end: plain.end() }
+}
+
+// The cars, with the speeds that a tick would give them if they could pass through each other.
+fn without_blows(train: Train) -> List<Car> {
+  train.cars.map(car => {
+    force = train.coupling(car.number).tension() - train.coupling(car.number + 1).tension()
+    Car { ..car, speed: car.next_speed(0, force * 1_000 / car.mass(), Pressure {}) }
+  })
+}
+
+fn momentum_of(cars: [Car]) -> F64 { in_meters(cars.sum(car => car.mass() * car.speed)) }
+
+fn joules_of(cars: [Car]) -> F64 {
+  cars.map(car => F64(car.mass()) * in_meters(car.speed) * in_meters(car.speed) / 2.0).sum()
+}
+
+test "no blow adds energy, and only a buffer stop's changes momentum" (huddle: Huddle, spot: Spot) {
+  train = huddled(huddle, spot)
+  (free, struck) = (without_blows(train), driven(train, plain, Pressure {}, 1).cars)
+
+  // A speed is rounded by less than 0.4 mm/s.
+  rounding = 0.000_4 * F64(train.cars.sum(car => car.mass()))
+  expect spot != :open_line or momentum_of(struck).is_near(momentum_of(free), rounding)
+  fastest = free.map(car => in_meters(car.speed.abs())).max() else panic("there are no cars")
+  expect joules_of(struck) <= joules_of(free) + rounding * fastest
+}
