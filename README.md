@@ -15,12 +15,6 @@ one has been tried only in Chromium.
 
 ## Questions for the owner
 
-- **Should both wagons share the blow of a crash?** When the buffers run out of travel, the rear car
-  takes the whole blow, whichever ran into which, and the front one feels only the buffers. So two
-  like wagons that meet at 20 km/h each lose 3 jars and 12, and both roll backward. A long pull on
-  the brake can cause a crash on the longer trains. In a trial, sharing the blow by weight changed
-  hard stops by up to 3 jars a wagon, and the computer's careful journeys not at all. It would need
-  new proofs of how the cars move, and saved records would be from the old rule.
 - **Should the game guide a player who skips a station, or leaves lost wagons behind?** Both are
   allowed, but the orders and the camera keep to the missed station or the snapped chain. So nothing
   says "Stop here" at the next platform, and on a phone its wagon may be out of sight.
@@ -49,8 +43,10 @@ The brief left these open:
 - The clock starts at the first lever, counts whole seconds, and pauses if you leave the window.
 - A line's best journey is kept in the browser. It's the one with the most wreaths, then the least
   breakage, then the least time.
-- In a crash, when the buffers run out of travel, the rear car is forced to the speed of the one
-  ahead, and is charged with that blow. A car that hits a buffer stop is stopped dead.
+- In a crash, when buffers run out of travel, the cars share the blow by weight. It's equal and
+  opposite, so the lighter car's speed changes more, and each is charged with its own part. That
+  goes for the engine, for lost wagons, and for any number of cars that are jammed together. A
+  buffer stop stops a car dead, with any that are jammed against it.
 - Jolts over the safe limit add up, so a small one can break a jar that earlier ones have worn.
 - Nothing goes faster than 86 km/h.
 - The clock and the counts of upsets stop at a trillion, which for the clock's ticks is 158 years.
@@ -60,7 +56,8 @@ The brief left these open:
 
 These are proved for every train and every use of the levers, on any line of up to 100 km. Those
 about the train reach as far as `Journey.tick`, which is the only way that the page moves a journey
-on. site/src/rules/laws.stet says what a tick has to do to each car.
+on. site/src/rules/laws.stet says what a tick has to do to each car, and
+conservation.stet what a crash must never do.
 
 - **A chain pulls only when taut, and wagons push only when touching.** A wagon is thrown forward
   only by a taut chain ahead or a touch behind, and back only by the opposite. With none of those,
@@ -69,10 +66,14 @@ on. site/src/rules/laws.stet says what a tick has to do to each car.
   couplings send it, up to the top speed, unless it's in a crash. The levers make no difference to
   that in the same tick, unless the first wagon and the engine have crashed.
 - **Breakage is charged to the wagon that took the jolt.** A wagon's jolt is exactly the tug of its
-  own couplings, plus any blow that it takes in a crash. That's never less than its speed shows,
+  own couplings, plus its part of any blow in a crash. That's never less than its speed shows,
   when set against rolling alone. Apart from what friction hides, it's only more in a crash or at
   top speed. Its jars break by its own jolts and nothing else, only at one that's over the safe
   limit, and always at one that's far over. Its senators topple by its own jolts too.
+- **A crash's blow is shared by weight.** A car is held back only by what it's jammed against ahead,
+  and driven on only by what's jammed against it behind. Unless a buffer stop takes part, the blow
+  leaves the cars' total momentum as it was, and no blow adds energy of motion. Both allow for each
+  speed to be rounded by 0.4 mm a second.
 - **Wagons never change order,** even in a crash or after a chain has snapped, and none passes a
   buffer stop.
 - **Jars delivered, broken and aboard always equal jars loaded,** on each wagon and in the totals

@@ -51,7 +51,9 @@ pub data Car {
   ticks_sprawled: Size = 0,
 }
 
-pub fn Car.mass(self) -> Int {
+pub type Mass = Int where 0 < it <= Kind.engine.tare
+
+pub fn Car.mass(self) -> Mass {
   claim result == if @is_unloaded { @kind.tare } else { @kind.tare + @kind.freight }
 
   @kind.tare + (if @is_unloaded { 0 } else { @kind.freight })

@@ -46,6 +46,37 @@ fn modeled_speed(car: Car, tugged: F64, track: Track, pressure: Pressure) -> F64
   pushed.sign() * (pushed.abs() - drag * 0.005).clamp(0.0, 24.0)
 }
 
+// The cars' next speeds, from those that they'd have with no crash. Cars that jam keep their
+// momentum between them. A car is driven on by whichever run of cars behind it presses hardest, and
+// held back by whichever run ahead gives way least, unless a buffer stop is in the way.
+fn after_blows(train: Train, free: [F64]) -> List<F64> {
+  count = train.cars.size
+
+  // How much faster than the engine each car has to go, to close all the gaps between them.
+  closing = train.cars.map(car => {
+    (in_meters(train.cars[0].at - car.at) - 4.3 * F64(car.number)) / 0.005
+  })
+
+  most = (in_meters(train.end - train.cars[0].at) - 4.3) / 0.005
+  least = (4.3 * F64(count) - in_meters(train.cars[0].at)) / 0.005
+  List.filled_by(count, i => {
+    var held = most
+    for first in 0..=i {
+      var driven = least, mass = 0.0, momentum = 0.0
+      for last in first..count {
+        weight = kilograms(train.cars[last].kind, train.cars[last].is_unloaded)
+        mass += weight
+        momentum += weight * (free[last] - closing[last])
+        if last >= i { driven = max(driven, momentum / mass) }
+      }
+
+      held = min(held, driven)
+    }
+
+    held + closing[i]
+  })
+}
+
 type Sight = crash | pileup | snap | rehook | unloading
 
 // Takes one tick, checks each car against the model, and notes the rare things that happened.
@@ -54,26 +85,31 @@ fn checked_tick(edit journey: Journey, levers: Levers, edit seen: Set<Sight>) {
 
   train = copy journey.train
   journey.tick(levers)
+  tugs = train.cars.map(car => {
+    (newtons(train, car.number) - newtons(train, car.number + 1))
+      / kilograms(car.kind, car.is_unloaded)
+  })
+
+  free = train.cars.map(
+    car => modeled_speed(car, tugs[car.number], journey.line.track, journey.pressure)
+  )
+  speeds = after_blows(train, free)
   for i, car in train.cars {
-    next = journey.train.cars[i]
-    tugged = (newtons(train, i) - newtons(train, i + 1)) / kilograms(car.kind, car.is_unloaded)
-    free = modeled_speed(car, tugged, journey.line.track, journey.pressure)
-    least = (4.3 * F64(train.cars.size - i) - in_meters(car.at)) / 0.005
-    most = (in_meters((journey.train.cars.get(i - 1)?.at else train.end) - car.at) - 4.3) / 0.005
-    speed = min(max(free, least), most)
+    (next, blow) = (journey.train.cars[i], speeds[i] - free[i])
 
     // The rules round accelerations to 1 mm/s². In a crash the speed comes from the place, which is
-    // rounded to a micrometer.
-    rounding = if least + 0.001 < free < most - 0.001 { 0.000_03 } else { 0.000_25 }
-    expect in_meters(next.speed).is_near(speed, rounding)
-    jolt = tugged.abs() + (speed - free).abs() / 0.005
+    // rounded to a micrometer, and again once the blow is shared.
+    is_jammed = [i, i + 1].any(j => journey.train.coupling(j).gap == -300_000)
+    rounding = if is_jammed { 0.000_45 } else { 0.000_03 }
+    expect in_meters(next.speed).is_near(speeds[i], rounding)
+    jolt = tugs[i].abs() + blow.abs() / 0.005
     expect (F64(next.jolt) / 1_000.0).is_near(jolt, rounding / 0.005)
 
     if car.is_chained and not next.is_chained { expect newtons(train, i) > 110_000.0 }
     if car.is_chained and next.is_chained { expect newtons(train, i) < 110_002.0 }
 
-    if free > most { seen.add(:crash) }
-    if free < least { seen.add(:pileup) }
+    if blow < -0.01 { seen.add(:crash) }
+    if blow > 0.01 and next.at == 4_300_000 { seen.add(:pileup) }
     if car.is_chained != next.is_chained {
       seen.add(if next.is_chained { :rehook } else { :snap })
     }

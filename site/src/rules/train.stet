@@ -1,11 +1,15 @@
 // The engine and its wagons, between two buffer stops.
 import ./car { Car, Kind, Speed, car_length, closest, top_speed }
 import ./coupling { Coupling, chain_length }
+import ./crash { Course, longest_step }
 import ./jars { Jars }
 import ./laws
 import ./levers { Pressure }
+import ./proofs/runs
 import ./track { Track }
 import ./units { Place, tick_ms, ticks_a_second }
+
+part proofs/train
 
 // The cars are listed from the front. The buffer stops act as cars that stand at 0 and at `end`.
 pub type Train { pub readonly cars: List<Car>, pub readonly end: Place }
@@ -27,8 +31,6 @@ pub type Train { pub readonly cars: List<Car>, pub readonly end: Place }
   // Nothing passes a buffer stop.
   claim @cars[0].at + closest <= @end
   claim every i, car in @cars { car.at >= (@cars.size - i) * closest }
-
-const longest_step = top_speed / ticks_a_second
 
 // A train starts with half of each chain's slack taken up.
 const first_spacing = car_length + chain_length / 2
@@ -94,15 +96,25 @@ pub fn Train.after_tick(self, track: Track, pressure: Pressure) -> Train {
     result.cars[i].kind == car.kind and result.cars[i].is_unloaded == car.is_unloaded
   }
 
-  var cars = List<Car>()
-  for i in 0..@cars.size {
-    invariant cars.size == i
-    invariant every j in 0..i {
-      @leads_to(j, cars[j], laws.place_ahead(cars, j, @end), track, pressure)
-    }
+  courses = List.filled_by(@cars.size, i => @course(i, track, pressure))
+  prove identical(courses[..], laws.courses_of(self, track, pressure))
+  places = crash.places_after(courses, @end)
+  cars = List.filled_by(@cars.size, i => @moved(i, courses[i], places[i]))
+  prove every i, next in cars {
+    next == @moved(i, courses[i], places[i]) and next.at == places[i]
+  }
 
-    ahead_at = if i == 0 { @end } else { cars[i - 1].at }
-    cars.push(@moved(i, track, pressure, ahead_at))
+  prove every i in 0..=cars.size {
+    laws.is_jammed(cars, i, @end) == (crash.spare(places, i, @end) == 0)
+  }
+
+  prove laws.blows_are_shared(courses, cars, @end)
+  prove every i, next in cars {
+    laws.are_kept_by(self, i, next, laws.jams_at(cars, i, @end), track, pressure)
+  } by {
+    jams_were_touching(self, cars, i)
+    jams_were_touching(self, cars, i + 1)
+    moving_keeps_the_laws(self, i, places[i], laws.jams_at(cars, i, @end), track, pressure)
   }
 
   Train { cars, end: @end }
@@ -119,50 +131,35 @@ pub proof fn wagons_dont_feel_the_levers(
   (a, b) = (train.after_tick(track, one).cars, train.after_tick(track, other).cars)
   claim if train.cars.size > 1 and a[0].at - a[1].at > closest and b[0].at - b[1].at > closest {
     every i in 1..train.cars.size { a[i].at == b[i].at and a[i].speed == b[i].speed }
+  } by {
+    only_one_outcome(
+      laws.courses_of(train, track, one),
+      a,
+      laws.courses_of(train, track, other),
+      b,
+      train.end,
+      a.size,
+    )
   }
 }
 
-// What one tick may make of car i.
-spec fn Train.leads_to(
-  self,
-  i: Int,
-  next: Car,
-  ahead_at: Int,
-  track: Track,
-  pressure: Pressure,
-) -> Bool {
-  require 0 <= i < @cars.size
+fn Train.course(self, i: Int, track: Track, pressure: Pressure) -> Course {
+  proved require 0 <= i < @cars.size
+  claim result == laws.course_of(self, i, track, pressure)
 
   car = @cars[i]
-  next.number == i
-    and next.kind == car.kind
-    and next.is_unloaded == car.is_unloaded
-    and next.jars == car.jars.shaken(next.jolt)
-    and next.at >= (@cars.size - i) * closest
-    and next.at >= car.at - longest_step
-    and next.at + closest <= ahead_at
-    and laws.are_kept_by(self, i, next, ahead_at, track, pressure)
+  tug = (@coupling(i).tension() - @coupling(i + 1).tension()) * 1_000 / car.mass()
+  speed = car.next_speed(track.downhill(car.at), tug, pressure)
+  Course { mass: car.mass(), from: car.at, tug, speed }
 }
 
-// Car i one tick later, once whatever is ahead of it has moved to `ahead_at`.
-fn Train.moved(self, i: Int, track: Track, pressure: Pressure, ahead_at: Place) -> Car {
-  proved require 0 <= i < @cars.size
-  proved require ahead_at >= (@cars.size - i + 1) * closest
-  proved require ahead_at >= (if i == 0 { @end } else { @cars[i - 1].at - longest_step })
-  claim @leads_to(i, result, ahead_at, track, pressure)
+// Car i one tick later, once it has got to `at`. That's off its course only if it has taken a blow.
+fn Train.moved(self, i: Int, course: Course, at: Place) -> Car {
+  proved require 0 <= i < @cars.size and (at - course.from).abs() <= longest_step
 
-  car = @cars[i]
-  (ahead, behind) = (@coupling(i), @coupling(i + 1))
-  tug = (ahead.tension() - behind.tension()) * 1_000 / car.mass()
-  free_speed = car.next_speed(track.downhill(car.at), tug, pressure)
-  free_at = car.at + free_speed / ticks_a_second
-
-  // In a crash the buffers run out of travel, and the car is stopped short by solid timber.
-  at = min(max(free_at, (@cars.size - i) * closest), ahead_at - closest)
-  speed: Speed = if at == free_at { free_speed } else { (at - car.at) * ticks_a_second }
-  jolt = tug.abs() + (speed - free_speed).abs() / tick_ms
-
-  Car { ..car.jolted(jolt), at, speed, is_chained: i == 0 or ahead.stays_chained() }
+  speed: Speed = if at == course.to() { course.speed } else { (at - course.from) * ticks_a_second }
+  jolt = course.tug.abs() + (speed - course.speed).abs() / tick_ms
+  Car { ..@cars[i].jolted(jolt), at, speed, is_chained: i == 0 or @coupling(i).stays_chained() }
 }
 
 // Sets down all that one wagon carries.

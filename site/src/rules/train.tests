@@ -124,7 +124,8 @@ test "a crash with marble changes a wine wagon's speed 60/31 times as much as th
 }
 
 type Spare = Int where 0 <= it <= 40_000
-data Drawn { kind: Kind, kmh: i8, spare: Spare, is_unloaded: Bool, is_chained: Bool }
+type Kmh = Int where -86 <= it <= 86
+data Drawn { kind: Kind, kmh: Kmh, spare: Spare, is_unloaded: Bool, is_chained: Bool }
 type Huddle = List<Drawn> where 2 <= it.size <= 13
 type Spot = near_stop | open_line | far_stop
 
@@ -145,7 +146,7 @@ fn huddled(huddle: Huddle, spot: Spot) -> Train {
 
   for i, drawn in huddle {
     at -= closest + drawn.spare
-    speed = from_kmh(Int(drawn.kmh) * 2 / 3)
+    speed = from_kmh(drawn.kmh)
     cars[i] = Car { ..cars[i], at, speed, is_chained: i == 0 or drawn.is_chained }
   }
 
@@ -175,4 +176,30 @@ test "no blow adds energy, and only a buffer stop's changes momentum" (huddle: H
   expect spot != :open_line or momentum_of(struck).is_near(momentum_of(free), rounding)
   fastest = free.map(car => in_meters(car.speed.abs())).max() else panic("there are no cars")
   expect joules_of(struck) <= joules_of(free) + rounding * fastest
+}
+
+// The engine, two wine wagons and a marble one, all jammed together.
+fn jam(kmh: [Int; 4], spot: Spot) -> Train {
+  kinds = [Kind.engine, :wine, :marble, :wine]
+  huddled(
+    List.filled_by(4, i => Drawn {
+      kind: kinds[i],
+      kmh: kmh[i],
+      spare: 0,
+      is_unloaded: false,
+      is_chained: true,
+    }),
+    spot,
+  )
+}
+
+test "the engine and the wagons that are jammed against it share a blow by weight" {
+  // 3,100 kg at 60 km/h gives 21,200 kg a speed of 8.77 km/h.
+  train = driven(jam([0, 0, 0, 60], :open_line), plain, Pressure {}, 1)
+  expect train.cars.all(car => kmh_of(car).is_near(8.77, 0.01))
+}
+
+test "a buffer stop stops a car dead, with all that are jammed against it" {
+  (kmh, spot) = each((60, Spot.far_stop), (-60, :near_stop))
+  expect driven(jam([kmh; 4], spot), plain, Pressure {}, 1).cars.all(car => car.speed == 0)
 }
