@@ -28,23 +28,38 @@ pub fn hold_key(tab: BrowserTab, key: Str, time: Duration) {
 // The percentages on the reverse, brake and steam levers.
 pub fn pressures(tab: BrowserTab) -> Text { text_of(tab, ".lever small") }
 
-// Drives the page by its keys, and a journey of the test's own by the same levers, until that one
-// is over. `choose` decides the levers four times a second.
-pub fn drive_to_the_end(tab: BrowserTab, route: Route, choose: fn(Journey) -> Levers) -> Journey {
+// A journey of the test's own, which keeps step with the page's, and the levers that are held.
+pub data Twin { journey: Journey, held: Levers = Levers {} }
+
+pub fn twin_of(tab: BrowserTab, route: Route) -> Twin {
   tab.set_frame_rate(4)
   wait(1s)
-  var journey = Journey(line_of(route)), held = Levers {}
-  while not journey.is_over() and journey.ms() < 300_000 {
-    levers = choose(journey)
-    set_key(tab, "right", held.ahead, levers.ahead)
-    set_key(tab, "left", held.astern, levers.astern)
-    set_key(tab, "down", held.brake, levers.brake)
-    held = levers
-    wait(250ms)
-    for _ in 0..50 { journey.tick(levers) }
-  }
+  Twin { journey: Journey(line_of(route)) }
+}
 
-  journey
+// Drives the page by its keys for a quarter of a second, and the twin by the same levers.
+pub fn Twin.drive(edit self, tab: BrowserTab, levers: Levers) {
+  expect @journey.ms() < 300_000
+  set_key(tab, "right", @held.ahead, levers.ahead)
+  set_key(tab, "left", @held.astern, levers.astern)
+  set_key(tab, "down", @held.brake, levers.brake)
+  @held = levers
+  wait(250ms)
+  for _ in 0..50 { @journey.tick(levers) }
+}
+
+// Drives until the journey is over. `choose` decides the levers four times a second.
+pub fn drive_to_the_end(tab: BrowserTab, route: Route, choose: fn(Journey) -> Levers) -> Journey {
+  var twin = twin_of(tab, route)
+  while not twin.journey.is_over() { twin.drive(tab, choose(twin.journey)) }
+
+  twin.journey
+}
+
+// Keeps the engine to about this many meters a second.
+pub fn at_pace(journey: Journey, pace: F64) -> Levers {
+  speed = in_meters(journey.train.cars[0].speed)
+  Levers { ahead: speed < pace and journey.pressure.steam < 600, brake: speed > pace + 1.0 }
 }
 
 fn set_key(tab: BrowserTab, key: Str, was_down: Bool, is_down: Bool) {

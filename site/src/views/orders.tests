@@ -1,10 +1,13 @@
-import test_tabs { css, wait }
-import ../helpers { hold_key, open_game, text_of }
+import test_tabs { BrowserTab, css, wait }
+import ../helpers { at_pace, color_seen, twin_of, hold_key, open_game, text_of }
 import ../rules/helpers as journeys
 import ../rules/journey { Journey }
 import ../rules/levers { Levers }
 import ../rules/lines { line_of }
 import ../rules/tally { tally_of }
+import ../rules/units { in_meters, meter }
+import ../scene/camera { Camera, rail_y }
+import ../scene/rolling_stock { point_on }
 
 with test_tabs
 
@@ -31,4 +34,68 @@ test "a snapped chain is announced, shown on the gauge and counted as an upset" 
   expect twin.snaps == 1 and tally_of(twin).tumbles == 2
   expect text_of(tab, "#goal") == "The chain to wagon IV has snapped"
   expect tab.count(css(".gauge .parted")) == 1 and text_of(tab, "#upsets dd") == "3 / 0"
+}
+
+// Rolls on, ever more slowly, until this stop's wagon is that many meters short of it. `camera`
+// keeps step with a phone's.
+fn roll_up(tab: BrowserTab, edit twin: helpers.Twin, edit camera: Camera, stop: Int, meters: F64) {
+  loop {
+    distance = in_meters(twin.journey.distance_to(twin.journey.stops[stop].station))
+    if distance < meters + 0.5 { return }
+    twin.drive(tab, at_pace(twin.journey, ((distance - meters) / 6.0).clamp(1.0, 9.0)))
+    camera = camera.eased_toward(Camera.on(twin.journey, 390.0, 800.0), 0.25)
+  }
+}
+
+fn is_marked(tab: BrowserTab, journey: Journey, camera: Camera, wagon: Int) -> Bool {
+  track = journey.line.track
+  (x, y) = point_on(track, journey.train.cars[wagon], 0.0, -4.5)
+  color = color_seen(tab, camera, track, x, y - 0.8 - rail_y(track, x))
+  (color.r, color.g, color.b) == (0xa8, 0x32, 0x2a)
+}
+
+test "with Bovillae skipped, the page guides wagon V to Aricia, and then goes back" {
+  set_time_limit(5m)
+  tab = open_game()
+  tab.resize(390, 800)
+  var twin = twin_of(tab, :appia), camera = Camera.on(twin.journey, 390.0, 800.0)
+  roll_up(tab, edit twin, edit camera, 1, 45.0)
+  expect text_of(tab, "#goal") == "Wagon II is 128 m past Bovillae"
+  expect text_of(tab, ".gauge .wanted .number") == "II"
+
+  roll_up(tab, edit twin, edit camera, 1, 30.0)
+  expect text_of(tab, "#goal") == "Aricia wants wagon V · 30 m"
+  expect text_of(tab, ".gauge .wanted .number") == "V"
+
+  roll_up(tab, edit twin, edit camera, 1, 1.0)
+  expect text_of(tab, ".orders p") == "Wagon V is at Aricia | Stop here."
+  expect is_marked(tab, twin.journey, camera, 5)
+
+  while not twin.journey.stops[1].is_served() { twin.drive(tab, Levers { brake: true }) }
+
+  expect text_of(tab, "#goal") == "Wagon II is 175 m past Bovillae"
+  expect text_of(tab, ".gauge .wanted .number") == "II"
+}
+
+test "a snap and its gap stay announced, beside the orders of the platform at hand" {
+  set_time_limit(5m)
+  tab = open_game(line: "Via Augusta")
+  tab.resize(390, 800)
+  var twin = twin_of(tab, :augusta), camera = Camera.on(twin.journey, 390.0, 800.0)
+  for _ in 0..4 * 4 { twin.drive(tab, Levers { astern: true }) }
+  for _ in 0..15 * 4 { twin.drive(tab, Levers { ahead: true }) }
+  expect tab.texts(css(".orders p")) == [
+    "The chain to wagon X has snapped",
+    "Reverse gently until the buffers touch.",
+    "Wagon X is about 75 m behind.",
+  ]
+
+  roll_up(tab, edit twin, edit camera, 0, 1.0)
+  gap = in_meters(twin.journey.train.cars[9].at - twin.journey.train.cars[10].at) - 4.6
+  expect tab.texts(css(".orders p")) == [
+    "Wagon VIII is at Tridentum",
+    "Stop here.",
+    "The chain to wagon X has snapped. It's about {gap.to_fixed(0)} m behind.",
+  ]
+  expect is_marked(tab, twin.journey, camera, 8)
 }
