@@ -1,6 +1,8 @@
 import ./rules/helpers { hold, yard }
+import ./rules/journey { near_stop }
 import ./rules/levers { Levers }
-import ./rules/lines { line_of }
+import ./rules/lines { Route, line_of }
+import ./rules/units { centimeter, meter }
 
 // Wagon II starts at 19.9 m.
 fn bound_for(x: Int) -> Journey { yard([Station { name: "Ostia", x, wagon: 2 }]) }
@@ -41,4 +43,23 @@ test "a snapped chain is named by the wagon that it left behind" {
 
   lost = journey.train.cars.find_where(car => not car.is_chained) else panic("nothing snapped")
   expect advice_for(journey).goal == "The chain to wagon {roman(lost)} has snapped"
+}
+
+type Offset = Int where -300 <= it <= 300
+type Lost = List<(u8, u8)> where it.size <= 3
+
+test "the orders name any joined wagon that's between its banners" (
+  route: Route,
+  stop: u8,
+  short: Offset,
+  lost: Lost,
+) {
+  line = line_of(route)
+  station = line.stations[stop % line.stations.size]
+  behind = lost.map(((wagon, gap)) => (station.wagon + 1 + wagon % 4, Int(gap) * 10 * centimeter))
+  var journey = near_stop(Journey(line), stop % line.stations.size, short * centimeter, behind)
+  expect advice_for(journey).goal == "Wagon {roman(station.wagon)} is at {station.name}"
+
+  journey.tick(Levers {})
+  expect advice_for(journey).goal == "Unloading wagon {roman(station.wagon)} at {station.name}"
 }

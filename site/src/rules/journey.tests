@@ -1,5 +1,6 @@
 import ./helpers { hold, yard }
 import ./lines { Route, line_of }
+import ./train { arranged }
 import ./units { counter_limit }
 
 fn delivered(journey: Journey) -> List<Int> { journey.train.cars.map(car => car.jars.delivered) }
@@ -63,4 +64,13 @@ test "a journey whose clock has run out can still be finished" {
   journey.ticks = counter_limit - 1
   hold(edit journey, Levers {}, 200)
   expect journey.is_over() and journey.ticks == counter_limit
+}
+
+// The journey with this stop's wagon `short` of its platform. `lost` is as for `arranged`.
+pub fn near_stop(journey: Journey, stop: Int, short: Int, lost: [(Int, Int)]) -> Journey {
+  station = journey.stops[stop].station
+  Journey {
+    ..journey,
+    train: arranged(journey.train, station.wagon, station.x * meter - short, lost),
+  }
 }

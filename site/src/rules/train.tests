@@ -203,3 +203,16 @@ test "a buffer stop stops a car dead, with all that are jammed against it" {
   (kmh, spot) = each((60, Spot.far_stop), (-60, :near_stop))
   expect driven(jam([kmh; 4], spot), plain, Pressure {}, 1).cars.all(car => car.speed == 0)
 }
+
+// The train with this wagon at `at`. Each wagon in `lost` is unchained, with that gap ahead of it.
+pub fn arranged(train: Train, wagon: Int, at: Int, lost: [(Int, Int)]) -> Train {
+  gaps = Map.of(lost, entry => entry)
+  spacings = train.cars.map(car => car_length + (gaps.get(car.number) else 400_000))
+  cars = train.cars.map(car => Car {
+    ..car,
+    at: at + spacings[..=wagon].sum() - spacings[..=car.number].sum(),
+    is_chained: not gaps.has(car.number),
+  })
+
+  Train { cars, end: train.end }
+}
