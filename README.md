@@ -13,12 +13,6 @@ one has been tried only in Chromium.
     stet prove
     stet release        # writes the site to site/dist
 
-## Questions for the owner
-
-- **Should the game guide a player who skips a station, or leaves lost wagons behind?** Both are
-  allowed, but the orders and the camera keep to the missed station or the snapped chain. So nothing
-  says "Stop here" at the next platform, and on a phone its wagon may be out of sight.
-
 ## How to play
 
 | Keys | |
@@ -40,6 +34,14 @@ breakage, and for no toppled senator or snapped chain.
 The brief left these open:
 - A snapped chain doesn't end the journey. Back onto the lost wagons, and they're hooked on again.
 - Stations can be served in any order. A wagon that no station wants keeps its jars aboard.
+- An unserved station is *at hand* when its wagon is still joined to the engine, and within 40 m of
+  the platform's middle on either side. The orders, the marker, the gauge's mark and the camera go
+  by that station, or else by the first that's unserved. In a narrow window, the camera leaves the
+  engine for the wagon once that has less than 18 m to go.
+- A snapped chain is announced for as long as it's snapped, with the gap from buffer to buffer to
+  the nearest meter. Of several, it's the one nearest the engine. The hint and the camera keep to
+  the snap, unless a platform at hand is no farther off than that gap, or has its wagon between the
+  banners. With none at hand, the orders still tell of a lost wagon that's being unloaded.
 - The clock starts at the first lever, counts whole seconds, and pauses if you leave the window.
 - A line's best journey is kept in the browser. It's the one with the most wreaths, then the least
   breakage, then the least time.
@@ -82,6 +84,9 @@ conservation.stet what a crash must never do.
   lost wagon is hooked on just when it touches the car ahead.
 - A wagon is unloaded just when it has stood for a second without a break at the platform that
   wants it, no faster than a slow walk. The journey is over when every station has been served.
+- The station that's found to be at hand meets those terms, and none that does is missed. The snap
+  that's found is the one nearest the engine, with its true gap, and the orders have news just when
+  a chain is snapped. Their words, and whether the snap or the station comes first, are only tested.
 - Pressure builds only while its lever is held, and falls away once it's let go.
 - Each wreath is awarded just when its terms are met. Of two journeys, the best is the one with more
   wreaths, then less breakage, then less time.
@@ -118,7 +123,7 @@ has heard them.
 |-|-|
 | rules/ | The train and the journey, in whole numbers at 200 ticks a second. It has no vars or views |
 | game.stet, controls.stet, commands.stet, records.stet | The page's state, and what changes it |
-| advice.stet, happenings.stet, sound.stet | What the player is told, and what they see and hear happen |
+| errand.stet, advice.stet, happenings.stet, sound.stet | What the player is told, and what they see and hear happen |
 | scene/ | The canvas |
 | views/ | What lies over the canvas |
 

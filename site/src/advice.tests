@@ -63,3 +63,51 @@ test "the orders name any joined wagon that's between its banners" (
   journey.tick(Levers {})
   expect advice_for(journey).goal == "Unloading wagon {roman(station.wagon)} at {station.name}"
 }
+
+fn near_tridentum(meters: Int, lost: [(Int, Int)]) -> Journey {
+  near_stop(Journey(line_of(:augusta)), 0, meters * meter, lost)
+}
+
+test "the hint keeps to a snap that's nearer than the platform at hand" {
+  expect advice_for(near_tridentum(30, [(10, 5 * meter)])) == Advice {
+    goal: "Tridentum wants wagon VIII · 30 m",
+    hint: "Reverse gently until the buffers touch.",
+    news: "The chain to wagon X has snapped. It's about 5 m behind.",
+    mood: :urgent,
+  }
+}
+
+test "the news gives the gap of the snap nearest the engine, to the nearest meter" {
+  (gap, meters) = each((-20, 0), (49, 0), (50, 1), (749, 7), (751, 8))
+  journey = near_tridentum(100, [(4, gap * centimeter), (11, 30 * meter)])
+  expect advice_for(journey).news == "Wagon IV is about {meters} m behind."
+}
+
+test "a snap stays announced while a wagon is unloaded, joined or lost, and after the last" {
+  lost = each(2, 3)
+  news = "The chain to wagon {roman(lost)} has snapped. It's about 9 m behind."
+  var journey = near_stop(bound_for(100), 0, 0, [(lost, 9 * meter)])
+  hold(edit journey, Levers {}, 100)
+  expect advice_for(journey)
+    == Advice { goal: "Unloading wagon II at Ostia", hint: "Hold it still.", news, mood: :good }
+  hold(edit journey, Levers {}, 100)
+  expect advice_for(journey).goal == "Every station is served" and advice_for(journey).news == news
+}
+
+test "a joined wagon at its platform comes before a lost one that's being unloaded" {
+  stations: List<Station> = [
+    Station { name: "Ostia", x: 100, wagon: 3 },
+    Station { name: "Roma", x: 200, wagon: 2 },
+  ]
+  var journey = near_stop(yard(stations), 1, 0, [(3, 95 * meter)])
+  hold(edit journey, Levers {}, 100)
+  expect journey.stops.all(stop => stop.ticks_worked == 100)
+  expect advice_for(journey).goal == "Unloading wagon II at Roma"
+}
+
+test "the hint doesn't wait for a lost wagon to roll" {
+  var journey = near_stop(bound_for(200), 0, 40 * meter, [(3, 90 * meter)])
+  while journey.train.cars[2].speed < 2 * meter { journey.tick(Levers { ahead: true }) }
+
+  expect advice_for(journey).hint.starts_with("Keep an even pace")
+}

@@ -17,6 +17,9 @@ pub fn open_game(line: Str = "Via Appia") -> BrowserTab {
   tab
 }
 
+// A pixel ratio for long drives, since painting the canvas is most of what they cost.
+pub const coarse = 0.25
+
 pub fn text_of(tab: BrowserTab, selector: Str) -> Text { tab.texts(css(selector)).join(" | ") }
 
 pub fn hold_key(tab: BrowserTab, key: Str, time: Duration) {
@@ -56,10 +59,13 @@ pub fn drive_to_the_end(tab: BrowserTab, route: Route, choose: fn(Journey) -> Le
   twin.journey
 }
 
-// Keeps the engine to about this many meters a second.
+// Keeps the engine to about this many meters a second, gently enough that no chain snaps.
 pub fn at_pace(journey: Journey, pace: F64) -> Levers {
   speed = in_meters(journey.train.cars[0].speed)
-  Levers { ahead: speed < pace and journey.pressure.steam < 600, brake: speed > pace + 1.0 }
+  Levers {
+    ahead: speed < pace and journey.pressure.steam < 600,
+    brake: speed > pace + 1.0 and journey.pressure.brake < 500,
+  }
 }
 
 fn set_key(tab: BrowserTab, key: Str, was_down: Bool, is_down: Bool) {

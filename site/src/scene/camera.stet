@@ -1,4 +1,5 @@
 // Which part of the world is in the window. The world is drawn in meters, with y running downward.
+import ../errand { pressing_snap, wanted_stop }
 import ../rules/journey { Journey }
 import ../rules/track { Track }
 import ../rules/units { in_meters }
@@ -41,11 +42,9 @@ pub fn Camera.on(journey: Journey, width: F64, height: F64) -> Camera {
 // What has to stay in view: a snapped chain, or a wagon that's near its station, or the engine.
 fn subject_of(journey: Journey) -> F64 {
   cars = journey.train.cars
-  if cars.find_where(car => not car.is_chained) is some(first_lost) {
-    return in_meters(cars[max(first_lost - 1, 0)].at)
-  }
+  if pressing_snap(journey) is some(snap) { return in_meters(cars[snap.wagon - 1].at) }
 
-  station = journey.next_stop()?.station else return in_meters(cars[0].at)
+  station = wanted_stop(journey)?.station else return in_meters(cars[0].at)
   is_near = in_meters(journey.distance_to(station)) < 18.0
   in_meters(cars[if is_near { station.wagon } else { 0 }].at)
 }

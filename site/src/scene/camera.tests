@@ -1,5 +1,7 @@
+import ../rules/journey { near_stop }
 import ../rules/lines { Route, line_of }
 import ../rules/old_hand
+import ../rules/units { meter }
 
 fn shows(camera: Camera, at: Int) -> Bool {
   camera.left() + 2.0 < in_meters(at) < camera.right() - 2.0
@@ -18,4 +20,23 @@ test "a phone shows the engine at the start, and the wanted wagon at its platfor
   while journey.stops[0].ticks_worked == 0 { old_hand.drive(edit journey) }
 
   expect shows(Camera.on(journey, 390.0, 800.0), journey.train.cars[8].at)
+}
+
+test "a phone shows the wagon at any platform, with earlier ones skipped or the tail lost" {
+  line = line_of(each(Route.all))
+  for stop, station in line.stations {
+    for gap in [0, meter, 75 * meter] {
+      lost: List<(Int, Int)> = if gap > 0 { [(station.wagon + 1, gap)] } else { [] }
+      journey = near_stop(Journey(line), stop, 3 * meter, lost)
+      expect shows(Camera.on(journey, 390.0, 800.0), journey.train.cars[station.wagon].at)
+    }
+  }
+}
+
+test "a phone keeps to a snapped chain that's nearer than the platform at hand" {
+  journey = near_stop(Journey(line_of(:augusta)), 0, 30 * meter, [(10, 5 * meter)])
+  (camera, cars) = (Camera.on(journey, 390.0, 800.0), journey.train.cars)
+
+  // Its two ends hang 1.95 m from the wagons' middles.
+  expect camera.left() < in_meters(cars[10].at) + 1.95 and shows(camera, cars[9].at)
 }

@@ -1,5 +1,6 @@
 // The stations, and the marker over the wagon that's wanted next.
 import browser
+import ../errand { wanted_stop }
 import ../numerals { roman }
 import ../rules/car { Car }
 import ../rules/journey { Journey, Stop, platform_reach, unloading_ticks }
@@ -87,7 +88,7 @@ fn porters(pen: Pen, stop: Stop, wagon: Car, seconds: F64) {
 }
 
 pub fn mark_wanted_wagon(pen: Pen, journey: Journey, seconds: F64) {
-  stop = journey.next_stop() else return
+  stop = wanted_stop(journey) else return
   (x, y) = point_on(journey.line.track, journey.train.cars[stop.station.wagon], 0.0, -4.5)
   placed(pen, x, y - 0.2 * (seconds * 4.0).sin().abs(), () => {
     arrow = [(0.0, 0.0), (-0.75, -1.1), (0.75, -1.1), (0.0, 0.0), (-0.75, -1.1)]

@@ -20,11 +20,12 @@ p { margin: 0 }
   font-variant-numeric: lining-nums tabular-nums;
 }
 
-#hint { font-size: 0.875rem }
+#hint, #news { font-size: 0.875rem }
+#news { color: #8a2a1c; font-variant-numeric: tabular-nums; text-wrap: balance }
 
 @media (max-width: 600px), (max-height: 480px) {
   #goal { font-size: 1.05rem }
-  #hint { font-size: 0.8rem }
+  #hint, #news { font-size: 0.8rem }
 }
 
 @media (max-height: 480px) {

@@ -1,4 +1,4 @@
-// The next goal, and a hint on how to reach it.
+// The next goal, a hint on how to reach it, and any news of a snapped chain.
 must not panic
 
 import ../advice { advice_for }
@@ -10,5 +10,6 @@ pub view Orders() {
   <div class="orders mood-{@orders.mood.name}">
     <p id="goal">{@orders.goal}</p>
     <p id="hint" role="status">{@orders.hint}</p>
+    if @orders.news is some(news) { <p id="news">{news}</p> }
   </div>
 }

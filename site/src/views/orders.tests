@@ -1,11 +1,11 @@
 import test_tabs { BrowserTab, css, wait }
-import ../helpers { at_pace, color_seen, twin_of, hold_key, open_game, text_of }
+import ../helpers { at_pace, coarse, color_seen, twin_of, hold_key, open_game, text_of }
 import ../rules/helpers as journeys
 import ../rules/journey { Journey }
 import ../rules/levers { Levers }
 import ../rules/lines { line_of }
 import ../rules/tally { tally_of }
-import ../rules/units { in_meters, meter }
+import ../rules/units { in_meters }
 import ../scene/camera { Camera, rail_y }
 import ../scene/rolling_stock { point_on }
 
@@ -37,11 +37,12 @@ test "a snapped chain is announced, shown on the gauge and counted as an upset" 
 }
 
 // Rolls on, ever more slowly, until this stop's wagon is that many meters short of it. `camera`
-// keeps step with a phone's.
+// keeps step with a phone's, whose canvas is sharp by the time that the wagon is at the platform.
 fn roll_up(tab: BrowserTab, edit twin: helpers.Twin, edit camera: Camera, stop: Int, meters: F64) {
   loop {
     distance = in_meters(twin.journey.distance_to(twin.journey.stops[stop].station))
     if distance < meters + 0.5 { return }
+    if meters < 3.0 and distance < 4.0 { tab.resize(390, 800) }
     twin.drive(tab, at_pace(twin.journey, ((distance - meters) / 6.0).clamp(1.0, 9.0)))
     camera = camera.eased_toward(Camera.on(twin.journey, 390.0, 800.0), 0.25)
   }
@@ -54,13 +55,17 @@ fn is_marked(tab: BrowserTab, journey: Journey, camera: Camera, wagon: Int) -> B
   (color.r, color.g, color.b) == (0xa8, 0x32, 0x2a)
 }
 
+fn past_bovillae(journey: Journey) -> Text {
+  "Wagon II is {(in_meters(journey.train.cars[2].at) - 190.0).to_fixed(0)} m past Bovillae"
+}
+
 test "with Bovillae skipped, the page guides wagon V to Aricia, and then goes back" {
   set_time_limit(5m)
   tab = open_game()
-  tab.resize(390, 800)
+  tab.resize(390, 800, pixel_ratio: coarse)
   var twin = twin_of(tab, :appia), camera = Camera.on(twin.journey, 390.0, 800.0)
   roll_up(tab, edit twin, edit camera, 1, 45.0)
-  expect text_of(tab, "#goal") == "Wagon II is 128 m past Bovillae"
+  expect text_of(tab, "#goal") == past_bovillae(twin.journey)
   expect text_of(tab, ".gauge .wanted .number") == "II"
 
   roll_up(tab, edit twin, edit camera, 1, 30.0)
@@ -73,14 +78,14 @@ test "with Bovillae skipped, the page guides wagon V to Aricia, and then goes ba
 
   while not twin.journey.stops[1].is_served() { twin.drive(tab, Levers { brake: true }) }
 
-  expect text_of(tab, "#goal") == "Wagon II is 175 m past Bovillae"
+  expect text_of(tab, "#goal") == past_bovillae(twin.journey)
   expect text_of(tab, ".gauge .wanted .number") == "II"
 }
 
 test "a snap and its gap stay announced, beside the orders of the platform at hand" {
   set_time_limit(5m)
   tab = open_game(line: "Via Augusta")
-  tab.resize(390, 800)
+  tab.resize(390, 800, pixel_ratio: coarse)
   var twin = twin_of(tab, :augusta), camera = Camera.on(twin.journey, 390.0, 800.0)
   for _ in 0..4 * 4 { twin.drive(tab, Levers { astern: true }) }
   for _ in 0..15 * 4 { twin.drive(tab, Levers { ahead: true }) }

@@ -2,6 +2,7 @@
 // watched as it runs from end to end.
 must not panic
 
+import ../errand { wanted_stop }
 import ../game
 import ../numerals { roman }
 import ../rules/car { Car }
@@ -15,7 +16,7 @@ const slack_width = 26.0
 pub view SlackGauge() {
   live train = game.journey.train
   live width = F64(@train.cars.size) * (car_width + buffers_width + slack_width * 1.2)
-  live wanted = game.journey.next_stop()?.station.wagon
+  live wanted = wanted_stop(game.journey)?.station.wagon
 
   <div class="gauge">
     <svg viewBox="0 0 {@width} 46" role="img" aria-label="The slack in each chain">
