@@ -1,5 +1,9 @@
-import test_tabs { css, wait }
-import ../helpers { color_in_scene, drive_to_the_end, hurriedly, open_game, text_of }
+import test_tabs { BrowserTab, css, wait }
+import ../helpers {
+  coarse, twin_of, color_in_scene, drive_to_the_end, hurriedly, open_game, text_of,
+}
+import ../rules/levers { Levers }
+import ../rules/lines { Route }
 import ../rules/old_hand
 import ../rules/units { in_meters }
 
@@ -86,4 +90,46 @@ test "a better journey replaces the record, and keeps one that another tab set m
   tab.click("All lines")
   expect text_of(tab, ".best small")
     == "0:42, 16 broken | 1:39, 1 broken | Not yet driven | Not yet driven | Not yet driven"
+}
+
+// Drives a line carefully, until its last station is served. A real key or pointer has the browser
+// paint at each step, which would take minutes, so this sends its events straight to the levers.
+fn finish(route: Route) -> BrowserTab {
+  tab = open_game(line: line_of(route).name)
+  tab.resize(400, 200, pixel_ratio: coarse)
+  var journey = twin_of(tab, route).journey, held = Levers {}, unplayed = 0s
+  while not journey.is_over() and journey.ms() < 300_000 {
+    levers = old_hand.levers_for(journey)
+    if levers != held {
+      wait(replace(edit unplayed, 0s))
+      lever = if levers.ahead { "Steam" } else if levers.astern { "Reverse" } else { "Brake" }
+      tab.fire_event(lever, if levers == Levers {} { "pointerup" } else { "pointerdown" })
+      held = levers
+    }
+
+    for _ in 0..50 { journey.tick(levers) }
+    unplayed += 250ms
+  }
+
+  wait(unplayed)
+  tab
+}
+
+// All of the tablet has to lie within its groove, which is 13 pixels from the stone's edge.
+fn expect_to_fit(tab: BrowserTab, width: Int, height: Int) {
+  tab.resize(width, height)
+  stone = tab.bounding_box(css("dialog"))
+  expect stone.x >= 0.0 and stone.x + stone.width <= F64(width)
+  expect stone.y >= 0.0 and stone.y + stone.height <= F64(height)
+  for box in tab.bounding_boxes(css("dialog :is(h2, dt, dd, li, svg, b, small, p, button)")) {
+    expect box.x >= stone.x + 13.0 and box.x + box.width <= stone.x + stone.width - 13.0
+    expect box.y >= stone.y + 13.0 and box.y + box.height <= stone.y + stone.height - 13.0
+  }
+}
+
+test "the longest trains' tablets fit a phone on its side" {
+  set_time_limit(20m)
+  tab = finish(each(Route.campana, :augusta))
+  wait(2s)
+  expect_to_fit(tab, 800, 390)
 }
