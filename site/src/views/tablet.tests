@@ -127,9 +127,20 @@ fn expect_to_fit(tab: BrowserTab, width: Int, height: Int) {
   }
 }
 
-test "the longest trains' tablets fit a phone on its side" {
-  set_time_limit(20m)
-  tab = finish(each(Route.campana, :augusta))
+test "the longest trains' tablets fit a phone on its side, or any other window" {
+  set_time_limit(5m)
+  route = each(Route.campana, :augusta)
+  tab = finish(route)
   wait(2s)
   expect_to_fit(tab, 800, 390)
+
+  // The record line is longer after a journey that isn't the best.
+  best = `":{"wreaths":3,"broken":0,"seconds":1}}}`
+  tab.store(:local, "records", `{"lines":{"` + route.name + best)
+  expect text_of(tab, "#record") == "Your best: 3 wreaths, 0:01, 0 broken."
+  for (width, height) in [
+    (800, 390), (740, 360), (667, 375), (932, 430), (390, 800), (1_280, 800),
+  ] {
+    expect_to_fit(tab, width, height)
+  }
 }
