@@ -43,3 +43,15 @@ dl, dd, ol, ul, li, p { margin: 0; padding: 0; list-style: none }
 @media (max-width: 600px) {
   .wreaths { --laurel-size: 3rem; font-size: 0.8rem }
 }
+
+/* On a phone that's held sideways, what was stacked goes side by side. */
+@media (max-height: 480px) {
+  .carved { padding: 0.15rem 0; font-size: 0.85rem }
+  .carved div { display: flex; flex-wrap: wrap; justify-content: center; align-items: baseline; column-gap: 0.6rem }
+  .numeral { font-size: 1.3rem }
+  #ledger, #record { font-size: 0.9rem }
+
+  .wreaths { --laurel-size: 2.5rem; font-size: 0.8rem; line-height: 1.25 }
+  .wreaths li { grid-template-columns: auto auto; justify-content: center; justify-items: start; column-gap: 0.4rem; text-align: left }
+  .wreaths li > :global(.laurel) { grid-row: span 2 }
+}
