@@ -78,3 +78,31 @@ test "the browser's own shortcuts don't pull a lever" {
   hold_key(tab, "d", 1s)
   expect pressures(tab) == "0% | 0% | 0%"
 }
+
+test "a second finger presses Pause while the first holds a lever" {
+  tab = open_game()
+  tab.finger_down("Steam", 20.0, 20.0, finger: 1)
+  wait(500ms)
+  tab.finger_down("Pause", 10.0, 10.0, finger: 2)
+  tab.finger_up(finger: 2)
+  tab.finger_up(finger: 1)
+  wait(1s)
+  expect tab.is_visible("Carry on")
+  tab.tap("Carry on")
+  expect not tab.is_visible("Carry on") and tab.count(css("[aria-pressed=true]")) == 0
+}
+
+test "a bare click on Steam starts the clock, and gives a little steam" {
+  tab = open_game()
+  tab.set_frame_rate(40)
+  wait(1s)
+  tab.fire_event("Steam", "click")
+  var seen = List<Text>()
+  for _ in 0..44 {
+    wait(25ms)
+    seen.push(pressures(tab))
+  }
+
+  expect seen.has("0% | 0% | 10%") and not seen.has("0% | 0% | 11%")
+  expect pressures(tab) == "0% | 0% | 0%" and text_of(tab, "#time dd") == "0:01 / 1:15"
+}

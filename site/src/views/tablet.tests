@@ -144,3 +144,24 @@ test "the longest trains' tablets fit a phone on its side, or any other window" 
     expect_to_fit(tab, width, height)
   }
 }
+
+test "on the tablet, M switches the sound and R drives again, unless they were already held" {
+  set_time_limit(5m)
+  tab = finish(:appia)
+  for key in ["m", "r"] { tab.key_down(key) }
+  wait(2s)
+  for key in ["m", "r"] {
+    tab.key_repeat(key)
+    tab.key_up(key)
+  }
+
+  expect tab.is_visible("Drive it again") and tab.count(css("[aria-checked=true]")) == 1
+  tab.press("m")
+  expect tab.is_visible("Drive it again") and tab.count(css("[aria-checked=false]")) == 1
+
+  tab.press("r")
+  wait(2s)
+  expect text_of(tab, "h1") == "Via Appia" and text_of(tab, "#time dd") == "0:00 / 1:15"
+  tab.reload()
+  expect text_of(tab, "#best-appia small") == "1:13, 0 broken"
+}
