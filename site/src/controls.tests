@@ -85,3 +85,63 @@ test "a lever that's somewhere else can be pulled straight after carrying on" {
   tab.pointer_down()
   expect tab.attribute("Steam", "aria-pressed") == "true"
 }
+
+test "a second finger works each button of the cab and the pause, just as a lone one does" {
+  set_time_limit(5m)
+  tab = open_game()
+  tab.set_frame_rate(2)
+  if each(true, false) { tab.finger_down("Brake", 20.0, 20.0, finger: 1) }
+
+  var seen = List<Text>()
+  for button in [
+    "Sound", "Pause", "Carry on", "Sound", "Pause", "Start over", "Pause", "All lines",
+  ] {
+    wait(600ms)
+    tab.finger_down(button, 10.0, 10.0, finger: 2)
+    tab.finger_up(finger: 2)
+    is_muted = tab.count(css("[aria-checked=false]")) > 0
+    screen = if tab.is_visible("Carry on") {
+      "pause"
+    } else if tab.is_visible("Drive the Via Appia") {
+      "menu"
+    } else {
+      "cab"
+    }
+
+    seen.push(if is_muted and screen == "cab" { "muted" } else { screen })
+  }
+
+  expect seen == ["muted", "pause", "muted", "cab", "pause", "cab", "pause", "menu"]
+}
+
+test "a second finger that slides off a button doesn't press it" {
+  tab = open_game()
+  tab.finger_down("Brake", 20.0, 20.0, finger: 1)
+  tab.finger_down("Pause", 10.0, 10.0, finger: 2)
+  tab.finger_move("Pause", 10.0, 150.0, finger: 2)
+  tab.finger_up(finger: 2)
+  expect not tab.is_visible("Carry on")
+}
+
+test "a bare click holds any lever for a quarter of a second, and a press only while it lasts" {
+  set_time_limit(5m)
+  tab = open_game()
+  tab.set_frame_rate(2)
+  for lever in ["Reverse", "Brake", "Steam"] {
+    wait(1s)
+    for way in ["mouse", "finger", "enter", "space"] {
+      match way {
+        "mouse" => tab.click(lever)
+        "finger" => tab.tap(lever)
+        else => tab.press_in(lever, way)
+      }
+
+      expect (way, text_of(tab, "[aria-pressed=true] b")) == (way, "")
+      tab.fire_event(lever, "click")
+      wait(240ms)
+      expect (way, text_of(tab, "[aria-pressed=true] b")) == (way, lever)
+      wait(20ms)
+      expect text_of(tab, "[aria-pressed=true] b") == ""
+    }
+  }
+}
