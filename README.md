@@ -27,6 +27,10 @@ or fingers. Pressure builds while a lever is held, so tap it for a little. Start
 keep to about 20 km/h, and brake early. Taut chains glow orange and touching buffers glow blue. Both
 are safe, and the harm comes in rushing between them.
 
+A second finger can work the sound and the pause while the first holds a lever. A bare click on a
+lever, as a screen reader or voice control sends, holds it for a quarter of a second. On the tablet,
+R drives the line again and M switches the sound, unless the key was already held.
+
 Each station wants one wagon, whose middle has to stand between its banners for a second. After the
 last, a tablet gives the time and each wagon's breakage, and up to three wreaths: for time, for
 breakage, and for no toppled senator or snapped chain.

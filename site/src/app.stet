@@ -10,6 +10,7 @@ import ./commands
 import ./controls
 import ./game
 import ./sound
+import ./views/button { Button }
 import ./views/footplate { Footplate }
 import ./views/menu { Menu }
 import ./views/orders { Orders }
@@ -21,7 +22,12 @@ import ./views/stage { Stage }
 import ./views/tablet { Tablet }
 
 view Page() {
-  <main class="light" on.keydown={press(event)} on.keyup={controls.let_go(:key(event.code))}>
+  <main
+    class="light"
+    on.keydown={press(event)}
+    on.keyup={controls.let_go(:key(event.code))}
+    on.pointerup={controls.note_lift(event)}
+  >
     <Stage/>
     if game.phase == :choosing { <Menu/> } else { <Cab/> }
     if game.phase == :carved { <Tablet/> }
@@ -36,23 +42,23 @@ view Cab() {
     <RouteMap/>
     <Readouts/>
     <div class="tools">
-      <button
+      <Button
         class="ghost icon"
         role="switch"
         aria-label="Sound"
         aria-checked={sound.is_on}
-        on.click={sound.toggle()}
+        on.press={sound.toggle()}
       >
         <Icon name={if sound.is_on { icons.volume_2 } else { icons.volume_x }}/>
-      </button>
-      <button
+      </Button>
+      <Button
         class="ghost icon"
         aria-label="Pause"
         disabled={game.phase == :arrived}
-        on.click={game.pause()}
+        on.press={game.pause()}
       >
         <Icon name={icons.pause}/>
-      </button>
+      </Button>
     </div>
   </header>
   <Orders/>

@@ -12,17 +12,20 @@ pub const all: List<shortcuts.Command<Command>> = [
   shortcuts.Command { id: :mute, label: "Sound on or off", keys: "m" },
 ]
 
+// Esc is left to the tablet, which closes.
+pub const on_tablet = all.filter(command => command.id is (:restart | :mute))
+
 var listener = shortcuts.Listener()
 
 // The browser closes a dialog at each repeat of Esc, even one that was held before it opened.
-pub fn ignore_held_escape(event: KeyEvent) {
+fn ignore_held_escape(event: KeyEvent) {
   if event.repeat and event.key == "Escape" { event.prevent_default() }
 }
 
-pub fn press(event: KeyEvent) {
+pub fn press(event: KeyEvent, among: [shortcuts.Command<Command>] = all) {
   ignore_held_escape(event)
   if event.repeat { return }
-  command = @listener.press(event, all) else return
+  command = @listener.press(event, among) else return
   match command {
     :pause => if game.is_paused { game.resume() } else { game.pause() }
     :restart => game.start(game.route)

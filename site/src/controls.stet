@@ -8,7 +8,7 @@ pub table Lever | label: Str | key_name: Str {
 }
 
 // A key is known by its place on the keyboard, which Shift can't change while it's down.
-pub type Holder = key(Text) | pointer(Int)
+pub type Holder = key(Text) | pointer(Int) | bare_click(Lever)
 
 pub table lever_for_key(code: Str) -> Lever? {
   "ArrowLeft" or "KeyA"            => :astern
@@ -47,4 +47,15 @@ pub fn is_rest_of_double_press(event: PointerEvent) -> Bool {
   first = @covering_press else return false
   apart = (event.client_x - first.client_x).hypot(event.client_y - first.client_y)
   event.time_stamp - first.time_stamp < double_press_ms and apart < double_press_pixels
+}
+
+// When a pointer was last lifted, anywhere on the page, unless a lever has since had its click.
+var lifted_at: F64? = none
+
+pub fn note_lift(event: PointerEvent) { @lifted_at = event.time_stamp }
+
+// A screen reader or voice control sends a click with no press before it. Most give it no count.
+pub fn is_bare(click: PointerEvent) -> Bool {
+  lifted = @lifted_at.take() else return true
+  click.click_count == 0 or click.time_stamp - lifted > double_press_ms
 }

@@ -14,6 +14,14 @@ pub view Footplate() {
 view LeverButton(lever: Lever) {
   live percent = level_of(lever, game.journey.pressure) * 100 / full
 
+  action hold_briefly() {
+    restart if running
+
+    game.pull(:bare_click(lever), lever)
+    await sleep(250ms)
+    controls.let_go(:bare_click(lever))
+  }
+
   <button
     class="plain lever lever-{lever.name}"
     aria-label={lever.label}
@@ -28,7 +36,9 @@ view LeverButton(lever: Lever) {
     on.pointerup={controls.let_go(:pointer(event.id))}
     on.pointercancel={controls.let_go(:pointer(event.id))}
     // A repeat may be from the Enter that closed a dialog, and gave this button the focus back.
-    on.keydown.enter={if not event.repeat { game.pull(:key(event.code), lever) }}
+    // Enter mustn't click the button too, since that would pass for a bare click.
+    on.keydown.enter.prevent={if not event.repeat { game.pull(:key(event.code), lever) }}
+    on.click={if controls.is_bare(event) { hold_briefly() }}
     on.contextmenu.prevent={}
   >
     <span class="level" style.width="{@percent}%"></span>

@@ -4,6 +4,7 @@ import widgets/shortcuts
 import ../commands
 import ../controls
 import ../game
+import ./button { Button }
 
 pub view Pause() {
   <dialog.Dialog
@@ -34,9 +35,9 @@ pub view Pause() {
     </ul>
     <div class="keys"><shortcuts.Sheet commands={commands.all}/></div>
     <footer>
-      <button class="primary" on.click={game.resume()}>"Carry on"</button>
-      <button on.click={game.start(game.route)}>"Start over"</button>
-      <button on.click={game.show_menu()}>"All lines"</button>
+      <Button class="primary" on.press={game.resume()}>"Carry on"</Button>
+      <Button on.press={game.start(game.route)}>"Start over"</Button>
+      <Button on.press={game.show_menu()}>"All lines"</Button>
     </footer>
   </dialog.Dialog>
 }

@@ -20,7 +20,7 @@ pub view Tablet() {
     class="stone"
     aria-labelledby="tablet-title"
     on.close={game.show_menu()}
-    on.keydown={commands.ignore_held_escape(event)}
+    on.keydown={commands.press(event, among: commands.on_tablet)}
     on.pointerdown={controls.note_covering_press(event)}
   >
     // The player may still be holding Space for the brake, so the focus mustn't land on a button.
