@@ -1,9 +1,11 @@
-import test_tabs { wait }
-import ../helpers { color_in_scene, color_seen, hold_key, open_game, pressures, text_of }
+import test_tabs { TestColor, wait }
+import ../helpers { color_in_scene, color_seen, hold_key, open_game, pressures, text_of, twin_of }
 import ../rules/journey { Journey }
 import ../rules/levers { Levers }
-import ../rules/lines { line_of }
+import ../rules/lines { Route, line_of }
 import ../rules/units { in_meters }
+import ../scene/camera { Camera, rail_y }
+import ../scene/rolling_stock { point_on }
 
 with test_tabs
 
@@ -52,4 +54,43 @@ test "a stalled frame counts as a quarter of a second" {
   wait(2s)
   hold_key(tab, "down", 40s)
   expect text_of(tab, "#time dd") == "0:10 / 1:15"
+}
+
+fn is_orange(color: TestColor) -> Bool {
+  color.r > 200 and color.r > color.b + 100 and color.r > color.g + 30
+}
+
+// The canvas's colors along the middle of a taut chain, just beside it, and well above it.
+data ChainColors { along: List<TestColor>, beside: TestColor, above: TestColor }
+
+fn taut_chains(route: Route, seconds: Int) -> List<ChainColors> {
+  tab = open_game(line: line_of(route).name)
+  var twin = twin_of(tab, route), camera = Camera.on(twin.journey, 900.0, 600.0)
+  for left in reverse 0..4 * seconds {
+    if left == 0 { tab.resize(900, 600, pixel_ratio: 2.0) }
+    twin.drive(tab, Levers { ahead: true })
+    camera = camera.eased_toward(Camera.on(twin.journey, 900.0, 600.0), 0.25)
+  }
+
+  (train, track) = (twin.journey.train, twin.journey.line.track)
+  taut = train.cars.filter(
+    car => train.coupling(car.number).grip() == :taut and in_meters(car.at) > camera.left()
+  )
+  expect taut.size >= 3
+  taut.map(car => {
+    (from, to) =
+      (point_on(track, car, 1.95, -1.0), point_on(track, train.cars[car.number - 1], -1.95, -1.0))
+    x = (from.0 + to.0) / 2.0
+    down = (from.1 + to.1) / 2.0 - rail_y(track, x)
+    ChainColors {
+      along: [-0.1, 0.0, 0.1].map(shift => color_seen(tab, camera, track, x + shift, down)),
+      beside: color_seen(tab, camera, track, x, down - 0.2),
+      above: color_seen(tab, camera, track, x, down - 0.7),
+    }
+  })
+}
+
+test "a taut chain's glow doesn't fill the space between the wagons" {
+  set_time_limit(2m)
+  expect not is_orange(taut_chains(:appia, 4)[1].above)
 }
