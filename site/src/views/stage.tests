@@ -94,3 +94,11 @@ test "a taut chain's glow doesn't fill the space between the wagons" {
   set_time_limit(2m)
   expect not is_orange(taut_chains(:appia, 4)[1].above)
 }
+
+test "each taut chain's glow follows it and leaves its links showing, by day and by night" {
+  set_time_limit(2m)
+  for chain in taut_chains(each(Route.appia, :augusta), 5) {
+    expect is_orange(chain.beside) and not is_orange(chain.above)
+    expect chain.along.any(color => color.r < 130)
+  }
+}
