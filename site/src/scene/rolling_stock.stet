@@ -64,12 +64,15 @@ fn buffer(pen: Pen, coupling: Coupling, side: F64) {
   stroke(pen, color, 0.13, [(face - side * 0.06, -1.52), (face - side * 0.06, -0.98)])
 }
 
-// The more force a coupling carries, the larger its glow.
+// The more force a coupling carries, the larger its glow. A chain's runs along it.
 fn glow(pen: Pen, coupling: Coupling, from: Point, to: Point) {
   (middle_x, middle_y) = ((from.0 + to.0) / 2.0, (from.1 + to.1) / 2.0)
   load = min(F64(coupling.tension().abs()) / F64(chain_strength), 1.0).sqrt()
   match coupling.grip() {
-    :taut => disc(pen, "#ff9a1fb0", middle_x, middle_y, 0.5 + 0.9 * load)
+    :taut => {
+      stroke(pen, "#ff7a1a66", 0.8 + 0.4 * load, [from, to])
+      stroke(pen, "#ff9a1f", 0.55 + 0.25 * load, [from, to])
+    }
     :touching => disc(pen, "#58b6ffb0", middle_x, middle_y, 0.5 + 0.9 * load)
     :slack | :parted => {}
   }
@@ -82,7 +85,9 @@ fn chain(pen: Pen, color: Str, coupling: Coupling, from: Point, to: Point) {
     whole = in_meters(chain_length) + 2.0 * buffer_length
     spanned = min(in_meters(coupling.gap) + 2.0 * buffer_length, whole)
     sag = (whole * whole - spanned * spanned).sqrt()
-    pen.stroke_style = color
+
+    // The pale links of dusk and night would be lost in their glow.
+    pen.stroke_style = if coupling.grip() == :taut { iron } else { color }
     pen.line_width = 0.19
     pen.begin_path()
     pen.move_to(from.0, from.1)

@@ -33,7 +33,8 @@ test "chains glow orange under steam, and buffers glow blue under the brake" {
 
     expect twin.train.coupling(2).grip() == (if levers.ahead { :taut } else { :touching })
     between = in_meters(twin.train.cars[1].at + twin.train.cars[2].at) / 2.0
-    glow = color_seen(tab, camera, twin.line.track, between, -1.7)
+    glow =
+      color_seen(tab, camera, twin.line.track, between, if levers.ahead { -0.75 } else { -1.7 })
     expect if levers.ahead { glow.r > glow.b + 100 } else { glow.b > glow.r + 80 }
   }
 }
