@@ -20,7 +20,7 @@ one has been tried only in Chromium.
 | → or D | Steam |
 | ↓, S or Space | Brake |
 | ← or A | Reverse |
-| Esc, R, M, W | Pause, start over, sound, whistle |
+| Esc, R, M, W, G | Pause, start over, sound, whistle, ghost |
 
 A, S and D go by their places on a QWERTY keyboard. The three levers are also buttons, for a mouse
 or fingers. Pressure builds while a lever is held, so tap it for a little. Start in short bursts,
@@ -57,6 +57,26 @@ The brief left these open:
 - Nothing goes faster than 86 km/h.
 - The clock and the counts of upsets stop at a trillion, which for the clock's ticks is 158 years.
 - Hills are drawn twice as steep as they are.
+
+## Mishaps, the replay and the ghost
+
+A *harm* is a broken jar, a toppled senator or a snapped chain. It's a *snatch* if the greater force
+at that wagon's two couplings is a chain's pull, and a *run-in* if that's a push, if they're equal,
+or if the wagon took a crash's blow. A snap is always a snatch, of the wagon behind the chain. Harms
+of one cause make one *mishap* while each comes at most 2 s after the last. The map marks it where
+its first wagon was, with a triangle for a snatch and a square for a run-in.
+
+Once the clock has started, the pause and the tablet offer **Watch it again**. The replay can be
+stopped, slid, and played at a quarter of the speed or four times. Pick a mishap to read its account
+and see it from 2 s before. Esc goes back. A replay is cut short at 20 minutes.
+
+The **ghost** is your best journey on the line, which is kept with its record. It's the computer's
+driver if there's no record, or that journey is missing, damaged, over 20 minutes long or doesn't
+give the record's figures. Each station shows a *split* for 4 s, which says how far ahead of the
+ghost you served it, rounded down to a tenth of a second. The tablet compares the finishing times.
+G, or the switch in the pause, hides all of that, and is remembered.
+
+Watching and the ghost never change a journey, its clock or a record.
 
 ## The rules that it keeps
 
