@@ -1,6 +1,7 @@
 import ./journey { Journey }
 import ./levers { Levers }
-import ./lines { Line, Station }
+import ./lines { Line, Route, Station, line_of }
+import ./logbook { Logbook }
 import ./track { Track }
 
 // Wagons 1, 2 and 3 start at 24.875, 19.9 and 14.925 meters.
@@ -18,4 +19,33 @@ pub fn yard(stations: List<Station>) -> Journey {
 
 pub fn hold(edit journey: Journey, levers: Levers, ticks: Int) {
   for _ in 0..ticks { journey.tick(levers) }
+}
+
+pub const steam = Levers { ahead: true }
+pub const reverse_gear = Levers { astern: true }
+pub const brake = Levers { brake: true }
+
+// The levers to hold in turn, and for how many milliseconds.
+pub type Script = List<(Levers, Int)>
+
+// These two finish the Via Appia a little before the brake is let go.
+pub const hasty: Script = [
+  (steam, 11_500), (brake, 9_500), (steam, 7_000), (Levers {}, 10_000), (brake, 11_750),
+]
+
+pub const smooth: Script = [
+  (steam, 7_000), (Levers {}, 8_000), (brake, 7_000), (steam, 7_000), (Levers {}, 10_000),
+  (brake, 11_750),
+]
+
+// On the Via Augusta, this rams the buffer stop and then snaps a chain.
+pub const wild: Script = [(reverse_gear, 4_000), (steam, 15_000)]
+
+pub fn logged(route: Route, script: Script) -> Logbook {
+  var log = Logbook(line_of(route))
+  for (levers, ms) in script {
+    for _ in 0..ms / 5 { log.tick(levers) }
+  }
+
+  log
 }

@@ -74,3 +74,5 @@ pub fn near_stop(journey: Journey, stop: Int, short: Int, lost: [(Int, Int)]) ->
     train: arranged(journey.train, station.wagon, station.x * meter - short, lost),
   }
 }
+
+pub fn with_train(journey: Journey, train: Train) -> Journey { Journey { ..journey, train } }

@@ -143,7 +143,7 @@ pub proof fn wagons_dont_feel_the_levers(
   }
 }
 
-fn Train.course(self, i: Int, track: Track, pressure: Pressure) -> Course {
+pub fn Train.course(self, i: Int, track: Track, pressure: Pressure) -> Course {
   proved require 0 <= i < @cars.size
   claim result == laws.course_of(self, i, track, pressure)
 

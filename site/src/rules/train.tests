@@ -216,3 +216,14 @@ pub fn arranged(train: Train, wagon: Int, at: Int, lost: [(Int, Int)]) -> Train 
 
   Train { cars, end: train.end }
 }
+
+// The train with its engine at 100 m, and each wagon at this gap behind the car ahead and this speed.
+pub fn spaced(train: Train, gaps: [Int], speeds: [Int]) -> Train {
+  cars = train.cars.map(car => Car {
+    ..car,
+    at: 100 * meter - car.number * car_length - gaps[..car.number].sum(),
+    speed: speeds.get(car.number - 1) else 0,
+  })
+
+  Train { cars, end: train.end }
+}
