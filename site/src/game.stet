@@ -2,8 +2,8 @@
 import ./controls { Holder, Lever }
 import ./records
 import ./rules/best { Best }
-import ./rules/journey { Journey }
 import ./rules/lines { Route, line_of }
+import ./rules/logbook { Logbook }
 import ./rules/old_hand
 import ./rules/tally { tally_of }
 import ./rules/units { tick_ms }
@@ -20,12 +20,14 @@ pub type Phase =
 
 pub var phase = Phase.choosing
 pub var route = Route.appia
-pub var journey = under_way(:appia)
+pub var log = under_way(:appia)
 pub var is_paused = false
 
 // This changes with each journey that's begun, so that the canvas can tell one from the next.
 pub var outing = 0
 
+pub live journey = @log.journey
+pub live mishaps = @log.mishaps
 pub live is_at_the_levers = @phase is (:ready | :driving) and not @is_paused
 pub live figures = tally_of(@journey)
 pub live score = Best.of(@figures, @journey.line)
@@ -40,7 +42,7 @@ var spare_ms = 0.0
 
 pub fn start(chosen: Route) {
   @route = chosen
-  @journey = Journey(line_of(chosen))
+  @log = Logbook(line_of(chosen))
   @outing = @outing +% 1
   @phase = :ready
   @is_paused = false
@@ -49,17 +51,12 @@ pub fn start(chosen: Route) {
 
 pub fn show_menu() {
   start(@route)
-  @journey = under_way(@route)
+  @log = under_way(@route)
   @phase = :choosing
 }
 
 // A journey that has got as far as its first hill, which is more to look at than its start.
-fn under_way(shown: Route) -> Journey {
-  var begun = Journey(line_of(shown))
-  while begun.ms() < 16_000 { old_hand.drive(edit begun) }
-
-  begun
-}
+fn under_way(shown: Route) -> Logbook { old_hand.log_of(line_of(shown), 16_000) }
 
 pub fn pull(holder: Holder, lever: Lever) {
   if not @is_at_the_levers { return }
@@ -84,10 +81,10 @@ pub fn advance(ms: F64) -> F64 {
   match @phase {
     :choosing => {
       levers = old_hand.levers_for(@journey)
-      for _ in 0..ticks { @journey.tick(levers) }
+      for _ in 0..ticks { @log.tick(levers) }
     }
     :driving => {
-      for _ in 0..ticks { @journey.tick(controls.levers) }
+      for _ in 0..ticks { @log.tick(controls.levers) }
       if @journey.is_over() { arrive() }
     }
     :ready | :arrived | :carved => {}

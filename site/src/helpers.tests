@@ -1,4 +1,5 @@
 import test_tabs { BrowserTab, TestColor, css, open_tab, wait }
+import ./rules/helpers { Script }
 import ./rules/journey { Journey }
 import ./rules/levers { Levers }
 import ./rules/lines { Route, line_of }
@@ -57,6 +58,28 @@ pub fn drive_to_the_end(tab: BrowserTab, route: Route, choose: fn(Journey) -> Le
   while not twin.journey.is_over() { twin.drive(tab, choose(twin.journey)) }
 
   twin.journey
+}
+
+// Starts a line at four frames a second, with a canvas that's quick to paint.
+pub fn open_coarse_game(line: Str = "Via Appia") -> BrowserTab {
+  tab = open_game(line: line)
+  tab.resize(900, 600, pixel_ratio: coarse)
+  tab.set_frame_rate(4)
+  wait(1s)
+  tab
+}
+
+// Holds each of the script's levers in turn by its key.
+pub fn follow(tab: BrowserTab, script: Script) {
+  for (levers, ms) in script {
+    time = Duration.from_ms(ms)
+    match levers {
+      Levers { ahead: true, .. } => hold_key(tab, "right", time)
+      Levers { astern: true, .. } => hold_key(tab, "left", time)
+      Levers { brake: true, .. } => hold_key(tab, "down", time)
+      else => wait(time)
+    }
+  }
 }
 
 // Keeps the engine to about this many meters a second, gently enough that no chain snaps.

@@ -3,6 +3,8 @@
 import ./car { Car, brake_force, steam_force }
 import ./journey { Journey }
 import ./levers { Levers, full }
+import ./lines { Line }
+import ./logbook { Logbook }
 import ./units { in_meters }
 
 // He moves the levers ten times a second, which is about as fast as a person can tap.
@@ -18,6 +20,17 @@ const gentle_start = 0.6
 pub fn drive(edit journey: Journey) {
   levers = levers_for(journey)
   for _ in 0..reaction_ticks { journey.tick(levers) }
+}
+
+// His journey on this line, up to that many milliseconds, or its end if that comes first.
+pub fn log_of(line: Line, ms: Int) -> Logbook {
+  var log = Logbook(line)
+  while log.journey.ms() < ms and not log.journey.is_over() {
+    levers = levers_for(log.journey)
+    for _ in 0..reaction_ticks { log.tick(levers) }
+  }
+
+  log
 }
 
 pub fn levers_for(journey: Journey) -> Levers {

@@ -12,6 +12,15 @@ svg { display: block; width: 100%; height: 100%; fill: var(--profile, #8a7148) }
 
 .dot.engine { width: 9px; height: 9px; background: var(--taut) }
 
+.mark { font-family: Arial, sans-serif; line-height: 1; text-shadow: 0 0 1px #000, 0 0 1px #000 }
+.mark-snatch { color: var(--taut) }
+.mark-run_in { color: var(--touching) }
+
+/* Each cause has its own row, so that neither hides the other. */
+.map .mark { position: absolute; translate: -50%; font-size: 0.8rem }
+.map .mark-snatch { top: -2px }
+.map .mark-run_in { top: 7px }
+
 .stop {
   position: absolute;
   top: 0;

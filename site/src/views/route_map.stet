@@ -3,6 +3,7 @@ must not panic
 
 import ../game
 import ../numerals { roman }
+import ../rules/mishaps { Cause }
 import ../rules/track { Track }
 import ../rules/units { in_meters }
 
@@ -20,6 +21,12 @@ pub view RouteMap() {
         {roman(stop.station.wagon)}
       </span>
     }
+    for i, mishap in game.mishaps key i {
+      <Mark
+        cause={mishap.first().cause}
+        style.left="{across(@track, in_meters(mishap.first().at))}%"
+      />
+    }
     for i, car in game.journey.train.cars key i {
       x = in_meters(car.at)
       <span
@@ -30,6 +37,16 @@ pub view RouteMap() {
       ></span>
     }
   </div>
+}
+
+// The sign for a mishap of this cause.
+pub view Mark(cause: Cause, ...span) {
+  <span class="mark mark-{cause.name}" aria-hidden="true" ...>
+    match cause {
+      :snatch => "▲"
+      :run_in => "■"
+    }
+  </span>
 }
 
 pub view Profile(track: Track) {

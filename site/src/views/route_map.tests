@@ -1,5 +1,6 @@
 import test_tabs { css }
-import ../helpers { open_game, text_of }
+import ../helpers { follow, open_coarse_game, open_game, text_of }
+import ../rules/helpers as journeys { logged, reverse_gear, steam, wild }
 
 with test_tabs
 
@@ -22,4 +23,25 @@ test "the map puts the stations and the engine where they are on the line" {
 test "higher ground is higher on the map" {
   track = Track.of([(0, 2.0), (50, 10.0), (100, 6.0)])
   expect [0.0, 50.0, 100.0].map(x => down(track, x)) == [88.0, 24.0, 56.0]
+}
+
+test "each mishap is marked as it happens, where its first wagon was, until the next journey" {
+  set_time_limit(2m)
+  tab = open_coarse_game(line: "Via Augusta")
+  expect tab.count(css(".map .mark")) == 0
+  follow(tab, [(reverse_gear, 4_000)])
+  expect text_of(tab, ".map .mark") == "■"
+  follow(tab, [(steam, 15_000)])
+  expect text_of(tab, ".map .mark") == "■ | ■ | ▲"
+
+  // The line is 950 m long.
+  map = tab.bounding_box(css(".map"))
+  for i, mishap in logged(:augusta, wild).mishaps {
+    mark = tab.bounding_boxes(css(".map .mark"))[i]
+    x = (mark.x + mark.width / 2.0 - map.x) / map.width * 950.0
+    expect x.is_near(in_meters(mishap.first().at), 1.0)
+  }
+
+  tab.press("r")
+  expect tab.count(css(".map .mark")) == 0
 }
