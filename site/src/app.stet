@@ -9,6 +9,7 @@ import icons { Icon }
 import ./commands
 import ./controls
 import ./game
+import ./replay
 import ./sound
 import ./views/button { Button }
 import ./views/footplate { Footplate }
@@ -16,6 +17,7 @@ import ./views/menu { Menu }
 import ./views/orders { Orders }
 import ./views/pause { Pause }
 import ./views/readouts { Readouts }
+import ./views/replay_bar { ReplayBar, ReplayNotes }
 import ./views/route_map { RouteMap }
 import ./views/slack_gauge { SlackGauge }
 import ./views/stage { Stage }
@@ -30,8 +32,10 @@ view Page() {
   >
     <Stage/>
     if game.phase == :choosing { <Menu/> } else { <Cab/> }
-    if game.phase == :carved { <Tablet/> }
-    if game.is_paused { <Pause/> }
+    if not replay.is_on {
+      if game.phase == :carved { <Tablet/> }
+      if game.is_paused { <Pause/> }
+    }
   </main>
 }
 
@@ -54,6 +58,7 @@ view Cab() {
       <Button
         class="ghost icon"
         aria-label="Pause"
+        style.visibility={if replay.is_on { "hidden" } else { "visible" }}
         disabled={game.phase == :arrived}
         on.press={game.pause()}
       >
@@ -61,14 +66,16 @@ view Cab() {
       </Button>
     </div>
   </header>
-  <Orders/>
+  if replay.is_on { <ReplayNotes/> } else if game.phase != :carved { <Orders/> }
   <footer class="panel">
     <SlackGauge/>
     <Footplate/>
+    if replay.is_on { <ReplayBar/> }
   </footer>
 }
 
 fn press(event: KeyEvent) {
+  if replay.is_on { return commands.press(event, among: commands.in_replay) }
   if not game.is_at_the_levers { return }
 
   is_plain = not (event.ctrl or event.alt or event.meta)

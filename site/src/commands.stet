@@ -1,6 +1,7 @@
 // The keys that are pressed once, unlike the levers' keys, which are held.
 import widgets/shortcuts
 import ./game
+import ./replay
 import ./sound
 
 pub type Command = pause | restart | whistle | mute
@@ -15,6 +16,9 @@ pub const all: List<shortcuts.Command<Command>> = [
 // Esc is left to the tablet, which closes.
 pub const on_tablet = all.filter(command => command.id is (:restart | :mute))
 
+// There Esc goes back.
+pub const in_replay = all.filter(command => command.id != :whistle)
+
 var listener = shortcuts.Listener()
 
 // The browser closes a dialog at each repeat of Esc, even one that was held before it opened.
@@ -27,8 +31,12 @@ pub fn press(event: KeyEvent, among: [shortcuts.Command<Command>] = all) {
   if event.repeat { return }
   command = @listener.press(event, among) else return
   match command {
+    :pause if replay.is_on => replay.close()
     :pause => if game.is_paused { game.resume() } else { game.pause() }
-    :restart => game.start(game.route)
+    :restart => {
+      replay.close()
+      game.start(game.route)
+    }
     :whistle => sound.whistle()
     :mute => sound.toggle()
   }

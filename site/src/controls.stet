@@ -26,7 +26,15 @@ pub live levers = Levers {
   brake: is_held(:brake),
 }
 
-pub fn is_held(lever: Lever) -> Bool { @held.any((_, other) => other == lever) }
+pub fn Lever.is_in(self, setting: Levers) -> Bool {
+  match self {
+    :astern => setting.astern
+    :brake => setting.brake
+    :ahead => setting.ahead
+  }
+}
+
+fn is_held(lever: Lever) -> Bool { @held.any((_, other) => other == lever) }
 
 pub fn hold(holder: Holder, lever: Lever) { @held[holder] = lever }
 

@@ -39,11 +39,20 @@ pub fn Logbook.tick(edit self, levers: Levers) {
 // Whether the tape ends before the journey does.
 pub fn Logbook.is_cut_short(self) -> Bool { @tape.length < @journey.ticks }
 
-// The journey as it was when its clock read `tick`.
-pub fn Logbook.journey_at(self, tick: TapeTick) -> Journey {
-  require tick <= @tape.length
+// A logbook, and one moment of its journey.
+pub type Playback { log: Frozen<Logbook>, pub readonly journey: Journey }
 
-  var journey = @stills[tick / still_spacing].value
-  @tape.play(edit journey, tick)
-  journey
+pub fn Playback.new(log: Logbook) -> Playback {
+  Playback { log: Frozen.of(log), journey: log.stills[0].value }
 }
+
+// Goes to the moment when the clock read `wanted`, or to the nearer end of the tape.
+pub fn Playback.go_to(edit self, wanted: Int) {
+  tick = wanted.clamp(0, @log.tape.length)
+  still = @log.stills[tick / still_spacing]
+  if not (still.ticks <= @journey.ticks <= tick) { @journey = still.value }
+  @log.tape.play(edit @journey, tick)
+}
+
+// The levers that were held in the tick that led to this moment.
+pub fn Playback.levers(self) -> Levers { @log.tape.levers_at(@journey.ticks - 1) }

@@ -6,6 +6,12 @@ fn expect_same(one: Journey, other: Journey) {
   expect (one.pressure, one.ticks, one.snaps) == (other.pressure, other.ticks, other.snaps)
 }
 
+fn at(log: Logbook, tick: Int) -> Journey {
+  var playback = Playback(log)
+  playback.go_to(tick)
+  playback.journey
+}
+
 type Ticks = Int where 1 <= it <= 500
 type Moves = List<(Levers, Ticks)> where it.size <= 8
 
@@ -22,15 +28,18 @@ test "any driving is played back as it was, from any moment" (route: Route, move
   }
 
   expect_same(log.journey, plain)
-  expect_same(log.journey_at(log.tape.length), plain)
-  for moment in reverse moments { expect_same(log.journey_at(moment.ticks), moment) }
+  var playback = Playback(log)
+  for moment in moments + [plain] + moments.reversed() + [plain] {
+    playback.go_to(moment.ticks)
+    expect_same(playback.journey, moment)
+  }
 }
 
 test "the tape ends with the last delivery" {
   log = logged(:appia, hasty + [(steam, 1_000)])
   expect log.tape.length * 5 == 49_700 and not log.is_cut_short()
-  expect log.journey_at(log.tape.length).is_over()
-  expect not log.journey_at(log.tape.length - 1).is_over()
+  expect at(log, log.tape.length).is_over()
+  expect not at(log, log.tape.length - 1).is_over()
 }
 
 test "the tape holds just 20 minutes, but later mishaps are still noted" {
@@ -43,5 +52,5 @@ test "the tape holds just 20 minutes, but later mishaps are still noted" {
   expect log.tape.length == 240_000 and log.is_cut_short()
   for _ in 0..8_000 { log.tick(steam) }
   expect log.mishaps.size > 0
-  expect_same(log.journey_at(240_000), last)
+  expect_same(at(log, 240_000), last)
 }

@@ -49,6 +49,15 @@ fn subject_of(journey: Journey) -> F64 {
   in_meters(cars[if is_near { station.wagon } else { 0 }].at)
 }
 
+// Even at top speed, the camera's lag leaves a wagon in view that's aimed this far from the edge.
+const room_to_follow = 12.0
+
+// The camera, moved just as far as it takes to show the wagon that's at x.
+pub fn Camera.showing(self, track: Track, x: F64) -> Camera {
+  leeway = max(@width / @scale / 2.0 - room_to_follow, 0.0)
+  Camera { ..self, x: @x.clamp(x - leeway, x + leeway), y: rail_y(track, x) }
+}
+
 pub fn Camera.eased_toward(self, aim: Camera, seconds: F64) -> Camera {
   part = 1.0 - (-3.0 * seconds).exp()
   Camera { ..aim, x: @x + (aim.x - @x) * part, y: @y + (aim.y - @y) * part }

@@ -1,3 +1,4 @@
+import ../rules/helpers { logged, wild }
 import ../rules/journey { near_stop }
 import ../rules/lines { Route, line_of }
 import ../rules/old_hand
@@ -39,4 +40,13 @@ test "a phone keeps to a snapped chain that's nearer than the platform at hand" 
 
   // Its two ends hang 1.95 m from the wagons' middles.
   expect camera.left() < in_meters(cars[10].at) + 1.95 and shows(camera, cars[9].at)
+}
+
+test "any wagon can be shown, with room for the camera to lag at top speed" {
+  journey = logged(:augusta, wild).journey
+  (width, height) = each((390.0, 800.0), (800.0, 390.0), (1_280.0, 800.0))
+  for car in journey.train.cars {
+    camera = Camera.on(journey, width, height).showing(journey.line.track, in_meters(car.at))
+    expect shows(camera, car.at - 8 * meter) and shows(camera, car.at + 8 * meter)
+  }
 }

@@ -20,6 +20,8 @@
 }
 
 .lever[aria-pressed="true"] { translate: 0 3px; box-shadow: none; border-color: var(--cream) }
+.lever:disabled { opacity: 1 }
+.lever:disabled kbd { display: none }
 .lever-astern { --fill: #5d7a3a }
 .lever-brake { --fill: #2569b0 }
 .lever-ahead { --fill: #b85c12 }
@@ -37,4 +39,5 @@ kbd { border: 1px solid #ffffff55; background: none; color: inherit; font-size: 
 
 @media (max-height: 480px) {
   .lever { height: 2.75rem }
+  .lever:disabled { height: 1.6rem }
 }

@@ -3,6 +3,7 @@ must not panic
 
 import ../controls { Lever }
 import ../game
+import ../replay
 import ../rules/levers { Pressure, full }
 
 pub view Footplate() {
@@ -12,7 +13,7 @@ pub view Footplate() {
 }
 
 view LeverButton(lever: Lever) {
-  live percent = level_of(lever, game.journey.pressure) * 100 / full
+  live percent = level_of(lever, replay.journey.pressure) * 100 / full
 
   action hold_briefly() {
     restart if running
@@ -25,7 +26,8 @@ view LeverButton(lever: Lever) {
   <button
     class="plain lever lever-{lever.name}"
     aria-label={lever.label}
-    aria-pressed={controls.is_held(lever)}
+    aria-pressed={lever.is_in(replay.levers)}
+    disabled={replay.is_on}
     on.pointerdown={
       if event.button == 0 and not controls.is_rest_of_double_press(event) {
         game.pull(:pointer(event.id), lever)

@@ -4,6 +4,7 @@ import widgets/shortcuts
 import ../commands
 import ../controls
 import ../game
+import ../replay
 import ./button { Button }
 
 pub view Pause() {
@@ -36,6 +37,7 @@ pub view Pause() {
     <div class="keys"><shortcuts.Sheet commands={commands.all}/></div>
     <footer>
       <Button class="primary" on.press={game.resume()}>"Carry on"</Button>
+      if replay.is_offered { <Button on.press={replay.open()}>"Watch it again"</Button> }
       <Button on.press={game.start(game.route)}>"Start over"</Button>
       <Button on.press={game.show_menu()}>"All lines"</Button>
     </footer>

@@ -17,8 +17,8 @@ svg { display: block; width: 100%; height: 100%; fill: var(--profile, #8a7148) }
 .mark-run_in { color: var(--touching) }
 
 /* Each cause has its own row, so that neither hides the other. */
-.map .mark { position: absolute; translate: -50%; font-size: 0.8rem }
-.map .mark-snatch { top: -2px }
+.map .mark { position: absolute; translate: -50%; font-size: 1rem }
+.map .mark-snatch { top: -4px }
 .map .mark-run_in { top: 7px }
 
 .stop {

@@ -3,16 +3,17 @@ must not panic
 
 import ../game
 import ../numerals { roman }
+import ../replay
 import ../rules/mishaps { Cause }
 import ../rules/track { Track }
 import ../rules/units { in_meters }
 
 pub view RouteMap() {
-  live track = game.journey.line.track
+  live track = replay.journey.line.track
 
   <div class="map" role="img" aria-label="The hills and stations of the line">
     <Profile track={@track}/>
-    for i, stop in game.journey.stops key i {
+    for i, stop in replay.journey.stops key i {
       <span
         class="stop"
         class.served={stop.is_served()}
@@ -27,7 +28,7 @@ pub view RouteMap() {
         style.left="{across(@track, in_meters(mishap.first().at))}%"
       />
     }
-    for i, car in game.journey.train.cars key i {
+    for i, car in replay.journey.train.cars key i {
       x = in_meters(car.at)
       <span
         class="dot"

@@ -3,8 +3,8 @@
 must not panic
 
 import ../errand { wanted_stop }
-import ../game
 import ../numerals { roman }
+import ../replay
 import ../rules/car { Car }
 import ../rules/coupling { Coupling, chain_length }
 import ../rules/train { Train }
@@ -14,16 +14,16 @@ const buffers_width = 6.0
 const slack_width = 26.0
 
 pub view SlackGauge() {
-  live train = game.journey.train
+  live train = replay.journey.train
   live width = F64(@train.cars.size) * (car_width + buffers_width + slack_width * 1.2)
-  live wanted = wanted_stop(game.journey)?.station.wagon
+  live wanted = wanted_stop(replay.journey)?.station.wagon
 
   <div class="gauge">
     <svg viewBox="0 0 {@width} 46" role="img" aria-label="The slack in each chain">
       for i, berth in berths(@train, @width) key i {
         <g transform="translate({berth.left.round_to(1)} 0)">
           if i > 0 { <Link coupling={berth.ahead}/> }
-          <Outline car={berth.car} is_wanted={@wanted == i}/>
+          <Outline key={replay.cut} car={berth.car} is_wanted={@wanted == i}/>
         </g>
       }
     </svg>
@@ -74,11 +74,14 @@ view Link(coupling: Coupling) {
 }
 
 view Outline(car: Car, is_wanted: Bool) {
+  // What was lost before a jump of the replay isn't flashed.
+  var lost_before = car.jars.broken + car.tumbles
+
   <g class="car" class.wanted={is_wanted}>
     // A new key plays the flash again.
     <rect
       key={car.jars.broken + car.tumbles}
-      class.hurt={car.jars.broken + car.tumbles > 0}
+      class.hurt={car.jars.broken + car.tumbles != @lost_before}
       y="3"
       width={car_width}
       height="40"

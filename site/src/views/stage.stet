@@ -4,6 +4,8 @@ must not panic
 import browser
 import ../game
 import ../happenings
+import ../replay
+import ../rules/units { in_meters }
 import ../scene/camera { Camera }
 import ../scene/effects { Effects }
 import ../scene/scene
@@ -32,7 +34,7 @@ fn animate(canvas: HTMLCanvasElement) {
 fn show_outing(canvas: HTMLCanvasElement, pen: Pen) {
   var last_frame = await Window.next_frame()
   outing = game.outing
-  var shown = copy game.journey
+  var shown = copy replay.journey, cut = replay.cut
   var camera = aim(), effects = Effects(shown)
   loop {
     fit(canvas, pen, camera)
@@ -40,11 +42,19 @@ fn show_outing(canvas: HTMLCanvasElement, pen: Pen) {
 
     now = await Window.next_frame()
     if game.outing != outing { return }
-    seconds = game.advance(min(now - last_frame, longest_frame_ms))
+
+    // What a jump skips is neither seen nor heard.
+    if cut != replay.cut {
+      (shown, cut) = (copy replay.journey, replay.cut)
+      (camera, effects) = (aim(), Effects(shown))
+    }
+
+    ms = min(now - last_frame, longest_frame_ms)
+    seconds = if replay.is_on { replay.advance(ms) } else { game.advance(ms) }
     last_frame = now
 
     // A train of another length is another journey's, whatever `outing` says.
-    before = replace(edit shown, game.journey)
+    before = replace(edit shown, replay.journey)
     if not effects.suit(shown) { return }
 
     camera = camera.eased_toward(aim(), seconds)
@@ -58,7 +68,10 @@ fn show_outing(canvas: HTMLCanvasElement, pen: Pen) {
 
 fn aim() -> Camera {
   (width, height) = Window.size()
-  Camera.on(game.journey, F64(max(width, 1)), F64(max(height, 1)))
+  journey = replay.journey
+  camera = Camera.on(journey, F64(max(width, 1)), F64(max(height, 1)))
+  wagon = journey.train.cars.get(replay.followed else return camera) else return camera
+  camera.showing(journey.line.track, in_meters(wagon.at))
 }
 
 // Gives the canvas a pixel for each of the screen's. More than two across would cost more than it

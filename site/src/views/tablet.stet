@@ -7,6 +7,7 @@ import ../controls
 import ../game
 import ../numerals { clock, roman }
 import ../records
+import ../replay
 import ../rules/car { Car }
 import ../rules/lines { Line, line_of }
 import ../rules/tally { Tally, Wreath }
@@ -59,6 +60,7 @@ pub view Tablet() {
     </ul>
     <RecordLine/>
     <footer>
+      <button on.click={replay.open()}>"Watch it again"</button>
       <button on.click={game.start(game.route)}>"Drive it again"</button>
       <button on.click={game.show_menu()}>"All lines"</button>
       if game.route.next() is some(next) {

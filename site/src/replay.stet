@@ -1,0 +1,96 @@
+// Watching the journey again, from the pause or the tablet. Nothing here changes the game.
+import ./controls
+import ./game
+import ./rules/levers { Levers }
+import ./rules/logbook { Playback }
+import ./rules/mishaps { Mishap }
+import ./rules/units { tick_ms, ticks_a_second }
+
+pub table Pace | label: Str | name_in_full: Str | factor: F64 {
+  slow         | "¼×"       | "Quarter speed"   | 0.25
+  normal       | "1×"       | "Normal speed"    | 1.0
+  fast         | "4×"       | "Four times"      | 4.0
+}
+
+// A mishap is shown from this long before it, and the camera stays for as long after.
+const lead_in = 2 * ticks_a_second
+
+var playback: Playback? = none
+pub var is_playing = false
+pub var pace = Pace.normal
+pub var picked: Mishap? = none
+
+// While the slider is held, the replay mustn't run on from under it.
+var is_held = false
+
+// Time that has passed, but doesn't yet make a whole tick.
+var spare_ms = 0.0
+
+// This changes whenever what's shown jumps to another moment, so that nothing is made of the jump.
+pub var cut = 0
+
+pub live is_on = @playback is not none
+pub live is_offered = game.phase == :carved or (game.phase == :driving and game.is_paused)
+pub live is_at_end = @journey.ticks == game.log.tape.length
+
+// What the page shows, which is the replay while there is one, and otherwise the game.
+pub live journey = @playback?.journey else game.journey
+pub live levers: Levers = @playback?.levers() else controls.levers
+
+// The wagon that the camera has to keep in view, while the mishap that was picked plays out.
+pub live followed: Size? = {
+  mishap = try @picked
+  is_playing_out = mishap.first().tick - lead_in <= @journey.ticks <= mishap.last().tick + lead_in
+  if is_playing_out { mishap.first().wagon } else { none }
+}
+
+tested claim if @is_on { @is_offered }
+
+pub fn open() {
+  if not @is_offered { return }
+  @playback = Playback(game.log)
+  (@is_playing, @is_held, @pace) = (true, false, :normal)
+  slide_to(0)
+}
+
+pub fn close() {
+  (@playback, @picked) = (none, none)
+  @cut = @cut +% 1
+}
+
+// Playing from the end starts again.
+pub fn stop_or_play() {
+  @is_playing = not @is_playing
+  if @is_playing and @is_at_end { slide_to(0) }
+}
+
+pub fn set_pace(chosen: Pace) { @pace = chosen }
+
+pub fn hold(is_down: Bool) { @is_held = is_down }
+
+pub fn pick(mishap: Mishap) {
+  (@picked, @is_playing) = (mishap, true)
+  slide_to(mishap.first().tick - lead_in)
+}
+
+pub fn slide_to(tick: Int) {
+  @spare_ms = 0.0
+  @cut = @cut +% 1
+  go_to(tick)
+}
+
+// Lets a frame's time pass, and returns how many seconds of the journey that showed.
+pub fn advance(ms: F64) -> F64 {
+  if not @is_playing or @is_held { return 0.0 }
+
+  @spare_ms += ms * @pace.factor
+  ticks = (@spare_ms / F64(tick_ms)).floor().to_int_clamped(0, 1_000)
+  @spare_ms -= F64(ticks * tick_ms)
+  go_to(@journey.ticks + ticks)
+  F64(ticks * tick_ms) / 1_000.0
+}
+
+fn go_to(tick: Int) {
+  if edit @playback is some(playback) { playback.go_to(tick) }
+  if @is_at_end { @is_playing = false }
+}
