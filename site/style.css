@@ -8,6 +8,7 @@
   --gold: #e0b352;
   --taut: #ffa53a;
   --touching: #6fc0ff;
+  --ghost: #d7f3ff;
   color-scheme: light;
 }
 
@@ -47,6 +48,8 @@ main > header h1 {
   text-transform: uppercase;
   white-space: nowrap;
 }
+
+.notices { display: flex; flex-direction: column; align-items: center; gap: 0.35rem; width: 100% }
 
 main > footer {
   display: grid;
@@ -116,6 +119,7 @@ dialog.stone > * { margin: 0 }
 }
 
 @media (max-height: 480px) {
+  .notices { flex-direction: row; justify-content: space-between; align-items: start }
   dialog.stone { gap: 0.5rem; width: min(100% - 1rem, 46rem); padding-block: 1.25rem }
   .stone h2 { font-size: 1.2rem }
 }

@@ -16,6 +16,7 @@ import ./views/footplate { Footplate }
 import ./views/menu { Menu }
 import ./views/orders { Orders }
 import ./views/pause { Pause }
+import ./views/race { Race }
 import ./views/readouts { Readouts }
 import ./views/replay_bar { ReplayBar, ReplayNotes }
 import ./views/route_map { RouteMap }
@@ -66,7 +67,14 @@ view Cab() {
       </Button>
     </div>
   </header>
-  if replay.is_on { <ReplayNotes/> } else if game.phase != :carved { <Orders/> }
+  if replay.is_on {
+    <ReplayNotes/>
+  } else if game.phase != :carved {
+    <div class="notices">
+      <Orders/>
+      <Race/>
+    </div>
+  }
   <footer class="panel">
     <SlackGauge/>
     <Footplate/>
@@ -76,7 +84,7 @@ view Cab() {
 
 fn press(event: KeyEvent) {
   if replay.is_on { return commands.press(event, among: commands.in_replay) }
-  if not game.is_at_the_levers { return }
+  if not game.is_at_the_levers { return commands.press(event, among: commands.anywhere) }
 
   is_plain = not (event.ctrl or event.alt or event.meta)
   if is_plain and controls.lever_for_key(event.code) is some(lever) {

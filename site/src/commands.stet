@@ -1,23 +1,28 @@
 // The keys that are pressed once, unlike the levers' keys, which are held.
 import widgets/shortcuts
 import ./game
+import ./ghost
 import ./replay
 import ./sound
 
-pub type Command = pause | restart | whistle | mute
+pub type Command = pause | restart | whistle | mute | ghost
 
 pub const all: List<shortcuts.Command<Command>> = [
   shortcuts.Command { id: :pause, label: "Pause", keys: "escape" },
   shortcuts.Command { id: :restart, label: "Start over", keys: "r" },
   shortcuts.Command { id: :whistle, label: "Whistle", keys: "w" },
   shortcuts.Command { id: :mute, label: "Sound on or off", keys: "m" },
+  shortcuts.Command { id: :ghost, label: "Ghost on or off", keys: "g" },
 ]
 
 // Esc is left to the tablet, which closes.
-pub const on_tablet = all.filter(command => command.id is (:restart | :mute))
+pub const on_tablet = all.filter(command => command.id is (:restart | :mute | :ghost))
 
 // There Esc goes back.
 pub const in_replay = all.filter(command => command.id != :whistle)
+
+// These work at the menu too, and while the porters cheer.
+pub const anywhere = all.filter(command => command.id == :ghost)
 
 var listener = shortcuts.Listener()
 
@@ -39,5 +44,6 @@ pub fn press(event: KeyEvent, among: [shortcuts.Command<Command>] = all) {
     }
     :whistle => sound.whistle()
     :mute => sound.toggle()
+    :ghost => ghost.toggle()
   }
 }

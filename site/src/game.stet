@@ -1,10 +1,12 @@
 // The journey that's under way, and the passing of time in it.
 import ./controls { Holder, Lever }
+import ./ghost as ghosts
 import ./records
 import ./rules/best { Best }
 import ./rules/lines { Route, line_of }
 import ./rules/logbook { Logbook }
 import ./rules/old_hand
+import ./rules/rival { Ghost }
 import ./rules/tally { tally_of }
 import ./rules/units { tick_ms }
 
@@ -22,6 +24,9 @@ pub var phase = Phase.choosing
 pub var route = Route.appia
 pub var log = under_way(:appia)
 pub var is_paused = false
+
+// It keeps up even while it's hidden. The menu has none.
+pub var ghost: Ghost? = none
 
 // This changes with each journey that's begun, so that the canvas can tell one from the next.
 pub var outing = 0
@@ -41,18 +46,20 @@ tested claim if @phase == :ready { @journey.ticks == 0 }
 var spare_ms = 0.0
 
 pub fn start(chosen: Route) {
-  @route = chosen
-  @log = Logbook(line_of(chosen))
-  @outing = @outing +% 1
-  @phase = :ready
-  @is_paused = false
-  controls.let_go_of_all()
+  (@route, @phase, @ghost) = (chosen, :ready, ghosts.choose(chosen))
+  begin(Logbook(line_of(chosen)))
 }
 
 pub fn show_menu() {
-  start(@route)
-  @log = under_way(@route)
-  @phase = :choosing
+  (@phase, @ghost) = (:choosing, none)
+  begin(under_way(@route))
+}
+
+fn begin(take fresh: Logbook) {
+  @log = fresh
+  @outing = @outing +% 1
+  @is_paused = false
+  controls.let_go_of_all()
 }
 
 // A journey that has got as far as its first hill, which is more to look at than its start.
@@ -85,6 +92,7 @@ pub fn advance(ms: F64) -> F64 {
     }
     :driving => {
       for _ in 0..ticks { @log.tick(controls.levers) }
+      if edit @ghost is some(ghost) { ghost.keep_up(@journey.ticks) }
       if @journey.is_over() { arrive() }
     }
     :ready | :arrived | :carved => {}

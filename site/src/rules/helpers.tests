@@ -30,11 +30,19 @@ pub type Script = List<(Levers, Int)>
 
 // These two finish the Via Appia a little before the brake is let go.
 pub const hasty: Script = [
-  (steam, 11_500), (brake, 9_500), (steam, 7_000), (Levers {}, 10_000), (brake, 11_750),
+  (steam, 11_500),
+  (brake, 9_500),
+  (steam, 7_000),
+  (Levers {}, 10_000),
+  (brake, 11_750),
 ]
 
 pub const smooth: Script = [
-  (steam, 7_000), (Levers {}, 8_000), (brake, 7_000), (steam, 7_000), (Levers {}, 10_000),
+  (steam, 7_000),
+  (Levers {}, 8_000),
+  (brake, 7_000),
+  (steam, 7_000),
+  (Levers {}, 10_000),
   (brake, 11_750),
 ]
 

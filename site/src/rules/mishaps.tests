@@ -1,4 +1,3 @@
-import ./car { Speed, car_length }
 import ./helpers { hasty, logged, smooth, wild, yard }
 import ./journey { with_train }
 import ./levers { Levers }

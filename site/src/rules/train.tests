@@ -217,7 +217,8 @@ pub fn arranged(train: Train, wagon: Int, at: Int, lost: [(Int, Int)]) -> Train 
   Train { cars, end: train.end }
 }
 
-// The train with its engine at 100 m, and each wagon at this gap behind the car ahead and this speed.
+// The train with its engine at 100 m, and each wagon at this gap behind the car ahead and this
+// speed.
 pub fn spaced(train: Train, gaps: [Int], speeds: [Int]) -> Train {
   cars = train.cars.map(car => Car {
     ..car,

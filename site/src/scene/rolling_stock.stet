@@ -14,7 +14,7 @@ import ./shapes { Pen, Point, box, disc, lettering, placed, polygon, stroke }
 import ./theme { Theme }
 
 // The body ends here, on either side of the middle, and the buffers make up the rest.
-const body_end = 1.95
+pub const body_end = 1.95
 const buffer_length = in_meters(car_length) / 2.0 - body_end
 const hook_height = 1.0
 
@@ -34,20 +34,27 @@ pub fn draw(pen: Pen, theme: Theme, journey: Journey, leans: [F64]) {
   }
 
   for i, car in train.cars {
-    x = in_meters(car.at)
-    angle = rail_angle(track, x)
-    placed(pen, x, rail_y(track, x), angle: angle, () => {
-      // A slope is longer than the ground under it, and buffers that touch have to be seen to.
-      pen.scale(1.0 / angle.cos(), 1)
+    on_rails(pen, track, car, () => {
       buffer(pen, train.coupling(i), 1.0)
       buffer(pen, train.coupling(i + 1), -1.0)
       if car.kind == :engine {
-        engine.draw(pen, x, F64(journey.pressure.steam.abs()) / F64(full), leans[i])
+        engine.draw(pen, in_meters(car.at), F64(journey.pressure.steam.abs()) / F64(full), leans[i])
       } else {
         wagon(pen, car, leans[i])
       }
     })
   }
+}
+
+// Draws with the origin under a car's middle.
+pub inline fn on_rails(pen: Pen, track: Track, car: Car, draw_car: fn()) {
+  x = in_meters(car.at)
+  angle = rail_angle(track, x)
+  placed(pen, x, rail_y(track, x), angle: angle, () => {
+    // A slope is longer than the ground under it, and buffers that touch have to be seen to.
+    pen.scale(1.0 / angle.cos(), 1)
+    draw_car()
+  })
 }
 
 // Where a point of a car is in the world.

@@ -6,6 +6,7 @@ import ./backdrop
 import ./camera { Camera, rail_level }
 import ./effects { Caption, Effects, Mote, caption_life }
 import ./figures
+import ./ghost_train
 import ./rolling_stock
 import ./shapes { Pen, disc, lettering, placed, polygon }
 import ./stations
@@ -14,6 +15,7 @@ import ./theme { Theme }
 pub fn draw(
   pen: Pen,
   journey: Journey,
+  ghost: Journey?,
   effects: Effects,
   camera: Camera,
   theme: Theme,
@@ -30,6 +32,7 @@ pub fn draw(
   stations.draw(pen, camera, journey, seconds)
   aqueduct.draw(pen, camera, theme, journey.line.track)
   stations.draw_edges(pen, journey)
+  if ghost is some(other) { ghost_train.draw(pen, theme, other, journey) }
   rolling_stock.draw(pen, theme, journey, effects.sways.map(sway => sway.angle))
   stations.mark_wanted_wagon(pen, journey, seconds)
   for mote in effects.motes { draw_mote(pen, mote) }

@@ -29,5 +29,5 @@ p { margin: 0 }
 }
 
 @media (max-height: 480px) {
-  .orders { width: min(100%, 24rem); padding: 0.1rem 0.5rem; align-self: start }
+  .orders { width: min(100%, 24rem); padding: 0.1rem 0.5rem }
 }

@@ -1,11 +1,14 @@
 // The pause, which is also where the game is explained in full.
+import icons { Icon }
 import widgets/dialog
 import widgets/shortcuts
 import ../commands
 import ../controls
 import ../game
+import ../ghost
 import ../replay
 import ./button { Button }
+import ./route_map { Mark }
 
 pub view Pause() {
   <dialog.Dialog
@@ -24,6 +27,10 @@ pub view Pause() {
       <li>
         <b>"Jolts break jars."</b>
         " Taut chains and touching wagons are both safe. The harm comes in rushing from one to the other."
+        " The map marks a snatch "
+        <Mark cause={:snatch}/>
+        " and a run-in "
+        <Mark cause={:run_in}/> "."
       </li>
       <li>
         <b>"Stop the marked wagon between the banners,"</b>
@@ -40,6 +47,10 @@ pub view Pause() {
       if replay.is_offered { <Button on.press={replay.open()}>"Watch it again"</Button> }
       <Button on.press={game.start(game.route)}>"Start over"</Button>
       <Button on.press={game.show_menu()}>"All lines"</Button>
+      <Button role="switch" aria-checked={ghost.is_shown} on.press={ghost.toggle()}>
+        <Icon name={if ghost.is_shown { icons.toggle_right } else { icons.toggle_left }}/>
+        "Ghost"
+      </Button>
     </footer>
   </dialog.Dialog>
 }

@@ -12,6 +12,16 @@ svg { display: block; width: 100%; height: 100%; fill: var(--profile, #8a7148) }
 
 .dot.engine { width: 9px; height: 9px; background: var(--taut) }
 
+/* The ghost's engine. It goes round the player's when they're level. */
+.ring {
+  position: absolute;
+  width: 15px;
+  height: 15px;
+  translate: -50% -12px;
+  border: 2px solid var(--ghost);
+  border-radius: 50%;
+}
+
 .mark { font-family: Arial, sans-serif; line-height: 1; text-shadow: 0 0 1px #000, 0 0 1px #000 }
 .mark-snatch { color: var(--taut) }
 .mark-run_in { color: var(--touching) }

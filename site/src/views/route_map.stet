@@ -2,6 +2,7 @@
 must not panic
 
 import ../game
+import ../ghost
 import ../numerals { roman }
 import ../replay
 import ../rules/mishaps { Cause }
@@ -27,6 +28,10 @@ pub view RouteMap() {
         cause={mishap.first().cause}
         style.left="{across(@track, in_meters(mishap.first().at))}%"
       />
+    }
+    if ghost.seen is some(seen) {
+      x = in_meters(seen.journey.train.cars[0].at)
+      <span class="ring" style.left="{across(@track, x)}%" style.top="{down(@track, x)}%"></span>
     }
     for i, car in replay.journey.train.cars key i {
       x = in_meters(car.at)

@@ -3,6 +3,7 @@ must not panic
 
 import browser
 import ../game
+import ../ghost
 import ../happenings
 import ../replay
 import ../rules/units { in_meters }
@@ -38,7 +39,8 @@ fn show_outing(canvas: HTMLCanvasElement, pen: Pen) {
   var camera = aim(), effects = Effects(shown)
   loop {
     fit(canvas, pen, camera)
-    scene.draw(pen, shown, effects, camera, theme_of(game.route), last_frame / 1_000.0)
+    theme = theme_of(game.route)
+    scene.draw(pen, shown, ghost.seen?.journey, effects, camera, theme, last_frame / 1_000.0)
 
     now = await Window.next_frame()
     if game.outing != outing { return }

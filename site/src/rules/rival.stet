@@ -1,0 +1,28 @@
+// A finished journey to race against, and the ghost that drives it again.
+import ./journey { Journey }
+import ./lines { Line }
+import ./old_hand
+import ./tape { Tape, longest_tape }
+import ./units { tick_ms }
+
+pub table Driver | label: Str {
+  player         | "your best journey"
+  computer       | "the computer's driver"
+}
+
+pub data Rival { driver: Driver, tape: Tape }
+
+pub fn Rival.of_old_hand(line: Line) -> Rival {
+  Rival { driver: :computer, tape: old_hand.log_of(line, longest_tape * tick_ms).tape }
+}
+
+pub type Ghost { pub readonly rival: Frozen<Rival>, pub readonly journey: Journey }
+
+pub fn Ghost.new(rival: Rival, line: Line) -> Ghost {
+  Ghost { rival: Frozen.of(rival), journey: Journey(line) }
+}
+
+// It goes by the player's clock, and stays where it finished.
+pub fn Ghost.keep_up(edit self, ticks: Size) {
+  @rival.tape.play(edit @journey, min(ticks, @rival.tape.length))
+}
