@@ -103,7 +103,7 @@ pub fn advance(ms: F64) -> F64 {
 
 fn arrive() {
   @phase = :arrived
-  records.enter(@route, @score)
+  records.enter(@route, @score, if @log.is_cut_short() { none } else { @log.tape })
   controls.let_go_of_all()
 }
 

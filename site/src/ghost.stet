@@ -1,9 +1,12 @@
 // Whose ghost the player races, and whether it's shown.
 import storage
 import ./game
+import ./records
 import ./replay
+import ./rules/best { Best }
 import ./rules/lines { Route, line_of }
 import ./rules/rival { Ghost, Rival }
+import ./rules/tape { Tape }
 
 live hidden = storage.slot("ghost-hidden", false)
 
@@ -13,15 +16,20 @@ pub live seen: Ghost? = if @is_shown and not replay.is_on { game.ghost } else { 
 pub fn toggle() { @hidden.set(@is_shown) }
 
 // Finding a rival takes a whole journey's ticks, so the last is kept for starting over.
-data Choice { route: Route, rival: Rival }
+var last_choice: (Grounds, Rival)? = none
 
-var last_choice: Choice? = none
+// All that the choice of a rival depends on.
+data Grounds { route: Route, record: Best?, tape: Tape? }
 
 pub fn choose(route: Route) -> Ghost {
-  line = line_of(route)
-  if @last_choice is some(last) and last.route == route { return Ghost(last.rival, line) }
+  grounds = Grounds { route, record: records.best_on(route), tape: records.tape_on(route) }
+  rival = if @last_choice is some((same, last)) and same == grounds { last } else { rival_for(grounds) }
+  @last_choice = (grounds, rival)
+  Ghost(rival, line_of(route))
+}
 
-  rival = Rival.of_old_hand(line)
-  @last_choice = Choice { route, rival }
-  Ghost(rival, line)
+fn rival_for(grounds: Grounds) -> Rival {
+  line = line_of(grounds.route)
+  (some(record), some(tape)) = (grounds.record, grounds.tape) else return Rival.of_old_hand(line)
+  Rival.of_best(line, tape, record) else Rival.of_old_hand(line)
 }

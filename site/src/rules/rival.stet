@@ -1,7 +1,9 @@
 // A finished journey to race against, and the ghost that drives it again.
+import ./best { Best }
 import ./journey { Journey }
 import ./lines { Line }
 import ./old_hand
+import ./tally { tally_of }
 import ./tape { Tape, longest_tape }
 import ./units { tick_ms }
 
@@ -14,6 +16,16 @@ pub data Rival { driver: Driver, tape: Tape }
 
 pub fn Rival.of_old_hand(line: Line) -> Rival {
   Rival { driver: :computer, tape: old_hand.log_of(line, longest_tape * tick_ms).tape }
+}
+
+// It's none unless the tape ends just as it finishes the line, and with the record's figures.
+pub fn Rival.of_best(line: Line, tape: Tape, record: Best) -> Rival? {
+  var journey = Journey(line)
+  tape.play(edit journey, tape.length)
+  is_whole = journey.is_over() and journey.ticks == tape.length
+  if not is_whole or Best.of(tally_of(journey), line) != record { return none }
+
+  Rival { driver: :player, tape }
 }
 
 pub type Ghost { pub readonly rival: Frozen<Rival>, pub readonly journey: Journey }

@@ -1,5 +1,6 @@
 // How the levers stood at each tick of a journey. The rules have no chance in them, so that's all
 // it takes to drive the journey again.
+import json { Json }
 import ./journey { Journey }
 import ./levers { Levers }
 import ./units { ticks_a_second }
@@ -26,6 +27,7 @@ fn levers_of(setting: Setting) -> Levers {
 pub type Tape { moves: List<(TapeTick, Setting)> = [], pub readonly length: TapeTick = 0 }
   claim every i in 1..@moves.size { @moves[i - 1].0 < @moves[i].0 }
   claim every move in @moves { move.0 < @length }
+pub Tape is Json
 
 pub fn Tape.new() -> Tape { Tape {} }
 
