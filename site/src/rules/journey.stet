@@ -14,7 +14,8 @@ pub const platform_reach = 3 * meter
 pub const walking_pace = 60 * centimeter
 pub const unloading_ticks = ticks_a_second
 
-pub data Stop { station: Station, ticks_worked: Int = 0 }
+// `served_at` is what the clock read as it was served.
+pub data Stop { station: Station, ticks_worked: Int = 0, served_at: Counter? = none }
 
 pub fn Stop.is_served(self) -> Bool { @ticks_worked >= unloading_ticks }
 
@@ -41,7 +42,7 @@ pub fn Journey.new(line: Line) -> Journey {
   claim identical(result.line.value, line)
   claim identical(result.train, Train(line.wagons, line.track.end()))
   claim result.ticks == 0 and result.snaps == 0 and result.pressure == Pressure {}
-  claim every stop in result.stops { stop.ticks_worked == 0 }
+  claim every stop in result.stops { stop.ticks_worked == 0 and stop.served_at is none }
 
   Journey {
     line: Frozen.of(line),
@@ -119,6 +120,12 @@ pub fn Journey.tick(edit self, levers: Levers) {
     @stops[i].ticks_worked == if stop.is_served() { stop.ticks_worked } else { worked }
   }
 
+  // A station's time is taken as it's served, and never again.
+  claim every i, stop in old @stops {
+    is_just_served = @stops[i].is_served() and not stop.is_served()
+    @stops[i].served_at == if is_just_served { some(@ticks) } else { stop.served_at }
+  }
+
   if @is_over() { return }
 
   @pressure = @pressure.after_tick(levers)
@@ -128,7 +135,7 @@ pub fn Journey.tick(edit self, levers: Levers) {
   @train = next
   @ticks = counted(@ticks, 1)
 
-  for i in 0..@stops.size { work(edit @stops[i], edit @train) }
+  for i in 0..@stops.size { work(edit @stops[i], edit @train, @ticks) }
 }
 
 spec fn is_wanted_here(car: Car, stops: [Stop]) -> Bool {
@@ -142,7 +149,7 @@ spec fn stands_at(car: Car, station: Station) -> Bool {
 }
 
 // One tick of the porters' work. If the wagon slips away from them, they have to begin again.
-fn work(edit stop: Stop, edit train: Train) {
+fn work(edit stop: Stop, edit train: Train, now: Counter) {
   require 0 <= stop.station.wagon < train.cars.size
 
   if stop.is_served() { return }
@@ -151,5 +158,8 @@ fn work(edit stop: Stop, edit train: Train) {
   is_at_platform = (wagon.at - stop.station.x * meter).abs() <= platform_reach
   is_standing = is_at_platform and wagon.speed.abs() <= walking_pace
   stop.ticks_worked = if is_standing { stop.ticks_worked + 1 } else { 0 }
-  if stop.is_served() { train.unload(stop.station.wagon) }
+  if stop.is_served() {
+    stop.served_at = now
+    train.unload(stop.station.wagon)
+  }
 }

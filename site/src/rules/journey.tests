@@ -76,3 +76,9 @@ pub fn near_stop(journey: Journey, stop: Int, short: Int, lost: [(Int, Int)]) ->
 }
 
 pub fn with_train(journey: Journey, train: Train) -> Journey { Journey { ..journey, train } }
+
+// The journey with these times at its stations, and its clock at `ticks`.
+pub fn served_at(journey: Journey, times: [Counter?], ticks: Counter) -> Journey {
+  stops = List.filled_by(times.size, i => Stop { ..journey.stops[i], served_at: times[i] })
+  Journey { ..journey, stops, ticks }
+}

@@ -12,10 +12,12 @@ pub table Driver | label: Str {
   computer       | "the computer's driver"
 }
 
-pub data Rival { driver: Driver, tape: Tape }
+// `finish` is its journey at the end of its tape.
+pub data Rival { driver: Driver, tape: Tape, finish: Journey }
 
 pub fn Rival.of_old_hand(line: Line) -> Rival {
-  Rival { driver: :computer, tape: old_hand.log_of(line, longest_tape * tick_ms).tape }
+  log = old_hand.log_of(line, longest_tape * tick_ms)
+  Rival { driver: :computer, tape: log.tape, finish: log.journey }
 }
 
 // It's none unless the tape ends just as it finishes the line, and with the record's figures.
@@ -25,7 +27,7 @@ pub fn Rival.of_best(line: Line, tape: Tape, record: Best) -> Rival? {
   is_whole = journey.is_over() and journey.ticks == tape.length
   if not is_whole or Best.of(tally_of(journey), line) != record { return none }
 
-  Rival { driver: :player, tape }
+  Rival { driver: :player, tape, finish: journey }
 }
 
 pub type Ghost { pub readonly rival: Frozen<Rival>, pub readonly journey: Journey }

@@ -1,4 +1,4 @@
-.race { display: grid; justify-items: center; gap: 0.25rem }
+.race, .splits { display: grid; justify-items: center; gap: 0.25rem }
 
 p {
   margin: 0;
@@ -9,6 +9,10 @@ p {
   font-size: 0.8rem;
 }
 
+.split { padding: 0.2rem 0.9rem; color: var(--cream); font-size: 1.05rem; font-variant-numeric: tabular-nums }
+.ahead b { color: #8fd68a }
+.behind b { color: #ff9784 }
+
 @media (max-height: 480px) {
-  .race { justify-items: end }
+  .race, .splits { justify-items: end }
 }

@@ -31,8 +31,8 @@ dl, dd, ol, ul, li, p { margin: 0; padding: 0; list-style: none }
 .wagons b { font: 700 0.9rem var(--font-heading) }
 .wagons .hurt { background: #7a1637; color: var(--cream) }
 
-#ledger, #record { font: 1rem var(--font-heading); font-variant-numeric: lining-nums }
-#record { font-style: italic }
+#ledger, .comparisons { font: 1rem var(--font-heading); font-variant-numeric: lining-nums }
+.comparisons { display: flex; flex-wrap: wrap; justify-content: center; column-gap: 0.75rem; font-style: italic }
 
 .wreaths { --laurel-size: 4.25rem; display: grid; grid-template-columns: repeat(3, 1fr); gap: 0.5rem }
 .wreaths li { display: grid; justify-items: center; align-content: start }
@@ -49,7 +49,7 @@ dl, dd, ol, ul, li, p { margin: 0; padding: 0; list-style: none }
   .carved { padding: 0.15rem 0; font-size: 0.85rem }
   .carved div { display: flex; flex-wrap: wrap; justify-content: center; align-items: baseline; column-gap: 0.6rem }
   .numeral { font-size: 1.3rem }
-  #ledger, #record { font-size: 0.9rem }
+  #ledger, .comparisons { font-size: 0.9rem }
 
   .wreaths { --laurel-size: 2.5rem; font-size: 0.8rem; line-height: 1.25 }
   .wreaths li { grid-template-columns: auto auto; justify-content: center; justify-items: start; column-gap: 0.4rem; text-align: left }

@@ -12,6 +12,7 @@ import ../rules/car { Car }
 import ../rules/lines { Line, line_of }
 import ../rules/tally { Tally, Wreath }
 import ./laurel { Laurel }
+import ./race { Finish }
 
 pub view Tablet() {
   live line = game.journey.line
@@ -58,7 +59,10 @@ pub view Tablet() {
         </li>
       }
     </ul>
-    <RecordLine/>
+    <div class="comparisons">
+      <RecordLine/>
+      <Finish/>
+    </div>
     <footer>
       <button on.click={replay.open()}>"Watch it again"</button>
       <button on.click={game.start(game.route)}>"Drive it again"</button>

@@ -116,12 +116,12 @@ fn finish(route: Route) -> BrowserTab {
 }
 
 // All of the tablet has to lie within its groove, which is 13 pixels from the stone's edge.
-fn expect_to_fit(tab: BrowserTab, width: Int, height: Int) {
+pub fn expect_to_fit(tab: BrowserTab, width: Int, height: Int) {
   tab.resize(width, height)
   stone = tab.bounding_box(css("dialog"))
   expect stone.x >= 0.0 and stone.x + stone.width <= F64(width)
   expect stone.y >= 0.0 and stone.y + stone.height <= F64(height)
-  for box in tab.bounding_boxes(css("dialog :is(h2, dt, dd, li, svg, b, small, p, button)")) {
+  for box in tab.bounding_boxes(css("dialog :is(h2, dt, dd, li, svg, b, small, p, .comparisons span, button)")) {
     expect box.x >= stone.x + 13.0 and box.x + box.width <= stone.x + stone.width - 13.0
     expect box.y >= stone.y + 13.0 and box.y + box.height <= stone.y + stone.height - 13.0
   }
@@ -132,6 +132,7 @@ test "the longest trains' tablets fit a phone on its side, or any other window" 
   route = each(Route.campana, :augusta)
   tab = finish(route)
   wait(2s)
+  expect tab.count(css("#finish")) == 1
   expect_to_fit(tab, 800, 390)
 
   // The record line is longer after a journey that isn't the best.

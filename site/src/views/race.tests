@@ -1,0 +1,91 @@
+import test_tabs { BrowserTab, css, wait }
+import ../helpers { coarse, follow, open_coarse_game, text_of }
+import ../rules/helpers as journeys { Script, brake, hasty, reverse_gear, smooth, steam }
+import ./tablet { expect_to_fit }
+
+with test_tabs
+
+// Drives the Via Appia, and gives the split at Bovillae and the tablet's comparison. Both scripts
+// have served Bovillae by the time that they let go of the brake.
+fn race(tab: BrowserTab, script: Script) -> (Text, Text) {
+  served = (script.find_where(step => step.0 == brake) else panic("it never brakes")) + 1
+  follow(tab, script[..served].list())
+  split = text_of(tab, ".split")
+  follow(tab, script[served..].list())
+  wait(2s)
+  (split, text_of(tab, "#finish, .last-split"))
+}
+
+fn drive_again(tab: BrowserTab) {
+  tab.click("Drive it again")
+  wait(1s)
+}
+
+test "the splits and the tablet compare each journey with the ghost that it started with" {
+  set_time_limit(5m)
+  tab = open_coarse_game()
+  expect race(tab, hasty) == ("Bovillae: 15.5 s ahead", "Against the ghost: 23.3 s ahead.")
+
+  tab.reload()
+  tab.set_frame_rate(4)
+  tab.click("Drive the Via Appia")
+  wait(1s)
+  expect race(tab, smooth) == ("Bovillae: 1.7 s behind", "Against the ghost: 1.0 s behind.")
+  expect text_of(tab, "#record") == "Your best on this line."
+  drive_again(tab)
+  expect race(tab, hasty) == ("Bovillae: 1.7 s ahead", "Against the ghost: 1.0 s ahead.")
+  drive_again(tab)
+  expect race(tab, smooth) == ("Bovillae: level", "Against the ghost: level.")
+}
+
+test "with the ghost hidden there are no splits, and the journey is the same" {
+  set_time_limit(5m)
+  tab = open_coarse_game()
+  tab.press("g")
+  expect race(tab, hasty) == ("", "")
+  expect text_of(tab, ".carved dd") == "XLIX | 49 seconds | V | 5 jars broken"
+  tab.press("g")
+  expect text_of(tab, "#finish") == "Against the ghost: 23.3 s ahead."
+}
+
+test "a split shows for 4 s of the clock, and hides nothing on a phone" {
+  set_time_limit(5m)
+  tab = open_coarse_game()
+
+  // Bovillae is served at 19.815 s.
+  follow(tab, hasty[..1] + [(brake, 8_250)])
+  expect tab.count(css(".split")) == 0
+  follow(tab, [(brake, 250)])
+  for (width, height) in [(390, 800), (800, 390)] {
+    tab.resize(width, height, pixel_ratio: coarse)
+    split = tab.bounding_box(css(".split"))
+    expect split.x >= 0.0 and split.x + split.width <= F64(width)
+    expect split.y + split.height < F64(height) * 0.52 - 50.0
+    expect not tab.bounding_boxes(css(".orders, .panel, #whose")).any(box => box.overlaps(split))
+  }
+
+  tab.press("escape")
+  wait(10s)
+  tab.press("escape")
+  wait(3_750ms)
+  expect text_of(tab, ".split") == "Bovillae: 15.5 s ahead"
+  wait(250ms)
+  expect tab.count(css(".split")) == 0
+}
+
+test "out of order, the tablet keeps the last split beside the finish, and still fits" {
+  set_time_limit(5m)
+  tab = open_coarse_game()
+
+  // This serves Aricia at 34.91 s, and backs up to serve Bovillae at 61.3 s.
+  follow(tab, [(steam, 20_500), (brake, 15_000)])
+  expect text_of(tab, ".split") == "Aricia: 38.1 s ahead"
+  follow(tab, [(brake, 5_000), (reverse_gear, 12_500), (brake, 8_500)])
+  expect text_of(tab, ".split") == "Bovillae: 25.9 s behind"
+  wait(2s)
+  expect text_of(tab, "#finish") == "Against the ghost: 11.7 s ahead."
+  expect text_of(tab, ".last-split") == "Bovillae: 25.9 s behind."
+
+  tab.store(:local, "records", `{"lines":{"appia":{"wreaths":3,"broken":0,"seconds":1}}}`)
+  for (width, height) in [(390, 800), (800, 390)] { expect_to_fit(tab, width, height) }
+}
