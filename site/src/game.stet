@@ -6,7 +6,7 @@ import ./rules/best { Best }
 import ./rules/lines { Route, line_of }
 import ./rules/logbook { Logbook }
 import ./rules/old_hand
-import ./rules/rival { Ghost }
+import ./rules/rival { Rival }
 import ./rules/tally { tally_of }
 import ./rules/units { tick_ms }
 
@@ -26,7 +26,7 @@ pub var log = under_way(:appia)
 pub var is_paused = false
 
 // It keeps up even while it's hidden. The menu has none.
-pub var ghost: Ghost? = none
+pub var ghost: Rival? = none
 
 // This changes with each journey that's begun, so that the canvas can tell one from the next.
 pub var outing = 0
@@ -92,7 +92,7 @@ pub fn advance(ms: F64) -> F64 {
     }
     :driving => {
       for _ in 0..ticks { @log.tick(controls.levers) }
-      if edit @ghost is some(ghost) { ghost.keep_up(@journey.ticks) }
+      if edit @ghost is some(ghost) { ghost.playback.go_to(@journey.ticks) }
       if @journey.is_over() { arrive() }
     }
     :ready | :arrived | :carved => {}

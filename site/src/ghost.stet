@@ -5,13 +5,13 @@ import ./records
 import ./replay
 import ./rules/best { Best }
 import ./rules/lines { Route, line_of }
-import ./rules/rival { Ghost, Rival }
+import ./rules/rival { Rival }
 import ./rules/tape { Tape }
 
 live hidden = storage.slot("ghost-hidden", false)
 
 pub live is_shown = not @hidden.value
-pub live seen: Ghost? = if @is_shown and not replay.is_on { game.ghost } else { none }
+pub live seen: Rival? = if @is_shown and not replay.is_on { game.ghost } else { none }
 
 pub fn toggle() { @hidden.set(@is_shown) }
 
@@ -21,11 +21,16 @@ var last_choice: (Grounds, Rival)? = none
 // All that the choice of a rival depends on.
 data Grounds { route: Route, record: Best?, tape: Tape? }
 
-pub fn choose(route: Route) -> Ghost {
+pub fn choose(route: Route) -> Rival {
   grounds = Grounds { route, record: records.best_on(route), tape: records.tape_on(route) }
-  rival = if @last_choice is some((same, last)) and same == grounds { last } else { rival_for(grounds) }
+  rival = if @last_choice is some((same, last)) and same == grounds {
+    last
+  } else {
+    rival_for(grounds)
+  }
+
   @last_choice = (grounds, rival)
-  Ghost(rival, line_of(route))
+  rival
 }
 
 fn rival_for(grounds: Grounds) -> Rival {

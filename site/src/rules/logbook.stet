@@ -3,7 +3,7 @@ import ./journey { Journey }
 import ./levers { Levers }
 import ./lines { Line }
 import ./mishaps { Mishap, harms_of_tick, note }
-import ./tape { Tape, TapeTick, longest_tape }
+import ./tape { Tape, longest_tape }
 import ./units { ticks_a_second }
 
 // No moment is more than this many ticks from a still, so sliding to one takes no time to speak of.
@@ -36,11 +36,19 @@ pub fn Logbook.tick(edit self, levers: Levers) {
   if @tape.length % still_spacing == 0 { @stills.push(Frozen.of(@journey)) }
 }
 
+// The journey that this tape drives, as far as the tape's end or its own.
+pub fn Logbook.of_tape(line: Line, tape: Tape) -> Logbook {
+  var log = Logbook(line)
+  for tick in 0..tape.length { log.tick(tape.levers_at(tick)) }
+
+  log
+}
+
 // Whether the tape ends before the journey does.
 pub fn Logbook.is_cut_short(self) -> Bool { @tape.length < @journey.ticks }
 
 // A logbook, and one moment of its journey.
-pub type Playback { log: Frozen<Logbook>, pub readonly journey: Journey }
+pub type Playback { pub readonly log: Frozen<Logbook>, pub readonly journey: Journey }
 
 pub fn Playback.new(log: Logbook) -> Playback {
   Playback { log: Frozen.of(log), journey: log.stills[0].value }
@@ -51,7 +59,7 @@ pub fn Playback.go_to(edit self, wanted: Int) {
   tick = wanted.clamp(0, @log.tape.length)
   still = @log.stills[tick / still_spacing]
   if not (still.ticks <= @journey.ticks <= tick) { @journey = still.value }
-  @log.tape.play(edit @journey, tick)
+  for past in @journey.ticks..tick { @journey.tick(@log.tape.levers_at(past)) }
 }
 
 // The levers that were held in the tick that led to this moment.

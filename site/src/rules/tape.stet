@@ -1,7 +1,6 @@
 // How the levers stood at each tick of a journey. The rules have no chance in them, so that's all
 // it takes to drive the journey again.
 import json { Json }
-import ./journey { Journey }
 import ./levers { Levers }
 import ./units { ticks_a_second }
 
@@ -27,6 +26,7 @@ fn levers_of(setting: Setting) -> Levers {
 pub type Tape { moves: List<(TapeTick, Setting)> = [], pub readonly length: TapeTick = 0 }
   claim every i in 1..@moves.size { @moves[i - 1].0 < @moves[i].0 }
   claim every move in @moves { move.0 < @length }
+
 pub Tape is Json
 
 pub fn Tape.new() -> Tape { Tape {} }
@@ -42,9 +42,4 @@ pub fn Tape.add(edit self, levers: Levers) {
 
   if levers != @levers_at(@length) { @moves.push((@length, setting_of(levers))) }
   @length += 1
-}
-
-// Drives a journey on by this tape, until its clock reads `tick` or it's over.
-pub fn Tape.play(self, edit journey: Journey, tick: TapeTick) {
-  while journey.ticks < tick and not journey.is_over() { journey.tick(@levers_at(journey.ticks)) }
 }

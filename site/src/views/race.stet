@@ -6,12 +6,12 @@ import ../ghost
 import ../splits { Lead, fresh_splits }
 
 pub view Race() {
-  rival = ghost.seen?.rival else return
+  rival = ghost.seen else return
 
   <div class="race">
     <p id="whose">"Ghost: {rival.driver.label}"</p>
     <div class="splits" role="status">
-      for split in fresh_splits(game.journey, rival.finish) {
+      for split in fresh_splits(game.journey, rival.finish()) {
         <p
           class="split"
           class.ahead={split.lead is :ahead(_)}
@@ -26,11 +26,11 @@ pub view Race() {
 
 // For the tablet. That cuts the last split short, so it's repeated here if it says something else.
 pub view Finish() {
-  rival = ghost.seen?.rival else return
-  lead = Lead.of(game.journey.ticks, rival.finish.ticks)
+  rival = ghost.seen else return
+  lead = Lead.of(game.journey.ticks, rival.finish().ticks)
 
   <span id="finish">"Against the ghost: {lead.words()}."</span>
-  for split in fresh_splits(game.journey, rival.finish) {
+  for split in fresh_splits(game.journey, rival.finish()) {
     if split.lead != lead {
       <span class="last-split">"{split.station}: {split.lead.words()}."</span>
     }

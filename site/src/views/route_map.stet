@@ -30,7 +30,7 @@ pub view RouteMap() {
       />
     }
     if ghost.seen is some(seen) {
-      x = in_meters(seen.journey.train.cars[0].at)
+      x = in_meters(seen.playback.journey.train.cars[0].at)
       <span class="ring" style.left="{across(@track, x)}%" style.top="{down(@track, x)}%"></span>
     }
     for i, car in replay.journey.train.cars key i {

@@ -40,7 +40,8 @@ fn show_outing(canvas: HTMLCanvasElement, pen: Pen) {
   loop {
     fit(canvas, pen, camera)
     theme = theme_of(game.route)
-    scene.draw(pen, shown, ghost.seen?.journey, effects, camera, theme, last_frame / 1_000.0)
+    rival = ghost.seen?.playback.journey
+    scene.draw(pen, shown, rival, effects, camera, theme, last_frame / 1_000.0)
 
     now = await Window.next_frame()
     if game.outing != outing { return }

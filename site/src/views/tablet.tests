@@ -121,7 +121,9 @@ pub fn expect_to_fit(tab: BrowserTab, width: Int, height: Int) {
   stone = tab.bounding_box(css("dialog"))
   expect stone.x >= 0.0 and stone.x + stone.width <= F64(width)
   expect stone.y >= 0.0 and stone.y + stone.height <= F64(height)
-  for box in tab.bounding_boxes(css("dialog :is(h2, dt, dd, li, svg, b, small, p, .comparisons span, button)")) {
+  for box in tab.bounding_boxes(
+    css("dialog :is(h2, dt, dd, li, svg, b, small, p, .comparisons span, button)")
+  ) {
     expect box.x >= stone.x + 13.0 and box.x + box.width <= stone.x + stone.width - 13.0
     expect box.y >= stone.y + 13.0 and box.y + box.height <= stone.y + stone.height - 13.0
   }
