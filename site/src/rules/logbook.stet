@@ -17,14 +17,41 @@ pub type Logbook {
   pub readonly tape: Tape = Tape(),
   // The journey as it was at the start, and at even steps along the tape.
   stills: List<Frozen<Journey>>,
+  // The journey as it really was at every tick of the tape. Only the proofs have this.
+  pub readonly history: ProofOnly<List<Journey>>,
+}
+  claim @history.size == @tape.length + 1 and follows(@history, @tape)
+  claim every tick, moment in @history { moment.ticks == tick }
+  claim @tape.length == min(@journey.ticks, longest_tape)
+  claim if @journey.ticks <= longest_tape { identical(@history[@tape.length], @journey) }
+  claim @stills.size == @tape.length / still_spacing + 1
+  claim every i, still in @stills { identical(still.value, @history[i * still_spacing]) }
+
+// Whether each of these moments leads to the next by the tape's levers.
+spec fn follows(history: [Journey], tape: Tape) -> Bool {
+  every tick in 1..history.size {
+    identical(history[tick], ticked(history[tick - 1], tape.levers_at(tick - 1)))
+  }
+}
+
+fn ticked(journey: Journey, levers: Levers) -> Journey {
+  var next = journey
+  next.tick(levers)
+  next
 }
 
 pub fn Logbook.new(line: Line) -> Logbook {
+  claim identical(result.journey, Journey(line)) and identical(result.history[0], result.journey)
+
   journey = Journey(line)
-  Logbook { journey, stills: [Frozen.of(journey)] }
+  Logbook { journey, stills: [Frozen.of(journey)], history: proof_only([journey]) }
 }
 
 pub fn Logbook.tick(edit self, levers: Levers) {
+  // Keeping the book makes no difference to the journey, and what's in it is never rewritten.
+  claim identical(@journey, ticked(old @journey, levers))
+  claim every tick, moment in old @history { identical(@history[tick], moment) }
+
   if @journey.is_over() { return }
 
   before = copy @journey.train
@@ -33,15 +60,56 @@ pub fn Logbook.tick(edit self, levers: Levers) {
 
   if @tape.length == longest_tape { return }
   @tape.add(levers)
+  @history = proof_only(@history + [@journey])
   if @tape.length % still_spacing == 0 { @stills.push(Frozen.of(@journey)) }
 }
 
 // The journey that this tape drives, as far as the tape's end or its own.
 pub fn Logbook.of_tape(line: Line, tape: Tape) -> Logbook {
+  // It has every moment of the journey that the tape was taken from, and no more.
+  claim every first: Logbook {
+    if identical(first.history[0], Journey(line)) and identical(first.tape, tape) {
+      identical(result.history, first.history)
+    }
+  } by {
+    same_tape_same_history(first, result)
+  }
+
   var log = Logbook(line)
-  for tick in 0..tape.length { log.tick(tape.levers_at(tick)) }
+  for tick in 0..tape.length {
+    invariant identical(log.history[0], Journey(line)) and follows(log.history, tape)
+    invariant log.journey.ticks == tick or (log.journey.ticks < tick and log.journey.is_over())
+
+    spec before = log.history
+    log.tick(tape.levers_at(tick))
+    prove identical(log.history[0], before[0])
+  }
 
   log
+}
+
+proof fn same_tape_same_history(first: Logbook, again: Logbook) {
+  require identical(again.history[0], first.history[0]) and follows(again.history, first.tape)
+  require again.journey.ticks <= first.tape.length
+  require again.journey.ticks == first.tape.length or again.journey.is_over()
+  claim identical(again.history, first.history)
+
+  prove every tick, moment in again.history { identical(moment, first.history[tick]) } by {
+    same_levers_same_journey(again.history, first.history, first.tape, tick)
+  }
+
+  spec end = again.journey.ticks
+  prove if end < first.tape.length {
+    identical(first.history[end + 1], ticked(again.journey, first.tape.levers_at(end)))
+  }
+}
+
+proof fn same_levers_same_journey(one: [Journey], other: [Journey], tape: Tape, tick: Int) {
+  require 0 <= tick < one.size and tick < other.size and identical(one[0], other[0])
+  require follows(one, tape) and follows(other, tape)
+  claim identical(one[tick], other[tick])
+
+  if tick > 0 { same_levers_same_journey(one, other, tape, tick - 1) }
 }
 
 // Whether the tape ends before the journey does.
@@ -49,17 +117,27 @@ pub fn Logbook.is_cut_short(self) -> Bool { @tape.length < @journey.ticks }
 
 // A logbook, and one moment of its journey.
 pub type Playback { pub readonly log: Frozen<Logbook>, pub readonly journey: Journey }
+  // However that moment was reached, it's exactly the journey that was driven.
+  claim @journey.ticks <= @log.tape.length and identical(@journey, @log.history[@journey.ticks])
 
 pub fn Playback.new(log: Logbook) -> Playback {
+  claim identical(result.log.value, log) and result.journey.ticks == 0
+
   Playback { log: Frozen.of(log), journey: log.stills[0].value }
 }
 
 // Goes to the moment when the clock read `wanted`, or to the nearer end of the tape.
 pub fn Playback.go_to(edit self, wanted: Int) {
+  claim identical(@log, old @log) and @journey.ticks == wanted.clamp(0, @log.tape.length)
+
   tick = wanted.clamp(0, @log.tape.length)
   still = @log.stills[tick / still_spacing]
   if not (still.ticks <= @journey.ticks <= tick) { @journey = still.value }
-  for past in @journey.ticks..tick { @journey.tick(@log.tape.levers_at(past)) }
+  for past in @journey.ticks..tick {
+    invariant identical(@journey, @log.history[past])
+
+    @journey.tick(@log.tape.levers_at(past))
+  }
 }
 
 // The levers that were held in the tick that led to this moment.

@@ -21,6 +21,15 @@ pub fn Rival.of_old_hand(line: Line) -> Rival {
 
 // It's none unless the tape ends just as it finishes the line, and with the record's figures.
 pub fn Rival.of_best(line: Line, tape: Tape, record: Best) -> Rival? {
+  spec driven = Logbook.of_tape(line, tape)
+  spec is_the_record = driven.journey.is_over()
+    and driven.journey.ticks == tape.length
+    and Best.of(tally_of(driven.journey), line) == record
+  claim (result is not none) == is_the_record
+  claim if result is some(rival) {
+    rival.driver == :player and identical(rival.playback.log.value, driven)
+  }
+
   log = Logbook.of_tape(line, tape)
   is_whole = log.journey.is_over() and log.journey.ticks == tape.length
   if not is_whole or Best.of(tally_of(log.journey), line) != record { return none }

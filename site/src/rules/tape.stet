@@ -39,6 +39,8 @@ pub fn Tape.levers_at(self, tick: Int) -> Levers {
 
 pub fn Tape.add(edit self, levers: Levers) {
   require @length < longest_tape
+  claim @length == old @length + 1 and @levers_at(old @length) == levers
+  claim every tick in 0..old @length { @levers_at(tick) == (old self).levers_at(tick) }
 
   if levers != @levers_at(@length) { @moves.push((@length, setting_of(levers))) }
   @length += 1
