@@ -2,9 +2,11 @@
 import ./journey { Journey }
 import ./levers { Levers }
 import ./lines { Line }
-import ./mishaps { Mishap, harms_of_tick, note }
+import ./mishaps { Mishap, are_grouped, note_tick, snaps_in, total }
 import ./tape { Tape, longest_tape }
-import ./units { ticks_a_second }
+import ./units { counter_limit, ticks_a_second }
+
+part proofs/logbook
 
 // No moment is more than this many ticks from a still, so sliding to one takes no time to speak of.
 const still_spacing = 2 * ticks_a_second
@@ -20,6 +22,13 @@ pub type Logbook {
   // The journey as it really was at every tick of the tape. Only the proofs have this.
   pub readonly history: ProofOnly<List<Journey>>,
 }
+  // The mishaps add up to the journey's losses.
+  claim every i, car in @journey.train.cars {
+    total(@mishaps, i, :jar) == car.jars.broken and total(@mishaps, i, :senator) == car.tumbles
+  }
+  claim min(snaps_in(@mishaps), counter_limit) == @journey.snaps
+  claim are_grouped(@mishaps, @journey.ticks)
+  // The tape and the stills are true to the history, which ends with the journey as it is now.
   claim @history.size == @tape.length + 1 and follows(@history, @tape)
   claim every tick, moment in @history { moment.ticks == tick }
   claim @tape.length == min(@journey.ticks, longest_tape)
@@ -56,7 +65,7 @@ pub fn Logbook.tick(edit self, levers: Levers) {
 
   before = copy @journey.train
   @journey.tick(levers)
-  for harm in harms_of_tick(before, @journey) { note(edit @mishaps, harm) }
+  note_tick(edit @mishaps, before, @journey)
 
   if @tape.length == longest_tape { return }
   @tape.add(levers)
@@ -86,30 +95,6 @@ pub fn Logbook.of_tape(line: Line, tape: Tape) -> Logbook {
   }
 
   log
-}
-
-proof fn same_tape_same_history(first: Logbook, again: Logbook) {
-  require identical(again.history[0], first.history[0]) and follows(again.history, first.tape)
-  require again.journey.ticks <= first.tape.length
-  require again.journey.ticks == first.tape.length or again.journey.is_over()
-  claim identical(again.history, first.history)
-
-  prove every tick, moment in again.history { identical(moment, first.history[tick]) } by {
-    same_levers_same_journey(again.history, first.history, first.tape, tick)
-  }
-
-  spec end = again.journey.ticks
-  prove if end < first.tape.length {
-    identical(first.history[end + 1], ticked(again.journey, first.tape.levers_at(end)))
-  }
-}
-
-proof fn same_levers_same_journey(one: [Journey], other: [Journey], tape: Tape, tick: Int) {
-  require 0 <= tick < one.size and tick < other.size and identical(one[0], other[0])
-  require follows(one, tape) and follows(other, tape)
-  claim identical(one[tick], other[tick])
-
-  if tick > 0 { same_levers_same_journey(one, other, tape, tick - 1) }
 }
 
 // Whether the tape ends before the journey does.

@@ -45,3 +45,7 @@ pub fn Tape.add(edit self, levers: Levers) {
   if levers != @levers_at(@length) { @moves.push((@length, setting_of(levers))) }
   @length += 1
 }
+
+pub proof fn reads_back(tape: Tape) {
+  claim identical(json.try_decode<Tape>(json.encode(tape)), some(tape))
+}
