@@ -89,9 +89,7 @@ pub fn Logbook.of_tape(line: Line, tape: Tape) -> Logbook {
     invariant identical(log.history[0], Journey(line)) and follows(log.history, tape)
     invariant log.journey.ticks == tick or (log.journey.ticks < tick and log.journey.is_over())
 
-    spec before = log.history
     log.tick(tape.levers_at(tick))
-    prove identical(log.history[0], before[0])
   }
 
   log

@@ -27,8 +27,6 @@ fn harms_of_tick(before: Train, after: Journey) -> List<Harm> {
 
   var harms = List<Harm>()
   for wagon in 0..before.cars.size {
-    invariant every harm in harms { harm.wagon < wagon and is_true_of(before, after, harm) }
-    invariant every i in 1..harms.size { harms[i - 1].wagon <= harms[i].wagon }
     invariant every done in 0..wagon { are_complete(before, after, harms, done) }
     invariant harms.count(harm => harm.loss == :chain) == before.cars[..wagon].count(
       other => other.is_chained and not after.train.cars[other.number].is_chained
@@ -115,7 +113,6 @@ pub fn note_tick(edit mishaps: List<Mishap>, before: Train, after: Journey) {
 
   harms = harms_of_tick(before, after)
   for done, harm in harms {
-    invariant are_grouped(mishaps, after.ticks)
     invariant snaps_in(mishaps)
       == snaps_in(old mishaps) + harms[..done].count(other => other.loss == :chain)
     invariant every wagon: Int {

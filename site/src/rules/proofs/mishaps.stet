@@ -1,5 +1,6 @@
 part of mishaps
 
+// One wagon's harms make no difference to another's counts.
 proof fn counts_are_apart(harms: [Harm], more: [Harm], wagon: Int, other: Int) {
   require every harm in harms { harm.wagon < wagon }
   require every harm in more { harm.wagon == wagon }
