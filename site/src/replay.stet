@@ -20,7 +20,8 @@ pub var is_playing = false
 pub var pace = Pace.normal
 pub var picked: Mishap? = none
 
-// While the slider is held, the replay mustn't run on from under it.
+// While the slider is held, the replay mustn't run on from under it. A press that opens the
+// browser's menu is never heard to lift, so playing lets go too.
 var is_held = false
 
 // Time that has passed, but doesn't yet make a whole tick.
@@ -60,7 +61,7 @@ pub fn close() {
 
 // Playing from the end starts again.
 pub fn stop_or_play() {
-  @is_playing = not @is_playing
+  (@is_playing, @is_held) = (not @is_playing, false)
   if @is_playing and @is_at_end { slide_to(0) }
 }
 
@@ -69,7 +70,7 @@ pub fn set_pace(chosen: Pace) { @pace = chosen }
 pub fn hold(is_down: Bool) { @is_held = is_down }
 
 pub fn pick(mishap: Mishap) {
-  (@picked, @is_playing) = (mishap, true)
+  (@picked, @is_playing, @is_held) = (mishap, true, false)
   slide_to(mishap.first().tick - lead_in)
 }
 

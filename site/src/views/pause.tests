@@ -1,5 +1,6 @@
 import test_tabs { wait }
 import ../helpers { hold_key, open_game, pressures, text_of }
+import ./tablet { expect_to_fit }
 
 with test_tabs
 
@@ -82,4 +83,12 @@ test "a journey that's given up leaves no record, and another line can be chosen
   wait(300ms)
   hold_key(tab, "down", 1s)
   expect text_of(tab, "h1") == "Via Campana" and pressures(tab) == "0% | 40% | 0%"
+}
+
+test "the pause fits a phone either way, with the replay's button and the ghost's switch" {
+  tab = open_game()
+  hold_key(tab, "down", 500ms)
+  tab.press("escape")
+  expect tab.is_visible("Watch it again") and tab.is_visible("Ghost")
+  for (width, height) in [(390, 800), (800, 390)] { expect_to_fit(tab, width, height) }
 }

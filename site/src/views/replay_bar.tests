@@ -254,3 +254,25 @@ test "a replay fits a phone either way, and leaves the train clear" {
     expect boxes.all(box => box.y + box.height < rails - 50.0 or box.y > rails + 10.0)
   }
 }
+
+test "a journey that's paused in its first tick has an empty replay, with no mishaps" {
+  tab = open_coarse_game()
+  tab.press("down")
+  tab.press("escape")
+  tab.click("Watch it again")
+  wait(1s)
+  tab.click("Play")
+  wait(1s)
+  expect ms_shown(tab) == 0 and text_of(tab, ".mishaps") == "There were no mishaps."
+}
+
+test "a mishap that's picked plays even if the slider was never heard to lift" {
+  set_time_limit(5m)
+  tab = wild_replay()
+  tab.fire_event("Moment", "pointerdown")
+  wait(1s)
+  expect ms_shown(tab) == 0
+  tab.press_in("Snatch at 0:08", "enter")
+  wait(2s)
+  expect text_of(tab, "#time dd") == "0:08 / 3:10"
+}
