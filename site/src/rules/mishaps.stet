@@ -136,6 +136,8 @@ fn note(edit mishaps: List<Mishap>, harm: Harm) {
 
   claim snaps_in(mishaps) == snaps_in(old mishaps) + (if harm.loss == :chain { 1 } else { 0 })
 
+  claim any mishap in mishaps { mishap.last() == harm }
+
   // No mishap's time, place or wagon changes once it has begun.
   claim every i, mishap in old mishaps { mishaps[i].first() == mishap.first() }
   claim if are_grouped(old mishaps, harm.tick) { are_grouped(mishaps, harm.tick) }
