@@ -78,6 +78,20 @@ G, or the switch in the pause, hides all of that, and is remembered.
 
 Watching and the ghost never change a journey, its clock or a record.
 
+These were left open:
+- In a replay, Tab reaches each control, and Shift+Tab the mishaps, which take the orders' place.
+  On the slider, ← and → go a second, or a tick with Shift. Sliding doesn't stop a replay that's
+  playing, and Play at the end starts it again.
+- A mishap's account stays until another is picked. The camera keeps its first wagon in view from
+  2 s before it until 2 s after its last harm.
+- Mishaps after 20 minutes are still marked and listed. Picking one that's past the replay's end
+  gives its account, and leaves the replay at 20:00.
+- A journey that only equals the record doesn't replace the ghost. If the browser has no room for a
+  new best journey, the ghost is the computer's driver.
+- G works on every screen, even those that have no ghost.
+- A split's 4 s are the clock's, so a pause holds it. The tablet cuts the last one short after
+  1.5 s, and repeats it if it differs from the finish, as it can with stations served out of order.
+
 ## The rules that it keeps
 
 These are proved for every train and every use of the levers, on any line of up to 100 km. Those
@@ -114,8 +128,21 @@ conservation.stet what a crash must never do.
 - Pressure builds only while its lever is held, and falls away once it's let go.
 - Each wreath is awarded just when its terms are met. Of two journeys, the best is the one with more
   wreaths, then less breakage, then less time.
+- **The mishaps add up** to the journey's broken jars and toppled senators, wagon by wagon, and to
+  its snaps, however long it lasts. Each harm that's found in a tick has that tick's time, its
+  wagon's place and the cause that the rule gives, and they're found from the engine back. A mishap
+  has harms of one cause with no lull of over 2 s, and the next of that cause comes after such a
+  lull.
+- **A replay or a ghost is exactly the journey that was driven,** at every tick of its first 20
+  minutes, however that tick is reached. A journey's tape of levers reads back as it was written,
+  and drives the same journey again on the same line. Keeping the tape and the mishaps makes no
+  difference to the journey.
+- A kept tape is accepted as the ghost just when it ends as it finishes the line, with the record's
+  figures. Its checksum, its storage and falling back on the computer's driver are only tested.
+- A station's time is taken as it's served. The lead between two times is rounded down to a tenth,
+  and is level just when it's under one. Which times are compared, and for how long, is only tested.
 - **The rules, the frame loop, the drawing and the sounds can't panic,** and a tick always ends.
-  Nor can the menu, the tablet or the cab's instruments and levers panic.
+  Nor can the menu, the tablet, the replay's controls or the cab's instruments and levers panic.
 
 The proofs stop here:
 - They take the slope from `Track.downhill`, and share the code's constants, such as the masses and
@@ -123,7 +150,8 @@ The proofs stop here:
   hard.
 - In app.stet, the pause and the shortcut keys, the page's own indexes and sums are proved safe, but
   Stet's widgets may still panic. No proof covers the browser, or running out of memory.
-- No proof says what the page shows, or which levers and how many ticks it gives the rules.
+- No proof says what the page shows, or which levers and how many ticks it gives the rules. That
+  includes which tick it asks of a replay or a ghost.
 
 These are only tested:
 - The slopes, and how large the forces are. Each tick of careful, wild and random driving is checked
@@ -134,6 +162,10 @@ These are only tested:
 - The page: its keys, pointer and touch, its timekeeping, the pause, the saved records, and what it
   shows. Tests drive whole journeys by the keys, and read back the figures, the gauge, the map, the
   tablet and some of the canvas's pixels.
+- That watching and the ghost change no journey, clock or record, and that a best journey is
+  replaced only with its record.
+- The replay's controls and camera, the mishaps' accounts, and that sliding throws no shards. The
+  sounds come from the same list as the shards, but no test listens for them.
 
 That each line has room for its train, and its knots in order, is checked as the page is built. No
 rule is left to a check at run time.
@@ -145,15 +177,21 @@ has heard them.
 
 | In site/src | |
 |-|-|
-| rules/ | The train and the journey, in whole numbers at 200 ticks a second. It has no vars or views |
-| game.stet, controls.stet, commands.stet, records.stet | The page's state, and what changes it |
-| errand.stet, advice.stet, happenings.stet, sound.stet | What the player is told, and what they see and hear happen |
+| rules/ | The train, the journey and its logbook, in whole numbers at 200 ticks a second. It has no vars or views |
+| game.stet, replay.stet, ghost.stet, controls.stet, commands.stet, records.stet | The page's state, and what changes it |
+| errand.stet, advice.stet, account.stet, splits.stet, happenings.stet, sound.stet | What the player is told, and what they see and hear happen |
 | scene/ | The canvas |
 | views/ | What lies over the canvas |
+
+Only the levers of a best journey are kept. So choosing a ghost drives its whole journey, to check it
+and to get its times. On a desktop that takes about 0.3 s for the Via Augusta, and 1.5 s for 20
+minutes of it. Starting over against the same ghost doesn't do it again.
 
 It uses Stet's look, icons, dialogs and shortcuts. It leaves these parts:
 - **extra/data_table,** since the tablet's wagons are a picture of the train in its order, with
   nothing to sort or search.
-- **Toasts,** since news such as a snapped chain has to stay up for just as long as it's true.
-- **Tooltips,** since the only two unlabeled buttons have the usual icons for sound and pause.
+- **Toasts,** since news such as a snapped chain has to stay up for just as long as it's true, and a
+  split goes by the journey's clock.
+- **widgets/range_slider,** since the replay's slider has one thumb, and is the browser's own.
+- **Tooltips,** since the only unlabeled buttons have the usual icons for sound, pause and play.
 - **Shortcuts, for the levers alone,** since those keys are held and not just pressed.
