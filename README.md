@@ -37,7 +37,7 @@ breakage, and for no toppled senator or snapped chain.
 
 The brief left these open:
 - A snapped chain doesn't end the journey. Back onto the lost wagons, and they're hooked on again.
-- Stations can be served in any order. A wagon that no station wants keeps its jars aboard.
+- Stations can be served in any order.
 - An unserved station is *at hand* when its wagon is still joined to the engine, and within 40 m of
   the platform's middle on either side. The orders, the marker, the gauge's mark and the camera go
   by that station, or else by the first that's unserved. In a narrow window, the camera leaves the
@@ -57,6 +57,29 @@ The brief left these open:
 - Nothing goes faster than 86 km/h.
 - The clock and the counts of upsets stop at a trillion, which for the clock's ticks is 158 years.
 - Hills are drawn twice as steep as they are.
+
+## A full dozen
+
+As a wine wagon is unloaded, the porters make its station's delivery up to 12 jars from the *spare*
+wagons, which are the wine wagons that no station on the line wants. They can't reach past a snapped
+chain. They go to the nearest first, by the wagons' numbers, and of two to the one nearer the
+engine. They empty one before the next, and take no more than they need. A station that wants marble
+or senators gets no jars.
+
+That takes no time, and a spare wagon weighs what it did, so the train moves just as it would
+otherwise. Fetched jars count as delivered, and can't break afterward. Each wagon that hands over
+jars shows its own count, and there's one cheer for the station.
+
+These were left open:
+- A lost wagon that's unloaded is made up from the spare wagons that are still chained to it. Two
+  stations that are served in the same tick take their turns in the line's order.
+- A count floats just over its wagon's load, below the station's name, for 1.6 s. A wanted wagon
+  with no jars to give still says "Ave!".
+- In a narrow window, the camera moves just as far as it takes to show the counts, and keeps to the
+  largest if they don't all fit. It doesn't go back for lost wagons. A count whose wagon is out of
+  view waits at the window's edge, and points to it.
+- A best journey that was kept before jars were fetched may break fewer of them now. Its record
+  stays as it was, and it's still the ghost.
 
 ## Mishaps, the replay and the ghost
 
