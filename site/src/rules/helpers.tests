@@ -49,6 +49,14 @@ pub const smooth: Script = [
 // On the Via Augusta, this rams the buffer stop and then snaps a chain.
 pub const wild: Script = [(reverse_gear, 4_000), (steam, 15_000)]
 
+// This reaches Narnia, on the Via Flaminia, with few jars left. It's served at 29.55 s.
+pub const rough: Script = [(steam, 14_500), (Levers {}, 5_000), (brake, 10_250)]
+
+// This reaches Tridentum, on the Via Augusta, with its tail lost. It's served at 39.22 s.
+pub const wrecked: Script = [
+  (reverse_gear, 4_000), (steam, 19_500), (Levers {}, 6_500), (brake, 9_250),
+]
+
 pub fn logged(route: Route, script: Script) -> Logbook {
   var log = Logbook(line_of(route))
   for (levers, ms) in script {

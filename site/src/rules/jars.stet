@@ -47,5 +47,13 @@ pub fn Jars.shaken(self, jolt: Size) -> Jars {
 pub fn Jars.unloaded(self) -> Jars {
   claim result.loaded == @loaded and result.broken == @broken and result.aboard == 0
 
-  Jars { ..self, aboard: 0, delivered: @delivered + @aboard }
+  @handed_over(@aboard)
+}
+
+pub fn Jars.handed_over(self, count: JarCount) -> Jars {
+  require count <= @aboard
+  claim result.loaded == @loaded and result.broken == @broken
+  claim result.delivered == @delivered + count
+
+  Jars { ..self, aboard: @aboard - count, delivered: @delivered + count }
 }

@@ -4,6 +4,7 @@ import ./jars { hard_jolt, safe_jolt }
 import ./laws
 import ./levers { Levers, Pressure }
 import ./lines { Line, Station }
+import ./porters { Delivery, deliver }
 import ./train { Train }
 import ./units { Counter, centimeter, counted, meter, tick_ms, ticks_a_second }
 
@@ -14,8 +15,13 @@ pub const platform_reach = 3 * meter
 pub const walking_pace = 60 * centimeter
 pub const unloading_ticks = ticks_a_second
 
-// `served_at` is what the clock read as it was served.
-pub data Stop { station: Station, ticks_worked: Int = 0, served_at: Counter? = none }
+// `served_at` is what the clock read as it was served, and `jars` is how many it was handed.
+pub data Stop {
+  station: Station,
+  ticks_worked: Int = 0,
+  served_at: Counter? = none,
+  jars: Delivery = 0,
+}
 
 pub fn Stop.is_served(self) -> Bool { @ticks_worked >= unloading_ticks }
 
@@ -135,7 +141,7 @@ pub fn Journey.tick(edit self, levers: Levers) {
   @train = next
   @ticks = counted(@ticks, 1)
 
-  for i in 0..@stops.size { work(edit @stops[i], edit @train, @ticks) }
+  for i in 0..@stops.size { work(edit @stops[i], edit @train, @line.stations, @ticks) }
 }
 
 spec fn is_wanted_here(car: Car, stops: [Stop]) -> Bool {
@@ -149,7 +155,7 @@ spec fn stands_at(car: Car, station: Station) -> Bool {
 }
 
 // One tick of the porters' work. If the wagon slips away from them, they have to begin again.
-fn work(edit stop: Stop, edit train: Train, now: Counter) {
+fn work(edit stop: Stop, edit train: Train, stations: [Station], now: Counter) {
   require 0 <= stop.station.wagon < train.cars.size
 
   if stop.is_served() { return }
@@ -160,6 +166,6 @@ fn work(edit stop: Stop, edit train: Train, now: Counter) {
   stop.ticks_worked = if is_standing { stop.ticks_worked + 1 } else { 0 }
   if stop.is_served() {
     stop.served_at = now
-    train.unload(stop.station.wagon)
+    stop.jars = deliver(edit train, stop.station.wagon, stations)
   }
 }

@@ -2,7 +2,7 @@
 import ./car { Car, Kind, Speed, car_length, closest, top_speed }
 import ./coupling { Coupling, chain_length }
 import ./crash { Course, longest_step }
-import ./jars { Jars }
+import ./jars { JarCount, Jars }
 import ./laws
 import ./levers { Pressure }
 import ./proofs/runs
@@ -19,10 +19,8 @@ pub type Train { pub readonly cars: List<Car>, pub readonly end: Place }
   claim every i in 1..@cars.size { @cars[i].at + closest <= @cars[i - 1].at }
   // Each wagon accounts for the jars that it set out with.
   claim every car in @cars { car.jars.loaded == car.kind.jars }
-  // Its jars are set down all at once.
-  claim every car in @cars {
-    if car.is_unloaded { car.jars.aboard == 0 } else { car.jars.delivered == 0 }
-  }
+  // One that's been unloaded has none left.
+  claim every car in @cars { not car.is_unloaded or car.jars.aboard == 0 }
   // The engine is never lost, and no chain spans a gap that a wagon would fit in.
   claim @cars[0].is_chained
   claim every i in 1..@cars.size {
@@ -172,4 +170,15 @@ pub fn Train.unload(edit self, number: Int) {
 
   @cars[number].jars = @cars[number].jars.unloaded()
   @cars[number].is_unloaded = true
+}
+
+// Sets down some of one wagon's jars. It weighs what it did.
+pub fn Train.hand_over(edit self, number: Int, count: JarCount) {
+  require 0 <= number < @cars.size and count <= @cars[number].jars.aboard
+  claim @cars.size == old @cars.size and @end == old @end
+  claim @cars[number]
+    == Car { ..old @cars[number], jars: (old @cars[number]).jars.handed_over(count) }
+  claim every i, car in old @cars { i == number or @cars[i] == car }
+
+  @cars[number].jars = @cars[number].jars.handed_over(count)
 }

@@ -228,3 +228,5 @@ pub fn spaced(train: Train, gaps: [Int], speeds: [Int]) -> Train {
 
   Train { cars, end: train.end }
 }
+
+pub fn with_cars(train: Train, cars: List<Car>) -> Train { Train { cars, end: train.end } }

@@ -2,7 +2,6 @@
 import browser
 import ../errand { wanted_stop }
 import ../numerals { roman }
-import ../rules/car { Car }
 import ../rules/journey { Journey, Stop, platform_reach, unloading_ticks }
 import ../rules/units { in_meters }
 import ./camera { Camera, rail_y }
@@ -21,11 +20,10 @@ pub fn draw(pen: Pen, camera: Camera, journey: Journey, seconds: F64) {
   for stop in journey.stops {
     x = F64(stop.station.x)
     if not (camera.left() - 12.0 < x < camera.right() + 12.0) { continue }
-    wagon = journey.train.cars[stop.station.wagon]
     placed(pen, x, rail_y(journey.line.track, x), () => {
       portico(pen, stop.station.name)
       platform(pen, stop)
-      porters(pen, stop, wagon, seconds)
+      porters(pen, stop, seconds)
     })
   }
 }
@@ -75,14 +73,14 @@ pub fn draw_edges(pen: Pen, journey: Journey) {
 }
 
 // Once they've been served, they cheer, and what was delivered stands along the platform.
-fn porters(pen: Pen, stop: Stop, wagon: Car, seconds: F64) {
+fn porters(pen: Pen, stop: Stop, seconds: F64) {
   for x in [-5.9, 5.9] {
     hop = if stop.is_served() { (seconds * 6.0 + x).sin().abs() * 0.6 } else { 0.0 }
     placed(pen, x, -hop, size: 1.3, () => figures.porter(pen, hop))
   }
 
   if not stop.is_served() { return }
-  for n in 0..wagon.jars.delivered {
+  for n in 0..stop.jars {
     placed(pen, 0.62 * F64(n) - 3.4, 0.0, () => figures.amphora(pen, figures.clay))
   }
 }

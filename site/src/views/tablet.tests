@@ -16,7 +16,7 @@ test "a hurried journey is carved with its time, and its breakage wagon by wagon
   expect twin.ms() / 1_000 == 42
     and twin.train.cars.map(car => car.jars.broken) == [0, 0, 0, 0, 7, 9]
   expect text_of(tab, ".readouts dd") == "0 km/h | 0:42 / 1:15 | 16 / 2 | 2 / 0"
-  expect text_of(tab, ".gauge .load") == "12 jars | empty | senators | 5 jars | empty"
+  expect text_of(tab, ".gauge .load") == "8 jars | empty | senators | 0 jars | empty"
   expect text_of(tab, ".map .served") == "II | V"
 
   // Keys that are still held as the tablet comes up mustn't press one of its buttons, or close it.
@@ -30,17 +30,18 @@ test "a hurried journey is carved with its time, and its breakage wagon by wagon
   expect text_of(tab, ".carved dd") == "XLII | 42 seconds | XVI | 16 jars broken"
   expect text_of(tab, ".wagons b") == "V | IV | III | II | I"
   expect text_of(tab, ".wagons span") == "−9 | −7 | 2 fell | whole | whole"
-  expect text_of(tab, "#ledger") == "15 delivered + 16 broken + 17 aboard = 48 loaded"
+  expect text_of(tab, "#ledger") == "24 delivered + 16 broken + 8 aboard = 48 loaded"
   expect text_of(tab, ".wreaths .lost b") == "Integritas | Dignitas"
   expect tab.count(css(".wreaths .laurel.won")) == 1
   expect text_of(tab, ".wreaths small")
     == "0:42, of 1:15 allowed | 16 broken, of 2 allowed | 2 senators toppled, 0 chains snapped"
   expect text_of(tab, "#record") == "Your best on this line."
 
-  // The canvas shows wagon IV's five jars and no sixth, and Aricia's platform as served.
-  first_jar = in_meters(twin.train.cars[4].at) - 1.62
-  expect color_in_scene(tab, twin, first_jar + 4.0 * 0.62, -2.1) == "#c8642f"
-  expect color_in_scene(tab, twin, first_jar + 5.0 * 0.62, -2.1) != "#c8642f"
+  // The canvas shows no jar on wagon IV, I's eight and no ninth, and Aricia's platform as served.
+  expect color_in_scene(tab, twin, in_meters(twin.train.cars[4].at) - 1.62, -2.1) != "#c8642f"
+  seventh_jar = in_meters(twin.train.cars[1].at) - 1.46
+  expect color_in_scene(tab, twin, seventh_jar + 0.62, -3.35) == "#a94e26"
+  expect color_in_scene(tab, twin, seventh_jar + 2.0 * 0.62, -3.35) != "#a94e26"
   expect [346.7, 347.3, 352.7, 353.3].map(x => color_in_scene(tab, twin, x, 0.7))
     == ["#f4ecdb", "#3f9b4b", "#3f9b4b", "#f4ecdb"]
 
