@@ -88,6 +88,18 @@ test "a record from before there were ghosts stays, and a worse journey isn't ke
   expect tab.stored(:local, "records") == record and kept(tab) is none
 }
 
+test "a best journey from before jars were fetched is still the ghost, if it now breaks fewer" {
+  tab = open_game()
+
+  // That game kept these. The journey now breaks 36, since four of IV's jars are fetched in time.
+  record = `{"lines":{"appia":{"wreaths":1,"broken":40,"seconds":68}}}`
+  tape = `{"moves":[[0,1],[4100,4],[7100,1],[9100,2],[12050,4]],"length":13747}`
+  tab.store(:local, "records", record)
+  tab.store(:local, "journey/appia", `{"tape":` + tape + `,"checksum":3419710484}`)
+  tab.press("r")
+  expect text_of(tab, "#whose") == player and tab.stored(:local, "records") == record
+}
+
 test "a kept journey that's damaged, or isn't the record's, costs only the ghost" {
   set_time_limit(5m)
   tab = open_game()

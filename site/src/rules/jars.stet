@@ -16,15 +16,17 @@ pub type Jars {
   pub readonly aboard: JarCount,
   pub readonly broken: JarCount,
   pub readonly delivered: JarCount,
+  // How many of those delivered would have broken since, if they had stayed aboard.
+  pub readonly rescued: JarCount,
   wear: Int,
 }
-  claim @delivered + @broken + @aboard == @loaded
+  claim @delivered + @broken + @aboard == @loaded and @rescued <= @delivered
   claim 0 <= @wear < wear_per_jar
 
 pub fn Jars.new(count: u8) -> Jars {
   claim result.loaded == count and result.aboard == count
 
-  Jars { loaded: count, aboard: count, broken: 0, delivered: 0, wear: 0 }
+  Jars { loaded: count, aboard: count, broken: 0, delivered: 0, rescued: 0, wear: 0 }
 }
 
 // The jars after one tick of a jolt.
@@ -41,7 +43,8 @@ pub fn Jars.shaken(self, jolt: Size) -> Jars {
   if jolt <= safe_jolt { return self }
   wear = @wear + jolt - safe_jolt
   lost = min(wear / wear_per_jar, @aboard)
-  Jars { ..self, aboard: @aboard - lost, broken: @broken + lost, wear: wear % wear_per_jar }
+  rescued = min(@rescued + wear / wear_per_jar - lost, @delivered)
+  Jars { ..self, aboard: @aboard - lost, broken: @broken + lost, rescued, wear: wear % wear_per_jar }
 }
 
 pub fn Jars.unloaded(self) -> Jars {

@@ -5,7 +5,7 @@ import ./journey { Journey, with_train }
 import ./levers { Levers }
 import ./lines { Line, Route, line_of }
 import ./old_hand
-import ./tally { tally_of }
+import ./tally { tally_of, unfetched_tally }
 import ./track { Track }
 import ./train { with_cars }
 
@@ -58,9 +58,11 @@ test "the computer's driver has jars fetched for wine, and none for marble" {
 
 test "jars that were fetched can't break afterward" {
   journey = logged(:flaminia, rough + [(steam, 20_000)]).journey
-
-  // Left aboard, two more would have broken on IV, two on V and one on VII.
   expect journey.train.cars[1..].map(car => car.jars.broken) == [3, 4, 8, 9, 10, 9, 11, 12, 0]
+
+  // In the game before, two more broke on IV, two on V and one on VII.
+  before = unfetched_tally(journey)
+  expect (before.delivered, before.broken, before.aboard) == (3, 71, 22)
 }
 
 // The computer's journeys, as they were in the game before jars were fetched.

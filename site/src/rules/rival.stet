@@ -4,7 +4,7 @@ import ./journey { Journey }
 import ./lines { Line }
 import ./logbook { Logbook, Playback }
 import ./old_hand
-import ./tally { tally_of }
+import ./tally { tally_of, unfetched_tally }
 import ./tape { Tape, longest_tape }
 import ./units { tick_ms }
 
@@ -19,12 +19,14 @@ pub fn Rival.of_old_hand(line: Line) -> Rival {
   Rival { driver: :computer, playback: Playback(old_hand.log_of(line, longest_tape * tick_ms)) }
 }
 
-// It's none unless the tape ends just as it finishes the line, and with the record's figures.
+// It's none unless the tape ends just as it finishes the line, and with the record's figures. A
+// record from before the porters fetched jars has the figures that the journey had then.
 pub fn Rival.of_best(line: Line, tape: Tape, record: Best) -> Rival? {
   spec driven = Logbook.of_tape(line, tape)
   spec is_the_record = driven.journey.is_over()
     and driven.journey.ticks == tape.length
-    and Best.of(tally_of(driven.journey), line) == record
+    and (Best.of(tally_of(driven.journey), line) == record
+      or Best.of(unfetched_tally(driven.journey), line) == record)
   claim (result is not none) == is_the_record
   claim if result is some(rival) {
     rival.driver == :player and identical(rival.playback.log.value, driven)
@@ -32,7 +34,8 @@ pub fn Rival.of_best(line: Line, tape: Tape, record: Best) -> Rival? {
 
   log = Logbook.of_tape(line, tape)
   is_whole = log.journey.is_over() and log.journey.ticks == tape.length
-  if not is_whole or Best.of(tally_of(log.journey), line) != record { return none }
+  tallies = [tally_of(log.journey), unfetched_tally(log.journey)]
+  if not is_whole or not tallies.any(tally => Best.of(tally, line) == record) { return none }
 
   Rival { driver: :player, playback: Playback(log) }
 }

@@ -1,4 +1,4 @@
-import ./helpers { brake, hasty, logged, smooth }
+import ./helpers { brake, hasty, logged, reverse_gear, smooth, steam }
 import ./levers { Levers }
 import ./lines { Route, line_of }
 
@@ -37,6 +37,23 @@ test "a best journey is a rival only if it finishes its own line, with the recor
   }
 
   expect Rival.of_best(line_of(:latina), tape, record) is none
+}
+
+test "a record may have the breakage that its journey had before jars were fetched, but no other" {
+  // This serves Aricia, rams the far buffer stop, and backs up to Bovillae.
+  script = [
+    (steam, 20_500),
+    (brake, 15_000),
+    (steam, 10_000),
+    (reverse_gear, 14_750),
+    (brake, 8_500),
+  ]
+  log = logged(:appia, script.list())
+  accepted = [35, 36, 37, 39, 40, 41].filter(broken => {
+    Rival.of_best(log.journey.line, log.tape, Best { wreaths: 1, broken, seconds: 68 }) is not none
+  })
+
+  expect tally_of(log.journey).broken == 36 and accepted == [36, 40]
 }
 
 test "a best journey of just 20 minutes is still a rival" {

@@ -36,6 +36,20 @@ pub fn tally_of(journey: Journey) -> Tally {
   Tally { ms: journey.ms(), loaded, delivered, broken, aboard, tumbles, snaps: journey.snaps }
 }
 
+// What the figures would be if no jar had been fetched from a spare wagon.
+pub fn unfetched_tally(journey: Journey) -> Tally {
+  left_loaded = journey.train.cars.filter(car => not car.is_unloaded)
+  fetched = left_loaded.sum(car => car.jars.delivered)
+  rescued = left_loaded.sum(car => car.jars.rescued)
+  tally = tally_of(journey)
+  Tally {
+    ..tally,
+    delivered: tally.delivered - fetched,
+    broken: tally.broken + rescued,
+    aboard: tally.aboard + fetched - rescued,
+  }
+}
+
 // The tablet counts only whole seconds.
 pub fn Tally.seconds(self) -> Int { @ms / 1_000 }
 
