@@ -12,12 +12,15 @@ pub type Happening =
   | rehook(car: Int)
   | breakage(car: Int, jars: JarCount)
   | tumble(car: Int)
+  // A station has one delivery, from the wagon that it wants, and a fetch from each spare one.
   | delivery(car: Int, jars: Int)
+  | fetch(car: Int, jars: Int)
   | chuff(strength: F64)
 
 pub fn Happening.car(self) -> Int {
   match self {
-    :snatch(car, _) | :bump(car, _) | :breakage(car, _) | :delivery(car, _) => car
+    :snatch(car, _) | :bump(car, _) | :breakage(car, _) => car
+    :delivery(car, _) | :fetch(car, _) => car
     :snap(car) | :rehook(car) | :tumble(car) => car
     :chuff(_) => 0
   }
@@ -39,7 +42,12 @@ pub fn between(before: Journey, after: Journey) -> List<Happening> {
     }
 
     if car.tumbles > was.tumbles { found.push(:tumble(i)) }
-    if car.is_unloaded and not was.is_unloaded { found.push(:delivery(i, car.jars.delivered)) }
+    given = car.jars.delivered - was.jars.delivered
+    if car.is_unloaded and not was.is_unloaded {
+      found.push(:delivery(i, given))
+    } else if given > 0 {
+      found.push(:fetch(i, given))
+    }
   }
 
   has_turned = before.train.cars[0].at / chuff_spacing != after.train.cars[0].at / chuff_spacing

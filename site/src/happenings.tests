@@ -1,6 +1,7 @@
-import ./rules/helpers { yard }
+import ./rules/helpers { brake, logged, rough, wrecked, yard }
 import ./rules/levers { Levers }
 import ./rules/lines { Station, line_of }
+import ./rules/old_hand
 
 fn watch(edit journey: Journey, levers: Levers, frames: Int) -> List<Happening> {
   var seen = List<Happening>()
@@ -25,6 +26,32 @@ test "a start snatches each chain in turn" {
 test "a delivery is seen once, and nothing else happens to a train that stands" {
   var journey = yard([Station { name: "A", x: 20, wagon: 2 }])
   expect watch(edit journey, Levers {}, 100) == [:delivery(2, 12)]
+}
+
+fn handovers(seen: [Happening]) -> List<Happening> {
+  seen.filter(happening => happening is (:delivery(_, _) | :fetch(_, _)))
+}
+
+test "each spare wagon's jars are seen apart, and the station has one delivery to cheer" {
+  var narnia = logged(:flaminia, rough[..2].list()).journey
+  expect handovers(watch(edit narnia, brake, 600))
+    == [:fetch(2, 3), :fetch(4, 3), :fetch(5, 2), :delivery(6, 3), :fetch(7, 1)]
+
+  var tridentum = logged(:augusta, wrecked[..3].list()).journey
+  expect handovers(watch(edit tridentum, brake, 600))
+    == [:fetch(1, 8), :fetch(3, 4), :delivery(8, 0)]
+}
+
+test "a spare wagon that gives twice shows just what it gives each time" {
+  // Wagon II has given Narnia 3 of its 9. Spoletium wants III, which has 6.
+  var journey = logged(:flaminia, rough).journey, seen = List<Happening>()
+  while not journey.stops[1].is_served() and journey.ms() < 300_000 {
+    before = copy journey
+    old_hand.drive(edit journey)
+    seen += handovers(between(before, journey))
+  }
+
+  expect seen == [:fetch(2, 6), :delivery(3, 6)] and journey.train.cars[2].jars.delivered == 9
 }
 
 test "every broken jar and every tumble is shown at its own wagon" {

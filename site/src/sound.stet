@@ -67,6 +67,7 @@ pub fn play(happening: Happening) {
     }
     :tumble(_) => tone(:sawtooth, 260.0, 0.09, 0.4, glide: 0.55)
     :delivery(_, _) => notes(:sawtooth, [293.7, 392.0, 493.9, 587.3])
+    :fetch(_, _) => {}
     :chuff(strength) => hiss(700.0 + 400.0 * strength, 0.06 + 0.25 * strength, 0.17)
   }
 }

@@ -15,7 +15,14 @@ pub data Mote { look: Look, x: F64, y: F64, dx: F64, dy: F64, life: F64, age: F6
 // Words that ride above a car. Each car has one at most, so jars that break together are added up.
 pub data Caption { words: Text, color: Literal, jars_lost: Counter = 0, age: F64 = 0.0 }
 
+// The jars that a wagon has just handed over. These are kept apart from the captions, so that a
+// jar that breaks next can't take a count's place.
+pub data Count { jars: Int, age: F64 = 0.0 }
+
 pub const caption_life = 1.6
+
+// How much is left to be seen of a caption or a count.
+pub fn opacity_at(age: F64) -> F64 { min(3.0 * (1.0 - age / caption_life), 1.0) }
 
 // A load rocks as if it were on a spring.
 pub data Sway { angle: F64 = 0.0, rate: F64 = 0.0 }
@@ -23,6 +30,7 @@ pub data Sway { angle: F64 = 0.0, rate: F64 = 0.0 }
 pub type Effects {
   pub readonly motes: List<Mote> = [],
   pub readonly captions: Map<Int, Caption> = Map(),
+  pub readonly counts: Map<Int, Count> = Map(),
   pub readonly sways: List<Sway>,
   steam_due: F64 = 0.0,
   rng: random.Rng = random.new(753),
@@ -50,6 +58,8 @@ pub fn Effects.advance(edit self, before: Journey, journey: Journey, seconds: F6
   @motes.retain(mote => mote.age < mote.life)
   for _, edit caption in @captions { caption.age += seconds }
   @captions.retain((_, caption) => caption.age < caption_life)
+  for _, edit count in @counts { count.age += seconds }
+  @counts.retain((_, count) => count.age < caption_life)
   @let_off_steam(journey, seconds)
 
   is_skidding =
@@ -114,7 +124,7 @@ pub fn Effects.show(edit self, journey: Journey, happening: Happening) {
     :tumble(car) => {
       @say(car, protests[journey.train.cars[car].tumbles % protests.size], "#6b2377")
     }
-    :delivery(car, jars) => @say(car, if jars > 0 { "+{jars} jars" } else { "Ave!" }, "#2d7a39")
+    :delivery(car, jars) | :fetch(car, jars) => @counts[car] = Count { jars }
     :chuff(_) => {}
   }
 }

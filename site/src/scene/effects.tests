@@ -8,6 +8,17 @@ test "a load leans back when its wagon is snatched forward, and then settles" {
   expect sway.angle.abs() < 0.001
 }
 
+test "a count outlasts a jar that breaks on its wagon, and then clears away" {
+  journey = Journey(line_of(:appia))
+  var effects = Effects(journey)
+  effects.show(journey, :fetch(4, 3))
+  effects.show(journey, :breakage(4, 1))
+  effects.advance(journey, journey, 1.5)
+  expect effects.counts.map((car, count) => (car, count.jars)) == [(4, 3)]
+  effects.advance(journey, journey, 0.1)
+  expect effects.counts.size == 0
+}
+
 test "breakage is shown over the wagon that suffered it, and clears away" {
   journey = Journey(line_of(:appia))
   var effects = Effects(journey)

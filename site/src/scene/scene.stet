@@ -4,7 +4,8 @@ import ../rules/journey { Journey }
 import ./aqueduct
 import ./backdrop
 import ./camera { Camera, rail_level }
-import ./effects { Caption, Effects, Mote, caption_life }
+import ./counts
+import ./effects { Caption, Effects, Mote, opacity_at }
 import ./figures
 import ./ghost_train
 import ./rolling_stock
@@ -42,6 +43,7 @@ pub fn draw(
     draw_caption(pen, caption, x, y)
   }
 
+  counts.draw(pen, effects, journey, camera)
   pen.restore()
 }
 
@@ -59,6 +61,6 @@ fn draw_mote(pen: Pen, mote: Mote) {
 }
 
 fn draw_caption(pen: Pen, caption: Caption, x: F64, y: F64) {
-  pen.global_alpha = min(3.0 * (1.0 - caption.age / caption_life), 1.0)
+  pen.global_alpha = opacity_at(caption.age)
   lettering(pen, caption.words, caption.color, x, y - 1.8 * caption.age, 1.5, edge: "#fffaf0")
 }
