@@ -24,7 +24,11 @@ const room_for_a_car = 5.3
 // Any smaller, and the jars couldn't be made out. A narrow window then shows part of the train.
 const least_scale = 10.0
 
-pub fn Camera.on(journey: Journey, width: F64, height: F64) -> Camera {
+// A count's wagon is kept this far from the window's edge.
+const room_for_a_count = 3.5
+
+// `counts` has the places of any counts to keep in view. If they don't all fit, later ones win.
+pub fn Camera.on(journey: Journey, width: F64, height: F64, counts: [F64] = []) -> Camera {
   cars = journey.train.cars
   length = F64(cars.size - 1) * room_for_a_car
   scale = min(max(width / (length + room_ahead + room_behind), least_scale), height / 32.0)
@@ -33,7 +37,10 @@ pub fn Camera.on(journey: Journey, width: F64, height: F64) -> Camera {
   whole_train = in_meters(cars[0].at) + (room_ahead - length - room_behind) / 2.0
   subject = subject_of(journey)
   least_ahead = min(room_ahead, span * 0.42)
-  x = whole_train.clamp(subject + least_ahead - span / 2.0, subject + span * 0.3)
+  var x = whole_train.clamp(subject + least_ahead - span / 2.0, subject + span * 0.3)
+  leeway = max(span / 2.0 - room_for_a_count, 0.0)
+  for place in counts { x = x.clamp(place - leeway, place + leeway) }
+
   y = [-0.25, -0.12, 0.0, 0.12, 0.25].map(part => rail_y(journey.line.track, x + span * part)).sum()
     / 5.0
   Camera { x, y, scale, width, height }

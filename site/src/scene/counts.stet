@@ -43,6 +43,19 @@ pub fn plates_of(effects: Effects, journey: Journey, camera: Camera) -> List<Pla
   plates
 }
 
+// Where the counts are that the camera should show, with the largest last. It doesn't leave the
+// driver's train for lost wagons.
+pub fn places_to_show(effects: Effects, journey: Journey) -> List<F64> {
+  var shown = List<(Int, F64)>()
+  for car in journey.train.cars {
+    if not car.is_chained { break }
+    count = effects.counts.get(car.number) else continue
+    if count.jars > 0 { shown.push((count.jars, in_meters(car.at))) }
+  }
+
+  shown.sorted_by(((jars, _)) => jars).map(((_, place)) => place)
+}
+
 pub fn draw(pen: Pen, effects: Effects, journey: Journey, camera: Camera) {
   for plate in plates_of(effects, journey, camera) {
     pen.global_alpha = opacity_at(plate.age)

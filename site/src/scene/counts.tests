@@ -1,5 +1,6 @@
 import ../rules/journey { near_stop }
 import ../rules/lines { Route, line_of }
+import ./camera { rail_level }
 
 fn showing(journey: Journey, counts: [(Int, Int)]) -> Effects {
   var effects = Effects(journey)
@@ -46,4 +47,39 @@ test "a greeting doesn't wait at the window's edge, as a count does" {
   camera = Camera { ..Camera.on(journey, 390.0, 800.0), x: 770.0 }
   plates = plates_of(showing(journey, [(12, 0), (11, 12)]), journey, camera)
   expect plates.map(plate => (plate.words, plate.x, plate.off_by)) == [("+12 jars", 752.75, -37.75)]
+}
+
+pub fn camera_for(effects: Effects, journey: Journey, width: F64, height: F64) -> Camera {
+  Camera.on(journey, width, height, counts: places_to_show(effects, journey))
+}
+
+test "on a phone, any wagon's count at any station is over it, and clear of the split" {
+  line = line_of(each(Route.all))
+  (width, height, notices_end) = each((390.0, 800.0, 230.0), (800.0, 390.0, 110.0))
+  for stop, station in line.stations {
+    journey = near_stop(Journey(line), stop, 0, [])
+    for wagon in 1..=line.wagons.size {
+      var effects = showing(journey, [(wagon, 1)])
+      effects.advance(journey, journey, 1.59)
+      camera = camera_for(effects, journey, width, height)
+      [plate] = plates_of(effects, journey, camera) else panic("there should be one count")
+      top = height * rail_level + (plate.y - half_height - camera.y) * camera.scale
+      expect plate.off_by == 0.0 and top > notices_end
+    }
+  }
+}
+
+test "of counts that are too far apart for a phone, the camera keeps to the largest" {
+  journey = near_stop(Journey(line_of(:augusta)), 2, 0, [])
+  (first, last) = each((2, 10), (10, 2))
+  effects = showing(journey, [(1, first), (12, last)])
+  plates = plates_of(effects, journey, camera_for(effects, journey, 390.0, 800.0))
+  expect plates.map(plate => plate.off_by == 0.0) == [first == 10, last == 10]
+}
+
+test "the camera isn't moved by a greeting, by a lost wagon's count, or in a wide window" {
+  journey = near_stop(Journey(line_of(:augusta)), 2, 0, [(11, 400_000)])
+  expect places_to_show(showing(journey, [(7, 0), (11, 4), (12, 8)]), journey) == []
+  effects = showing(journey, [(1, 4), (10, 8)])
+  expect camera_for(effects, journey, 1_280.0, 800.0) == Camera.on(journey, 1_280.0, 800.0)
 }

@@ -8,6 +8,7 @@ import ../happenings
 import ../replay
 import ../rules/units { in_meters }
 import ../scene/camera { Camera }
+import ../scene/counts { places_to_show }
 import ../scene/effects { Effects }
 import ../scene/scene
 import ../scene/shapes { Pen }
@@ -36,7 +37,7 @@ fn show_outing(canvas: HTMLCanvasElement, pen: Pen) {
   var last_frame = await Window.next_frame()
   outing = game.outing
   var shown = copy replay.journey, cut = replay.cut
-  var camera = aim(), effects = Effects(shown)
+  var effects = Effects(shown), camera = aim(effects)
   loop {
     fit(canvas, pen, camera)
     theme = theme_of(game.route)
@@ -49,7 +50,8 @@ fn show_outing(canvas: HTMLCanvasElement, pen: Pen) {
     // What a jump skips is neither seen nor heard.
     if cut != replay.cut {
       (shown, cut) = (copy replay.journey, replay.cut)
-      (camera, effects) = (aim(), Effects(shown))
+      effects = Effects(shown)
+      camera = aim(effects)
     }
 
     ms = min(now - last_frame, longest_frame_ms)
@@ -60,19 +62,21 @@ fn show_outing(canvas: HTMLCanvasElement, pen: Pen) {
     before = replace(edit shown, replay.journey)
     if not effects.suit(shown) { return }
 
-    camera = camera.eased_toward(aim(), seconds)
     effects.advance(before, shown, seconds)
     for happening in happenings.between(before, shown) {
       effects.show(shown, happening)
       if game.phase != :choosing { sound.play(happening) }
     }
+
+    camera = camera.eased_toward(aim(effects), seconds)
   }
 }
 
-fn aim() -> Camera {
+fn aim(effects: Effects) -> Camera {
   (width, height) = Window.size()
   journey = replay.journey
-  camera = Camera.on(journey, F64(max(width, 1)), F64(max(height, 1)))
+  counts = places_to_show(effects, journey)
+  camera = Camera.on(journey, F64(max(width, 1)), F64(max(height, 1)), counts: counts)
   wagon = journey.train.cars.get(replay.followed else return camera) else return camera
   camera.showing(journey.line.track, in_meters(wagon.at))
 }

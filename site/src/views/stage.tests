@@ -1,10 +1,15 @@
-import test_tabs { TestColor, wait }
-import ../helpers { color_in_scene, color_seen, hold_key, open_game, pressures, text_of, twin_of }
+import test_tabs { BoundingBox, TestColor, css, wait }
+import ../helpers {
+  coarse, color_in_scene, color_seen, follow, hold_key, open_coarse_game, open_game, pressures,
+  text_of, twin_of,
+}
+import ../rules/helpers as journeys { Script, brake, hasty, rough, wrecked }
 import ../rules/journey { Journey }
 import ../rules/levers { Levers }
 import ../rules/lines { Route, line_of }
 import ../rules/units { in_meters }
-import ../scene/camera { Camera, rail_y }
+import ../scene/camera { Camera, rail_level, rail_y }
+import ../scene/counts { Plate, camera_for, plates_of }
 import ../scene/rolling_stock { point_on }
 
 with test_tabs
@@ -101,5 +106,61 @@ test "each taut chain's glow follows it and leaves its links showing, by day and
   for chain in taut_chains(each(Route.appia, :augusta), 5) {
     expect is_orange(chain.beside) and not is_orange(chain.above)
     expect chain.along.any(color => color.r < 130)
+  }
+}
+
+// The camera and the counts that the page should have after this script, at four frames a second.
+fn filmed(route: Route, script: Script, width: F64, height: F64) -> (Camera, List<Plate>) {
+  var journey = Journey(line_of(route)), effects = Effects(journey)
+  var camera = Camera.on(journey, width, height)
+  for (levers, ms) in script {
+    for _ in 0..ms / 250 {
+      before = copy journey
+      for _ in 0..50 { journey.tick(levers) }
+      effects.advance(before, journey, 0.25)
+      for happening in happenings.between(before, journey) { effects.show(journey, happening) }
+
+      camera = camera.eased_toward(camera_for(effects, journey, width, height), 0.25)
+    }
+  }
+
+  (camera, plates_of(effects, journey, camera))
+}
+
+table drive_on(route: Route) -> (Script, Text) {
+  :appia    => (hasty, "4: +3 jars, 5: +9 jars")
+  :flaminia => (rough, "2: +3 jars, 4: +3 jars, 5: +2 jars, 6: +3 jars, 7: +1 jar")
+  else      => (wrecked, "1: +8 jars, 3: +4 jars, 8: Ave!")
+}
+
+test "a second after a delivery, a phone shows each count over its wagon, with nothing across it" {
+  set_time_limit(5m)
+  (route, width, height) =
+    each((Route.appia, 390, 800), (:flaminia, 390, 800), (:augusta, 390, 800), (:augusta, 800, 390))
+
+  (script, expected) = drive_on(route)
+  tab = open_coarse_game(line: line_of(route).name)
+  tab.resize(width, height, pixel_ratio: coarse)
+  follow(tab, script + [(brake, 750)])
+  tab.resize(width, height, pixel_ratio: 2.0)
+  follow(tab, [(brake, 250)])
+
+  (camera, plates) = filmed(route, script + [(brake, 1_000)], F64(width), F64(height))
+  expect plates.map(plate => "{plate.wagon}: {plate.words}").join(", ") == expected
+  notices = tab.bounding_boxes(css(".panel, .orders, .race p"))
+  expect tab.count(css(".split")) == 1
+  for plate in plates {
+    x = camera.width / 2.0 + (plate.x - camera.x) * camera.scale
+    y = camera.height * rail_level + (plate.y - camera.y) * camera.scale
+    (across, down) = (2.15 * camera.scale, 0.85 * camera.scale)
+    box = BoundingBox { x: x - across, y: y - down, width: 2.0 * across, height: 2.0 * down }
+    expect plate.off_by.abs() < 2.0 and not notices.any(notice => notice.overlaps(box))
+
+    // The plate is cream, and its words are green.
+    corners =
+      [-0.7, 0.7].map(part => tab.color_at(css("canvas"), x + part * across, y + 0.7 * down))
+    expect corners.all(color => (color.r, color.g, color.b) == (0xff, 0xfa, 0xf0))
+    middle = List.filled_by(16, i => tab.color_at(css("canvas"), x - 8.0 + F64(i), y))
+    expect middle.any(color => color.r < 90 and color.g > color.r + 40)
   }
 }
