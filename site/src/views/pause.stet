@@ -35,8 +35,7 @@ pub view Pause() {
       <li>
         <b>"Stop the marked wagon between the banners,"</b>
         " and keep it there for a second. If you overshoot, reverse."
-        " The porters make a wine delivery up to 12 jars from wine wagons that no station wants,"
-        " but can't reach past a snapped chain."
+        " The porters make each wine delivery up to 12 jars, from wagons that no station wants."
       </li>
       <li>
         <b>"There are three wreaths to win:"</b>

@@ -1,4 +1,4 @@
-import test_tabs { wait }
+import test_tabs { css, wait }
 import ../helpers { hold_key, open_game, pressures, text_of }
 import ./tablet { expect_to_fit }
 
@@ -90,5 +90,6 @@ test "the pause fits a phone either way, with the replay's button and the ghost'
   hold_key(tab, "down", 500ms)
   tab.press("escape")
   expect tab.is_visible("Watch it again") and tab.is_visible("Ghost")
+  expect tab.has_text(css("dialog"), "The porters make each wine delivery up to 12 jars")
   for (width, height) in [(390, 800), (800, 390)] { expect_to_fit(tab, width, height) }
 }

@@ -38,6 +38,21 @@ test "the splits and the tablet compare each journey with the ghost that it star
   expect race(tab, smooth) == ("Bovillae: level", "Against the ghost: level.")
 }
 
+test "Smooth, as it was kept before jars were fetched, is still the ghost and is level" {
+  set_time_limit(5m)
+  tab = open_coarse_game()
+  tape = `{"moves":[[0,1],[1400,0],[3000,4],[4400,1],[5800,0],[7800,4]],"length":10141}`
+  tab.store(:local, "records", `{"lines":{"appia":{"wreaths":3,"broken":1,"seconds":50}}}`)
+  tab.store(:local, "journey/appia", `{"tape":` + tape + `,"checksum":4100141368}`)
+  tab.press("r")
+  wait(1s)
+  expect text_of(tab, "#whose") == "Ghost: your best journey"
+  expect race(tab, smooth) == ("Bovillae: level", "Against the ghost: level.")
+  expect text_of(tab, "#ledger") == "24 delivered + 1 broken + 23 aboard = 48 loaded"
+  expect text_of(tab, ".wagons span") == "−1 | whole | seated | whole | whole"
+  expect tab.count(css(".wreaths .laurel.won")) == 3
+}
+
 test "with the ghost hidden there are no splits, and the journey is the same" {
   set_time_limit(5m)
   tab = open_coarse_game()

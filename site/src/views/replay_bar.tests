@@ -182,6 +182,25 @@ test "the tablet hides the orders, and Esc brings it back from a replay as it wa
   expect text_of(tab, "dialog") == tablet and tab.stored(:local, "records") == record
 }
 
+test "fetched jars are on the tablet, and leave the replay's gauge as their station is served" {
+  set_time_limit(5m)
+  tab = open_coarse_game()
+  follow(tab, hasty)
+  wait(2s)
+  expect text_of(tab, "#ledger") == "24 delivered + 5 broken + 19 aboard = 48 loaded"
+  expect text_of(tab, ".wagons span") == "−3 | −2 | 1 fell | whole | whole"
+  expect tab.count(css(".wreaths .laurel.won")) == 1
+
+  tab.click("Watch it again")
+  slide_to(tab, 49_000)
+  expect text_of(tab, ".gauge .load") == "12 jars | empty | senators | 10 jars | 9 jars"
+  wait(1s)
+  expect text_of(tab, ".gauge .load") == "12 jars | empty | senators | 7 jars | empty"
+  slide_to(tab, 30_000)
+  expect text_of(tab, ".gauge .load") == "12 jars | empty | senators | 10 jars | 9 jars"
+  expect text_of(tab, ".mishaps button") == "■ Run-in at 0:13"
+}
+
 fn wild_replay() -> BrowserTab {
   tab = open_coarse_game(line: "Via Augusta")
   follow(tab, wild)

@@ -45,6 +45,9 @@ test "a hurried journey is carved with its time, and its breakage wagon by wagon
   expect [346.7, 347.3, 352.7, 353.3].map(x => color_in_scene(tab, twin, x, 0.7))
     == ["#f4ecdb", "#3f9b4b", "#3f9b4b", "#f4ecdb"]
 
+  // Though V had just three, a tenth jar stands on the platform. A wheel hides the last two.
+  expect color_in_scene(tab, twin, 352.18, -0.45) == "#c8642f"
+
   // In this window the button lies over a lever, which the second click mustn't pull.
   tab.point_at("Drive it again", 20.0, 28.0)
   tab.double_click("Drive it again")
