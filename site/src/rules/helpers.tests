@@ -54,7 +54,10 @@ pub const rough: Script = [(steam, 14_500), (Levers {}, 5_000), (brake, 10_250)]
 
 // This reaches Tridentum, on the Via Augusta, with its tail lost. It's served at 39.22 s.
 pub const wrecked: Script = [
-  (reverse_gear, 4_000), (steam, 19_500), (Levers {}, 6_500), (brake, 9_250),
+  (reverse_gear, 4_000),
+  (steam, 19_500),
+  (Levers {}, 6_500),
+  (brake, 9_250),
 ]
 
 pub fn logged(route: Route, script: Script) -> Logbook {

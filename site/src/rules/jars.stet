@@ -44,7 +44,13 @@ pub fn Jars.shaken(self, jolt: Size) -> Jars {
   wear = @wear + jolt - safe_jolt
   lost = min(wear / wear_per_jar, @aboard)
   rescued = min(@rescued + wear / wear_per_jar - lost, @delivered)
-  Jars { ..self, aboard: @aboard - lost, broken: @broken + lost, rescued, wear: wear % wear_per_jar }
+  Jars {
+    ..self,
+    aboard: @aboard - lost,
+    broken: @broken + lost,
+    rescued,
+    wear: wear % wear_per_jar,
+  }
 }
 
 pub fn Jars.unloaded(self) -> Jars {
@@ -59,4 +65,25 @@ pub fn Jars.handed_over(self, count: JarCount) -> Jars {
   claim result.delivered == @delivered + count
 
   Jars { ..self, aboard: @aboard - count, delivered: @delivered + count }
+}
+
+// `kept` is what these would be if none had been handed over.
+spec fn stand_for(jars: Jars, kept: Jars) -> Bool {
+  kept.loaded == jars.loaded
+    and kept.wear == jars.wear
+    and kept.delivered == 0
+    and kept.broken == jars.broken + jars.rescued
+}
+
+// That's so at the start, and stays so whatever happens to them.
+pub proof fn rescued_would_have_broken(
+  loaded: u8,
+  jars: Jars,
+  kept: Jars,
+  jolt: Size,
+  count: JarCount,
+) {
+  require stand_for(jars, kept) and count <= jars.aboard
+  claim stand_for(Jars(loaded), Jars(loaded))
+  claim stand_for(jars.shaken(jolt), kept.shaken(jolt)) and stand_for(jars.handed_over(count), kept)
 }

@@ -4,7 +4,9 @@ import ./jars { hard_jolt, safe_jolt }
 import ./laws
 import ./levers { Levers, Pressure }
 import ./lines { Line, Station }
-import ./porters { Delivery, deliver }
+import ./porters {
+  Delivery, deliver, delivered_by, has_its_turn, is_made_up, is_spare, only_loads_differ,
+}
 import ./train { Train }
 import ./units { Counter, centimeter, counted, meter, tick_ms, ticks_a_second }
 
@@ -42,6 +44,17 @@ pub type Journey {
   // A station is served just when its wagon has been unloaded, and no other wagon ever is.
   claim every i, car in @train.cars {
     car.is_unloaded == any stop in @stops { stop.station.wagon == i and stop.is_served() }
+  }
+  // Every jar that's delivered has gone to a station that's been served, and none has over 12.
+  claim delivered_by(@train.cars) == @stops.sum(stop => stop.jars)
+  claim every stop in @stops {
+    stop.jars <= if stop.is_served() { 12 } else { 0 }
+  }
+  // A wagon that a station wants never gives a jar to another.
+  claim every i, car in @train.cars {
+    car.jars.delivered == 0
+      or is_spare(car, @line.stations)
+      or any stop in @stops { stop.station.wagon == i and stop.jars >= car.jars.delivered }
   }
 
 pub fn Journey.new(line: Line) -> Journey {
@@ -110,9 +123,25 @@ pub fn Journey.tick(edit self, levers: Levers) {
     before.count(car => car.is_chained and not @train.cars[car.number].is_chained),
   )
 
-  // Jars leave a wagon whole only where it's wanted, and while it's standing at the platform.
+  // Jars leave a wagon whole only where it's wanted, and while it's standing at the platform,
+  // or as they're fetched in their turn for a station that's just been served.
   claim every i, car in @train.cars {
-    car.jars.delivered == before[i].jars.delivered or is_wanted_here(car, old @stops)
+    car.jars.delivered == before[i].jars.delivered
+      or is_wanted_here(car, old @stops)
+      or any s, stop in old @stops {
+        @stops[s].is_served()
+          and not stop.is_served()
+          and has_its_turn(@train.cars, @line.stations, stop.station.wagon, i)
+      }
+  }
+
+  // A station gets its jars as it's served, and never again.
+  claim every i, stop in old @stops {
+    if @stops[i].is_served() and not stop.is_served() {
+      is_made_up(@train.cars, @line.stations, stop.station.wagon, @stops[i].jars)
+    } else {
+      @stops[i].jars == stop.jars
+    }
   }
 
   // The porters count the ticks for which their wagon has stood there without a break.
@@ -141,7 +170,47 @@ pub fn Journey.tick(edit self, levers: Levers) {
   @train = next
   @ticks = counted(@ticks, 1)
 
-  for i in 0..@stops.size { work(edit @stops[i], edit @train, @line.stations, @ticks) }
+  spec moved = @train.cars
+  spec waiting = @stops
+  for i in 0..@stops.size {
+    invariant only_loads_differ(moved, @train.cars)
+    invariant every s, stop in waiting {
+      if s < i { is_worked(stop, @stops[s], moved, @ticks) } else { @stops[s] == stop }
+    }
+
+    invariant every s, stop in waiting {
+      if @stops[s].is_served() and not stop.is_served() {
+        is_made_up(@train.cars, @line.stations, stop.station.wagon, @stops[s].jars)
+      }
+    }
+
+    invariant every n, car in @train.cars {
+      car.jars.delivered == moved[n].jars.delivered
+        or is_wanted_here(car, waiting)
+        or any s, stop in waiting {
+          @stops[s].is_served()
+            and not stop.is_served()
+            and has_its_turn(@train.cars, @line.stations, stop.station.wagon, n)
+        }
+    }
+
+    work(edit @stops[i], edit @train, @line.stations, @ticks)
+  }
+}
+
+// `next` is the stop after one tick of the porters' work on these cars.
+spec fn is_worked(stop: Stop, next: Stop, cars: [Car], now: Counter) -> Bool {
+  require 0 <= stop.station.wagon < cars.size
+
+  if stop.is_served() { return next == stop }
+  is_standing = stands_at(cars[stop.station.wagon], stop.station)
+  next.station == stop.station
+    and next.ticks_worked == (if is_standing { stop.ticks_worked + 1 } else { 0 })
+    and if next.is_served() {
+      next.served_at == some(now)
+    } else {
+      next.served_at == stop.served_at and next.jars == stop.jars
+    }
 }
 
 spec fn is_wanted_here(car: Car, stops: [Stop]) -> Bool {

@@ -11,12 +11,32 @@ pub type Delivery = Int where 0 <= it <= dozen
 // Unloads the wanted wagon, and fetches any jars that it's short of from the spare wagons.
 pub fn deliver(edit train: Train, wanted: Int, stations: [Station]) -> Delivery {
   require 0 <= wanted < train.cars.size
+  claim terminates
+
+  spec before = old train.cars
+
+  // Nothing moves or breaks, and only the wanted wagon gets lighter.
+  claim only_loads_differ(before, train.cars) and train.end == old train.end
+  claim every i, car in train.cars { car.is_unloaded == (before[i].is_unloaded or i == wanted) }
+
+  // The station gets just what leaves the wagons.
+  claim result == delivered_by(train.cars) - delivered_by(before)
+  claim result >= before[wanted].jars.aboard
+
+  // Any other wagon that gives is a spare one in reach, and those before it have been emptied.
+  claim every i, car in train.cars {
+    i == wanted or car.jars == before[i].jars or has_its_turn(train.cars, stations, wanted, i)
+  }
+
+  claim is_made_up(train.cars, stations, wanted, result)
 
   var jars: Delivery = train.cars[wanted].jars.aboard
   train.unload(wanted)
   if train.cars[wanted].kind != :wine { return jars }
 
   while jars < dozen {
+    invariant jars == delivered_by(train.cars) - delivered_by(before)
+
     spare = nearest_spare(train, wanted, stations) else break
     count = min(dozen - jars, train.cars[spare].jars.aboard)
     train.hand_over(spare, count)
@@ -29,13 +49,91 @@ pub fn deliver(edit train: Train, wanted: Int, stations: [Station]) -> Delivery 
 // The spare wagon that the porters go to next, if any that they can reach has a jar left.
 fn nearest_spare(train: Train, wanted: Int, stations: [Station]) -> Int? {
   require 0 <= wanted < train.cars.size
+  claim match result {
+    some(i) => {
+      0 <= i < train.cars.size
+        and train.cars[i].jars.aboard > 0
+        and is_at_call(train.cars, stations, wanted, i)
+    }
+    none => true
+  }
 
-  givers = train.cars.filter(car => {
-    between = train.cars[min(car.number, wanted) + 1..=max(car.number, wanted)]
-    car.jars.aboard > 0
-      and not stations.any(station => station.wagon == car.number)
-      and between.all(other => other.is_chained)
-  })
+  claim every i, car in train.cars {
+    if car.jars.aboard > 0 and is_at_call(train.cars, stations, wanted, i) {
+      result is some(nearest) and not comes_before(wanted, i, nearest)
+    }
+  }
 
-  givers.min_by(car => ((car.number - wanted).abs(), car.number))?.number
+  for distance in 0..train.cars.size {
+    invariant every i, car in train.cars {
+      (i - wanted).abs() >= distance
+        or car.jars.aboard == 0
+        or not is_at_call(train.cars, stations, wanted, i)
+    }
+
+    if can_give(train, wanted - distance, wanted, stations) { return wanted - distance }
+    if can_give(train, wanted + distance, wanted, stations) { return wanted + distance }
+  }
+
+  none
+}
+
+fn can_give(train: Train, i: Int, wanted: Int, stations: [Station]) -> Bool {
+  require 0 <= wanted < train.cars.size
+
+  car = train.cars.get(i) else return false
+  car.jars.aboard > 0
+    and not stations.any(station => station.wagon == i)
+    and train.cars[min(i, wanted) + 1..=max(i, wanted)].all(other => other.is_chained)
+}
+
+// What follows is for the claims, and is never run. Don't merge it with the code above.
+
+pub spec fn delivered_by(cars: [Car]) -> Int { cars.sum(car => car.jars.delivered) }
+
+pub spec fn only_loads_differ(before: [Car], cars: [Car]) -> Bool {
+  cars.size == before.size and every i, car in cars {
+    car == Car { ..before[i], jars: car.jars, is_unloaded: car.is_unloaded }
+      and car.jars.broken == before[i].jars.broken
+      and car.jars.aboard <= before[i].jars.aboard
+  }
+}
+
+pub spec fn is_spare(car: Car, stations: [Station]) -> Bool {
+  car.kind == :wine and every station in stations { station.wagon != car.number }
+}
+
+// Car i is a spare wagon, with no snapped chain between it and the wanted one.
+spec fn is_at_call(cars: [Car], stations: [Station], wanted: Int, i: Int) -> Bool {
+  require 0 <= i < cars.size
+
+  is_spare(cars[i], stations)
+    and every j, car in cars { car.is_chained or not (i < j <= wanted or wanted < j <= i) }
+}
+
+// The nearer comes first, and of two that are equally near, the one nearer the engine.
+spec fn comes_before(wanted: Int, i: Int, j: Int) -> Bool {
+  (i - wanted).abs() < (j - wanted).abs() or ((i - wanted).abs() == (j - wanted).abs() and i < j)
+}
+
+// Car i is at the call of a wine wagon, and none that comes before it has a jar left.
+pub spec fn has_its_turn(cars: [Car], stations: [Station], wanted: Int, i: Int) -> Bool {
+  require 0 <= wanted < cars.size and 0 <= i < cars.size
+
+  cars[wanted].kind == :wine and is_at_call(cars, stations, wanted, i) and every j, other in cars {
+    if comes_before(wanted, j, i) and is_at_call(cars, stations, wanted, j) {
+      other.jars.aboard == 0
+    }
+  }
+}
+
+// Wine comes to a dozen unless there's no jar left to fetch. Anything else comes with no jars.
+pub spec fn is_made_up(cars: [Car], stations: [Station], wanted: Int, jars: Int) -> Bool {
+  require 0 <= wanted < cars.size
+
+  if cars[wanted].kind != :wine { return jars == 0 }
+  jars == 12
+    or (jars < 12 and every i, car in cars {
+      car.jars.aboard == 0 or not is_at_call(cars, stations, wanted, i)
+    })
 }

@@ -38,16 +38,20 @@ pub fn tally_of(journey: Journey) -> Tally {
 
 // What the figures would be if no jar had been fetched from a spare wagon.
 pub fn unfetched_tally(journey: Journey) -> Tally {
-  left_loaded = journey.train.cars.filter(car => not car.is_unloaded)
-  fetched = left_loaded.sum(car => car.jars.delivered)
-  rescued = left_loaded.sum(car => car.jars.rescued)
-  tally = tally_of(journey)
-  Tally {
-    ..tally,
-    delivered: tally.delivered - fetched,
-    broken: tally.broken + rescued,
-    aboard: tally.aboard + fetched - rescued,
+  var delivered = 0, broken = 0, aboard = 0
+  for car in journey.train.cars {
+    (fetched, rescued) = if car.is_unloaded {
+      (0, 0)
+    } else {
+      (car.jars.delivered, car.jars.rescued)
+    }
+
+    delivered += car.jars.delivered - fetched
+    broken += car.jars.broken + rescued
+    aboard += car.jars.aboard + fetched - rescued
   }
+
+  Tally { ..tally_of(journey), delivered, broken, aboard }
 }
 
 // The tablet counts only whole seconds.

@@ -87,6 +87,9 @@ pub fn Train.coupling(self, i: Int) -> Coupling {
 pub fn Train.after_tick(self, track: Track, pressure: Pressure) -> Train {
   claim result.cars.size == @cars.size and result.end == @end
   claim laws.are_kept(self, result.cars, track, pressure)
+  claim every i, car in result.cars {
+    car.at == crash.places_after(laws.courses_of(self, track, pressure), @end)[i]
+  }
 
   // Each wagon's breakage comes from its own jolt, and nothing else happens to its load.
   claim every i, car in @cars { result.cars[i].jars == car.jars.shaken(result.cars[i].jolt) }
@@ -139,6 +142,27 @@ pub proof fn wagons_dont_feel_the_levers(
       a.size,
     )
   }
+}
+
+// Whatever jars a train has aboard, a tick moves it alike. So fetching them can't change a journey.
+pub proof fn jars_dont_move_the_train(one: Train, other: Train, track: Track, pressure: Pressure) {
+  require one.end == other.end and one.cars.size == other.cars.size
+  require every i, car in one.cars { other.cars[i] == Car { ..car, jars: other.cars[i].jars } }
+
+  (a, b) = (one.after_tick(track, pressure).cars, other.after_tick(track, pressure).cars)
+  claim every i, car in a {
+    (car.at, car.speed, car.jolt, car.is_chained)
+      == (b[i].at, b[i].speed, b[i].jolt, b[i].is_chained)
+  }
+
+  (these, those) = (laws.courses_of(one, track, pressure), laws.courses_of(other, track, pressure))
+  prove every i in 0..one.cars.size { these[i] == those[i] }
+  prove identical(these, those)
+  prove every i, car in a { car.at == b[i].at }
+  prove every i, car in a { car.speed == b[i].speed }
+  prove every i, car in a { car.jolt == b[i].jolt }
+  prove every i in 0..one.cars.size { one.coupling(i) == other.coupling(i) }
+  prove every i, car in a { car.is_chained == b[i].is_chained }
 }
 
 pub fn Train.course(self, i: Int, track: Track, pressure: Pressure) -> Course {

@@ -51,7 +51,16 @@ pub inline fn placed(pen: Pen, x: F64, y: F64, draw: fn(), angle: F64 = 0.0, siz
 
 // Writes words that are centered on x and y. Browsers round or refuse a very small font, so they're
 // set large and scaled down. Fonts differ, so words that would be over `widest` are squeezed.
-pub fn lettering(pen: Pen, words: Str, color: Str, x: F64, y: F64, height: F64, edge: Str? = none, widest: F64 = 100.0) {
+pub fn lettering(
+  pen: Pen,
+  words: Str,
+  color: Str,
+  x: F64,
+  y: F64,
+  height: F64,
+  edge: Str? = none,
+  widest: F64 = 100.0,
+) {
   placed(pen, x, y, size: height / 40.0, () => {
     pen.font = "bold 40px Palatino, 'Palatino Linotype', Georgia, 'Liberation Serif', serif"
     pen.text_align = :center
