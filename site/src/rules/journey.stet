@@ -171,9 +171,12 @@ pub fn Journey.tick(edit self, levers: Levers) {
   @ticks = counted(@ticks, 1)
 
   spec moved = @train.cars
+  prove every i, car in moved { car.jars.delivered == before[i].jars.delivered }
+  prove delivered_by(moved) == delivered_by(before)
   spec waiting = @stops
   for i in 0..@stops.size {
     invariant only_loads_differ(moved, @train.cars)
+    invariant delivered_by(@train.cars) == @stops.sum(stop => stop.jars)
     invariant every s, stop in waiting {
       if s < i { is_worked(stop, @stops[s], moved, @ticks) } else { @stops[s] == stop }
     }

@@ -65,12 +65,6 @@ fn nearest_spare(train: Train, wanted: Int, stations: [Station]) -> Int? {
   }
 
   for distance in 0..train.cars.size {
-    invariant every i, car in train.cars {
-      (i - wanted).abs() >= distance
-        or car.jars.aboard == 0
-        or not is_at_call(train.cars, stations, wanted, i)
-    }
-
     if can_give(train, wanted - distance, wanted, stations) { return wanted - distance }
     if can_give(train, wanted + distance, wanted, stations) { return wanted + distance }
   }
