@@ -74,12 +74,12 @@ These were left open:
 - A lost wagon that's unloaded is made up from the spare wagons that are still chained to it. Two
   stations that are served in the same tick take their turns in the line's order.
 - A count floats just over its wagon's load, below the station's name, for 1.6 s. A wanted wagon
-  with no jars to give still says "Ave!".
+  with no jars to give says "Ave!" there.
 - In a narrow window, the camera moves just as far as it takes to show the counts, and keeps to the
   largest if they don't all fit. It doesn't go back for lost wagons. A count whose wagon is out of
   view waits at the window's edge, and points to it.
 - A best journey that was kept before jars were fetched may break fewer of them now. Its record
-  stays as it was, and it's still the ghost.
+  stays as it was, and it's still the ghost, since it gives the record's figures with none fetched.
 
 ## Mishaps, the replay and the ghost
 
@@ -141,6 +141,13 @@ conservation.stet what a crash must never do.
   buffer stop.
 - **Jars delivered, broken and aboard always equal jars loaded,** on each wagon and in the totals
   that the tablet is given. The number loaded never changes.
+- **No station gets more than 12 jars,** and the stations have just the jars that have left the
+  wagons whole. A wine station gets 12 as it's served, unless no spare wagon in reach has a jar
+  left. Any other gets none.
+- **A wagon that a station wants never gives a jar to another.** A spare wagon gives only as a wine
+  station is served, with no snapped chain between, and once those before it are empty.
+- **Fetching jars doesn't change how the train moves.** It changes no wagon's weight, and a tick
+  moves a train alike whatever jars it has aboard.
 - A chain snaps just when it's taut and pulled past its strength, and each snap is counted once. A
   lost wagon is hooked on just when it touches the car ahead.
 - A wagon is unloaded just when it has stood for a second without a break at the platform that
@@ -161,7 +168,9 @@ conservation.stet what a crash must never do.
   and drives the same journey again on the same line. Keeping the tape and the mishaps makes no
   difference to the journey.
 - A kept tape is accepted as the ghost just when it ends as it finishes the line, with the record's
-  figures. Its checksum, its storage and falling back on the computer's driver are only tested.
+  figures, either as they are now or as they'd be with no jars fetched. The count of a wagon's
+  fetched jars that would have broken is proved too. Adding those up, the tape's checksum, its
+  storage and falling back on the computer's driver are only tested.
 - A station's time is taken as it's served. The lead between two times is rounded down to a tenth,
   and is level just when it's under one. Which times are compared, and for how long, is only tested.
 - **The rules, the frame loop, the drawing and the sounds can't panic,** and a tick always ends.
@@ -182,6 +191,10 @@ These are only tested:
   checked by examples.
 - That all three wreaths can be won on every line. The computer's driver, who also runs the train
   behind the menu, wins them with the player's levers.
+- That journeys go just as they did before jars were fetched, against times and places that were
+  taken from that game. Random trains' deliveries are also checked against a model.
+- The counts: their words, where they float and the camera that follows them, and that a station has
+  one cheer.
 - The page: its keys, pointer and touch, its timekeeping, the pause, the saved records, and what it
   shows. Tests drive whole journeys by the keys, and read back the figures, the gauge, the map, the
   tablet and some of the canvas's pixels.
