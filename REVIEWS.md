@@ -1,0 +1,70 @@
+# Reviews
+
+## 2027-01-09, of 080f74f
+
+I found four small bugs, all in what the page shows or how it takes keys. I found none in the
+train's rules, the jars' sums or the replay's figures.
+
+I drove the built page in Chromium, by real key, mouse and touch events, and stepped its frames by
+hand. I tried:
+- The ticket's cases 1, 2, 3, 5 and 6 in part, and the counts in ten windows from 320 by 568 to
+  1366 by 640.
+- Random driving on every line, once for 21 minutes. On each, 40 jumps of the slider showed just
+  what had been on the page at that moment, and the mishaps' accounts added up to the broken jars.
+- The keys with the focus on the slider, a button or nothing, a double click on Pause, a second
+  finger, and pausing with a lever held.
+- Full storage, a record from before jars were fetched, and turning a phone during a replay.
+
+I didn't listen to the sounds, or try another browser.
+
+*Hasty* is the ticket's journey on the Via Appia: Steam 11.5 s, Brake 9.5 s, Steam 7 s, nothing for
+10 s, then Brake to the end.
+
+### Bugs
+
+**1. Braking with Space at the last station switches the sound.**
+- Input: start the Via Appia, and turn the sound off by clicking its button. Drive Hasty by the keys,
+  with Space for the last Brake. Keep it down, so that it repeats, until a moment after "Every
+  station is served" shows, and let go before the tablet comes.
+- Right: the sound stays off. Space went down as the brake, and the player never asked for sound.
+- Seen: the sound comes on as Space is let go, and that's saved. If it was turned off with M, it
+  stays off.
+
+**2. After a replay, the next journey's gauge flashes false harm, and misses a real one.**
+- Input: drive Hasty. On the tablet, click "Watch it again", "Back" and "Drive it again". Then drive
+  Hasty again.
+- Right: the gauge flashes a wagon just when that wagon loses a jar or topples a senator, since
+  breakage is charged to the wagon that took the jolt.
+- Seen: III, IV and V flash pink at 0:00, before any lever is touched, with nothing broken. At 0:13
+  a senator topples on III, and III doesn't flash.
+
+**3. In a low window, the split still covers a count.**
+- Input: with no records, drive the ticket's case 6 at 640 by 500, 667 by 300 or 568 by 320. Or
+  drive Hasty as far as Bovillae at 1280 by 590, which is a small laptop's window.
+- Right: each count can be read. The ticket asks for it to be moved from under the split.
+- Seen: "+4 jars" is hidden by the split at 640 by 500, "+8 jars" at 667 by 300, and both at 568 by
+  320. At 1280 by 590, the split covers the top of the word in "+12 jars". The counts were clear at
+  390 by 800, 800 by 390 and 1366 by 640.
+
+**4. Turning the phone while a replay is stopped loses the mishap's wagon.**
+- Input: at 800 by 390, on the Via Augusta, hold Reverse for 4 s and Steam for 15 s. Pause, watch it
+  again, and pick "Run-in at 0:05". Stop it 2.1 s later, as XII's jars break, and turn to 390 by 800.
+- Right: XII is in view. The README says that the camera keeps a picked mishap's first wagon in view
+  from 2 s before it until 2 s after.
+- Seen: the canvas shows II to IX, and stays there while the replay is stopped. XI and XII, whose
+  jars are breaking, are out of view.
+
+### For the owner to decide
+
+The README's rules allow both of these, but each can cost a player their ghost.
+
+- **Should a worse journey be able to replace a best one from before jars were fetched?** On the Via
+  Appia, the old game kept Steam 20.5 s, Brake 15 s, Steam 10 s, Reverse 14.75 s, then Brake, as one
+  wreath, 1:08 and 40 broken. That journey breaks 36 today. I held Brake for 3 s, waited 2 s, and
+  drove the same: one wreath, 1:13 and 36 broken. The tablet said "Your best on this line. Against
+  the ghost: 5.0 s behind.", and the quicker journey and its record were overwritten.
+- **Should a journey that equals the record become the ghost, if the record has none?** With Hasty
+  kept and the storage full, I drove the ticket's Smooth. Its record was saved but its journey
+  wasn't, and the ghost became the computer's driver. With room again, I drove Smooth once more. The
+  tablet said "Your best on this line.", but the ghost stayed the computer's driver. So a player who
+  can't beat their record never gets a ghost of their own back.
