@@ -117,10 +117,10 @@ These were left open:
 
 ## The rules that it keeps
 
-These are proved for every train and every use of the levers, on any line of up to 100 km. Those
-about the train reach as far as `Journey.tick`, which is the only way that the page moves a journey
-on. site/src/rules/laws.stet says what a tick has to do to each car, and
-conservation.stet what a crash must never do.
+These are proved for every train and every use of the levers, on any line of up to 100 km. A *car*
+is the engine or a wagon, and a *tick* is the game's step of 5 ms. The proofs about the train cover
+`Journey.tick`, which is the only way that the page moves a journey on. site/src/rules/laws.stet
+says what a tick has to do to each car, and conservation.stet what a crash must never do.
 
 - **A chain pulls only when taut, and wagons push only when touching.** A wagon is thrown forward
   only by a taut chain ahead or a touch behind, and back only by the opposite. With none of those,
@@ -129,10 +129,11 @@ conservation.stet what a crash must never do.
   couplings send it, up to the top speed, unless it's in a crash. The levers make no difference to
   that in the same tick, unless the first wagon and the engine have crashed.
 - **Breakage is charged to the wagon that took the jolt.** A wagon's jolt is exactly the tug of its
-  own couplings, plus its part of any blow in a crash. That's never less than its speed shows,
-  when set against rolling alone. Apart from what friction hides, it's only more in a crash or at
-  top speed. Its jars break by its own jolts and nothing else, only at one that's over the safe
-  limit, and always at one that's far over. Its senators topple by its own jolts too.
+  own couplings, plus its part of any blow in a crash. Whatever throws its speed off that of rolling
+  alone counts toward the jolt. It's charged with no more than that, give or take friction, unless
+  it's in a crash or at top speed. Its jars break by its own jolts and nothing else, only at one
+  that's over the safe limit, and always at one that's far over. Its senators topple by its own
+  jolts too.
 - **A crash's blow is shared by weight.** A car is held back only by what it's jammed against ahead,
   and driven on only by what's jammed against it behind. Unless a buffer stop takes part, the blow
   leaves the cars' total momentum as it was, and no blow adds energy of motion. Both allow for each
@@ -145,34 +146,36 @@ conservation.stet what a crash must never do.
   wagons whole. A wine station gets 12 as it's served, unless no spare wagon in reach has a jar
   left. Any other gets none.
 - **A wagon that a station wants never gives a jar to another.** A spare wagon gives only as a wine
-  station is served, with no snapped chain between, and once those before it are empty.
+  station is served, with no snapped chain between, and once every nearer one in reach is empty. Of
+  two that are equally near, the one nearer the engine gives first.
 - **Fetching jars doesn't change how the train moves.** It changes no wagon's weight, and a tick
   moves a train alike whatever jars it has aboard.
 - A chain snaps just when it's taut and pulled past its strength, and each snap is counted once. A
   lost wagon is hooked on just when it touches the car ahead.
 - A wagon is unloaded just when it has stood for a second without a break at the platform that
   wants it, no faster than a slow walk. The journey is over when every station has been served.
-- The station that's found to be at hand meets those terms, and none that does is missed. The snap
-  that's found is the one nearest the engine, with its true gap, and the orders have news just when
-  a chain is snapped. Their words, and whether the snap or the station comes first, are only tested.
+- A station is found to be at hand just when it's unserved, and its wagon is joined to the engine
+  and within 40 m. Of several snaps, the one nearest the engine is found, with its true gap. The
+  orders have news just when a chain is snapped. Their words, and whether the snap or the station
+  comes first, are only tested.
 - Pressure builds only while its lever is held, and falls away once it's let go.
 - Each wreath is awarded just when its terms are met. Of two journeys, the best is the one with more
-  wreaths, then less breakage, then less time.
+  wreaths, then less breakage, then fewer whole seconds.
 - **The mishaps add up** to the journey's broken jars and toppled senators, wagon by wagon, and to
-  its snaps, however long it lasts. Each harm that's found in a tick has that tick's time, its
-  wagon's place and the cause that the rule gives, and they're found from the engine back. A mishap
-  has harms of one cause with no lull of over 2 s, and the next of that cause comes after such a
-  lull.
+  its snaps, however long it lasts. A mishap has harms of one cause with no lull of over 2 s, and
+  the next of that cause comes after such a lull. Each harm is found with the right cause, time and
+  place, but that its mishap is given those unchanged is only tested.
 - **A replay or a ghost is exactly the journey that was driven,** at every tick of its first 20
-  minutes, however that tick is reached. A journey's tape of levers reads back as it was written,
-  and drives the same journey again on the same line. Keeping the tape and the mishaps makes no
-  difference to the journey.
-- A kept tape is accepted as the ghost just when it ends as it finishes the line, with the record's
-  figures, either as they are now or as they'd be with no jars fetched. The count of a wagon's
-  fetched jars that would have broken is proved too. Adding those up, the tape's checksum, its
-  storage and falling back on the computer's driver are only tested.
-- A station's time is taken as it's served. The lead between two times is rounded down to a tenth,
-  and is level just when it's under one. Which times are compared, and for how long, is only tested.
+  minutes, however that tick is reached. A journey is kept as a *tape* of its levers, which reads
+  back as it was written, and drives the same journey again on the same line. That holds for one
+  version of the game: a tape from before jars were fetched is driven by today's rules, and may
+  break fewer. Keeping the tape and the mishaps makes no difference to the journey.
+- A kept tape is accepted as the ghost just when it ends at the line's last delivery and gives the
+  record's figures, with jars fetched or without. Working out the figures without, the tape's
+  checksum, its storage and falling back on the computer's driver are only tested.
+- A station's time is taken as it's served. A split is rounded down to a tenth of a second, and is
+  "level" just when it's under a tenth. Which two times it compares, and how long it shows, are only
+  tested.
 - **The rules, the frame loop, the drawing and the sounds can't panic,** and a tick always ends.
   Nor can the menu, the tablet, the replay's controls or the cab's instruments and levers panic.
 
