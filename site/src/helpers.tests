@@ -1,4 +1,4 @@
-import test_tabs { BrowserTab, TestColor, css, open_tab, wait }
+import test_tabs { BoundingBox, BrowserTab, TestColor, css, open_blank_tab, open_tab, wait }
 import ./rules/helpers { Script }
 import ./rules/journey { Journey }
 import ./rules/levers { Levers }
@@ -67,6 +67,38 @@ pub fn open_coarse_game(line: Str = "Via Appia") -> BrowserTab {
   tab.set_frame_rate(4)
   wait(1s)
   tab
+}
+
+// The same on a touch screen, where the words and the buttons are larger than for a mouse.
+pub fn open_phone(width: Int, height: Int, line: Str = "Via Appia") -> BrowserTab {
+  tab = open_blank_tab()
+  tab.add_touch_screen()
+  tab.visit("/")
+  tab.resize(width, height, pixel_ratio: coarse)
+  tab.set_frame_rate(4)
+  tab.tap("Drive the {line}")
+  wait(1s)
+  tab
+}
+
+pub fn hold_finger(tab: BrowserTab, lever: Str, time: Duration) {
+  tab.finger_down(lever, 20.0, 20.0)
+  wait(time)
+  tab.finger_up()
+}
+
+pub fn is_within(inner: BoundingBox, outer: BoundingBox, margin: F64 = 0.0) -> Bool {
+  inner.x >= outer.x + margin and inner.x + inner.width <= outer.x + outer.width - margin
+    and inner.y >= outer.y + margin and inner.y + inner.height <= outer.y + outer.height - margin
+}
+
+// These have to lie within the stone's groove, which is 13 pixels from its edge.
+pub fn expect_in_groove(tab: BrowserTab, selector: Str) {
+  (window, stone) = (tab.bounding_box(css("main")), tab.bounding_box(css("dialog")))
+  expect is_within(stone, window)
+  for box in tab.bounding_boxes(css("dialog :is({selector})")) {
+    expect (window, is_within(box, stone, margin: 13.0)) == (window, true)
+  }
 }
 
 // Holds each of the script's levers in turn by its key.

@@ -1,5 +1,7 @@
 import test_tabs { css, wait }
-import ../helpers { hold_key, open_game, pressures, text_of }
+import ../helpers {
+  expect_in_groove, hold_finger, hold_key, open_game, open_phone, pressures, text_of,
+}
 import ./tablet { expect_to_fit }
 
 with test_tabs
@@ -92,4 +94,25 @@ test "the pause fits a phone either way, with the replay's button and the ghost'
   expect tab.is_visible("Watch it again") and tab.is_visible("Ghost")
   expect tab.has_text(css("dialog"), "The porters make each wine delivery up to 12 jars")
   for (width, height) in [(390, 800), (800, 390)] { expect_to_fit(tab, width, height) }
+}
+
+test "by touch, the pause fits a phone either way, and a lower window still has its buttons" {
+  set_time_limit(2m)
+  (width, height) = each((800, 390), (390, 800), (844, 340), (667, 331), (568, 320))
+  tab = open_phone(width, height)
+  hold_finger(tab, "Steam", 1s)
+  tab.tap("Pause")
+  buttons = tab.bounding_boxes(css("dialog button"))
+  expect buttons.map(box => box.height.round()) == List.filled(5, 44.0)
+  expect_in_groove(tab, "button")
+
+  // The explanation can be read from its start to its end, and scrolls only in the lower windows.
+  (first, last) = (css("dialog li:first-child"), css("dialog li:last-child"))
+  (title, start) = (tab.bounding_box(css("dialog h2")), tab.bounding_box(first))
+  expect start.y >= title.y + title.height
+  tab.scroll_by(first, 0.0, 1_000.0)
+  end = tab.bounding_box(last)
+  expect end.y >= title.y + title.height and end.y + end.height <= buttons[0].y
+  expect height < 390 or tab.bounding_box(first) == start
+  expect tab.bounding_boxes(css("dialog button")) == buttons
 }
