@@ -1,5 +1,8 @@
 import test_tabs { css, open_tab, wait }
-import ./helpers { open_game }
+import ./helpers {
+  coarse, expect_in_groove, follow_by_touch, open_coarse_game, open_game, open_phone, windows,
+}
+import ./rules/helpers as journeys { hasty }
 
 with test_tabs
 
@@ -25,6 +28,19 @@ test "the longest train's controls fit a phone, whichever way it's held" {
   tab.click("Pause")
   way_out = tab.bounding_box("Carry on")
   expect way_out.y + way_out.height <= F64(height)
+}
+
+test "in any window, the pause and the tablet open with every button whole and in sight" {
+  set_time_limit(5m)
+  (is_finished, is_touch) = (each(false, true), each(true, false))
+  tab = if is_touch { open_phone(800, 390) } else { open_coarse_game() }
+  follow_by_touch(tab, if is_finished { hasty } else { hasty[..1] })
+  if is_finished { wait(2s) } else { tab.tap("Pause") }
+
+  for (width, height) in windows() {
+    tab.resize(width, height, pixel_ratio: coarse)
+    expect_in_groove(tab, "h2, button")
+  }
 }
 
 test "clicking and typing at random breaks nothing" {

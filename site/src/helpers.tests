@@ -114,6 +114,30 @@ pub fn follow(tab: BrowserTab, script: Script) {
   }
 }
 
+pub fn follow_by_touch(tab: BrowserTab, script: Script) {
+  for (levers, ms) in script {
+    time = Duration.from_ms(ms)
+    match levers {
+      Levers { ahead: true, .. } => hold_finger(tab, "Steam", time)
+      Levers { astern: true, .. } => hold_finger(tab, "Reverse", time)
+      Levers { brake: true, .. } => hold_finger(tab, "Brake", time)
+      else => wait(time)
+    }
+  }
+}
+
+// The smallest windows that the page is for, common ones, and those at each edge of its layouts.
+pub fn windows() -> List<(Int, Int)> {
+  var sizes: List<(Int, Int)> = [
+    (320, 568), (360, 640), (390, 800), (667, 331), (800, 390), (844, 340), (1_280, 800),
+  ]
+  for width in [568, 600, 601, 861] {
+    for height in [320, 480, 481] { sizes.push((width, height)) }
+  }
+
+  sizes
+}
+
 // Keeps the engine to about this many meters a second, gently enough that no chain snaps.
 pub fn at_pace(journey: Journey, pace: F64) -> Levers {
   speed = in_meters(journey.train.cars[0].speed)
