@@ -35,6 +35,9 @@ Each station wants one wagon, whose middle has to stand between its banners for 
 last, a tablet gives the time and each wagon's breakage, and up to three wreaths: for time, for
 breakage, and for no toppled senator or snapped chain.
 
+The pause and the tablet show whole on a phone, at 390 by 800 or 800 by 390. In a smaller window,
+down to 568 by 320 or 320 by 568, their words may scroll, but every button stays whole and in sight.
+
 The brief left these open:
 - A snapped chain doesn't end the journey. Back onto the lost wagons, and they're hooked on again.
 - Stations can be served in any order.

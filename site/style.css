@@ -87,6 +87,15 @@ dialog.stone {
 dialog.stone::backdrop { background: #1a0f0866; backdrop-filter: none }
 dialog.stone > * { margin: 0 }
 
+/* Only this scrolls, so the title and the buttons stay in sight. The padding is for a scroll bar. */
+dialog.stone > .inscription {
+  display: grid;
+  gap: inherit;
+  margin-inline: -0.4rem;
+  padding-inline: 0.4rem;
+  overflow-y: auto;
+}
+
 .stone h2 {
   outline: none;
   font: 700 clamp(1.4rem, 6vw, 2rem) / 1.15 var(--font-heading);

@@ -19,30 +19,32 @@ pub view Pause() {
     on.pointerdown={controls.note_covering_press(event)}
   >
     <h2 id="pause-title" tabindex="-1" autofocus><small>"Festina lente"</small> "Paused"</h2>
-    <ul>
-      <li>
-        <b>"Hold a lever and its pressure builds."</b>
-        " Tap it for a little. The keys are ← ↓ →, or A S D, and Space brakes too."
-      </li>
-      <li>
-        <b>"Jolts break jars."</b>
-        " Taut chains and touching wagons are both safe. The harm comes in rushing from one to the other."
-        " The map marks a snatch "
-        <Mark cause={:snatch}/>
-        " and a run-in "
-        <Mark cause={:run_in}/> "."
-      </li>
-      <li>
-        <b>"Stop the marked wagon between the banners,"</b>
-        " and keep it there for a second. If you overshoot, reverse."
-        " The porters make each wine delivery up to 12 jars, from wagons that no station wants."
-      </li>
-      <li>
-        <b>"There are three wreaths to win:"</b>
-        " for time, for breakage, and for no upsets. An upset is a toppled senator or a snapped chain."
-      </li>
-    </ul>
-    <div class="keys"><shortcuts.Sheet commands={commands.all}/></div>
+    <div class="inscription">
+      <ul>
+        <li>
+          <b>"Hold a lever and its pressure builds."</b>
+          " Tap it for a little. The keys are ← ↓ →, or A S D, and Space brakes too."
+        </li>
+        <li>
+          <b>"Jolts break jars."</b>
+          " Taut chains and touching wagons are both safe. The harm comes in rushing from one to the other."
+          " The map marks a snatch "
+          <Mark cause={:snatch}/>
+          " and a run-in "
+          <Mark cause={:run_in}/> "."
+        </li>
+        <li>
+          <b>"Stop the marked wagon between the banners,"</b>
+          " and keep it there for a second. If you overshoot, reverse."
+          " The porters make each wine delivery up to 12 jars, from wagons that no station wants."
+        </li>
+        <li>
+          <b>"There are three wreaths to win:"</b>
+          " for time, for breakage, and for no upsets. An upset is a toppled senator or a snapped chain."
+        </li>
+      </ul>
+      <div class="keys"><shortcuts.Sheet commands={commands.all}/></div>
+    </div>
     <footer>
       <Button class="primary" on.press={game.resume()}>"Carry on"</Button>
       if replay.is_offered { <Button on.press={replay.open()}>"Watch it again"</Button> }

@@ -27,41 +27,43 @@ pub view Tablet() {
   >
     // The player may still be holding Space for the brake, so the focus mustn't land on a button.
     <h2 id="tablet-title" tabindex="-1" autofocus><small>"S·P·Q·R"</small> {@line.name}</h2>
-    <dl class="carved">
-      <div id="carved-time">
-        <dt>"Tempus"</dt>
-        <dd class="numeral">{roman(@figures.seconds())}</dd>
-        <dd>{@figures.seconds().with_noun("second", "seconds")}</dd>
+    <div class="inscription">
+      <dl class="carved">
+        <div id="carved-time">
+          <dt>"Tempus"</dt>
+          <dd class="numeral">{roman(@figures.seconds())}</dd>
+          <dd>{@figures.seconds().with_noun("second", "seconds")}</dd>
+        </div>
+        <div id="carved-broken">
+          <dt>"Fracta"</dt>
+          <dd class="numeral">{roman(@figures.broken)}</dd>
+          <dd>"{@figures.broken.with_noun("jar", "jars")} broken"</dd>
+        </div>
+      </dl>
+      <ol class="wagons" aria-label="Breakage by wagon">
+        for car in game.journey.train.cars[1..].reversed() key car.number { <Charge car={car}/> }
+      </ol>
+      <p id="ledger">
+        "{@figures.delivered} delivered + {@figures.broken} broken + {@figures.aboard} aboard"
+        " = {@figures.loaded} loaded"
+      </p>
+      <ul class="wreaths">
+        for wreath in Wreath.all {
+          is_won = @figures.earns(wreath, @line)
+          <li class.lost={not is_won}>
+            <Laurel is_won={is_won}/>
+            <b>{wreath.title}</b>
+            <span class="sr-only">
+              if is_won { "won" } else { "missed" }
+            </span>
+            <small>{terms_of(wreath, @figures, @line)}</small>
+          </li>
+        }
+      </ul>
+      <div class="comparisons">
+        <RecordLine/>
+        <Finish/>
       </div>
-      <div id="carved-broken">
-        <dt>"Fracta"</dt>
-        <dd class="numeral">{roman(@figures.broken)}</dd>
-        <dd>"{@figures.broken.with_noun("jar", "jars")} broken"</dd>
-      </div>
-    </dl>
-    <ol class="wagons" aria-label="Breakage by wagon">
-      for car in game.journey.train.cars[1..].reversed() key car.number { <Charge car={car}/> }
-    </ol>
-    <p id="ledger">
-      "{@figures.delivered} delivered + {@figures.broken} broken + {@figures.aboard} aboard"
-      " = {@figures.loaded} loaded"
-    </p>
-    <ul class="wreaths">
-      for wreath in Wreath.all {
-        is_won = @figures.earns(wreath, @line)
-        <li class.lost={not is_won}>
-          <Laurel is_won={is_won}/>
-          <b>{wreath.title}</b>
-          <span class="sr-only">
-            if is_won { "won" } else { "missed" }
-          </span>
-          <small>{terms_of(wreath, @figures, @line)}</small>
-        </li>
-      }
-    </ul>
-    <div class="comparisons">
-      <RecordLine/>
-      <Finish/>
     </div>
     <footer>
       <button on.click={replay.open()}>"Watch it again"</button>

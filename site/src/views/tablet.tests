@@ -1,6 +1,7 @@
 import test_tabs { BrowserTab, css, wait }
 import ../helpers {
-  coarse, twin_of, color_in_scene, drive_to_the_end, hurriedly, open_game, text_of,
+  coarse, twin_of, color_in_scene, drive_to_the_end, expect_in_groove, hurriedly, is_within,
+  open_game, text_of,
 }
 import ../rules/levers { Levers }
 import ../rules/lines { Route }
@@ -119,18 +120,12 @@ fn finish(route: Route) -> BrowserTab {
   tab
 }
 
-// All of the tablet has to lie within its groove, which is 13 pixels from the stone's edge.
+// All of the tablet has to lie within its groove, with nothing left to scroll to.
 pub fn expect_to_fit(tab: BrowserTab, width: Int, height: Int) {
   tab.resize(width, height)
-  stone = tab.bounding_box(css("dialog"))
-  expect stone.x >= 0.0 and stone.x + stone.width <= F64(width)
-  expect stone.y >= 0.0 and stone.y + stone.height <= F64(height)
-  for box in tab.bounding_boxes(
-    css("dialog :is(h2, dt, dd, li, svg, b, small, p, .comparisons span, button)")
-  ) {
-    expect box.x >= stone.x + 13.0 and box.x + box.width <= stone.x + stone.width - 13.0
-    expect box.y >= stone.y + 13.0 and box.y + box.height <= stone.y + stone.height - 13.0
-  }
+  expect_in_groove(tab, "h2, dt, dd, li, svg, b, small, p, .comparisons span, button")
+  shown = tab.bounding_box(css(".inscription"))
+  expect tab.bounding_boxes(css(".inscription > *")).all(box => is_within(box, shown))
 }
 
 test "the longest trains' tablets fit a phone on its side, or any other window" {
