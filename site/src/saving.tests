@@ -1,6 +1,9 @@
 import test_tabs { BrowserTab, css, role, wait }
-import ./helpers { follow_by_touch, hold_finger, open_phone, pressures, text_of }
-import ./rules/helpers as journeys { hasty }
+import ./helpers {
+  coarse, follow_by_touch, hold_finger, is_within, open_coarse_game, open_phone, pressures, text_of,
+  windows,
+}
+import ./rules/helpers as journeys { hasty, wild }
 
 with test_tabs
 
@@ -54,5 +57,77 @@ test "after a journey that couldn't be saved, the tablet, the replay and the lev
     wait(1s)
     hold_finger(tab, lever, 1s)
     expect is_told(tab) and pressures(tab) == expected
+  }
+}
+
+type Screen = menu | cab | pause | replay | tablet
+
+// The longest train has just snapped a chain, so the orders and the replay have much to say.
+fn open_screen(screen: Screen) -> BrowserTab {
+  tab = open_phone(800, 390, line: if screen == :tablet { "Via Appia" } else { "Via Augusta" })
+  follow_by_touch(tab, if screen == :tablet { hasty } else { wild })
+  if screen is (:menu | :pause | :replay) { tab.tap("Pause") }
+  wait(2s)
+  if screen == :menu { tab.tap("All lines") }
+  if screen == :replay {
+    tab.tap("Watch it again")
+    wait(1s)
+    tab.tap("Run-in at 0:05")
+  }
+
+  tab
+}
+
+test "on any screen and in any window, the notice can be dismissed, and is in nothing's way" {
+  set_time_limit(5m)
+  screen = each(Screen.all)
+  tab = open_screen(screen)
+  tab.set_storage_full(true)
+  needed = css(
+    if screen is (:pause | :tablet) {
+      "dialog :is(h2, .inscription, footer button)"
+    } else {
+      "main :is(button, input, .gauge, .orders, .readouts):not([role=alert] *)"
+    }
+  )
+
+  for (width, height) in windows() {
+    tab.resize(width, height, pixel_ratio: coarse)
+    (window, before) = (tab.bounding_box(css("main")), tab.bounding_boxes(needed))
+    tab.press("g")
+    expect is_told(tab)
+    notice = tab.bounding_box(role(:alert))
+    expect is_within(notice, window)
+    for i, box in tab.bounding_boxes(needed) {
+      // Nor may it push anything out of the window.
+      is_pushed_out = is_within(before[i], window) and not is_within(box, window)
+      expect (window, box.overlaps(notice), is_pushed_out) == (window, false, false)
+    }
+
+    tab.tap("Dismiss")
+    expect tab.count(role(:alert)) == 0
+  }
+}
+
+test "whatever fails to save is told of each time, until it's dismissed or has been saved" {
+  set_time_limit(5m)
+  tab = open_coarse_game()
+  for (key, other) in [("m", "g"), ("g", "m")] {
+    tab.set_storage_full(true)
+    for _ in 0..2 {
+      tab.press(key)
+      wait(1s)
+      expect is_told(tab)
+      tab.click("Dismiss")
+      expect tab.count(role(:alert)) == 0
+    }
+
+    tab.press(key)
+    tab.set_storage_full(false)
+    tab.press(other)
+    wait(20s)
+    expect is_told(tab)
+    tab.press(key)
+    expect tab.count(role(:alert)) == 0
   }
 }
