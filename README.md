@@ -38,6 +38,10 @@ breakage, and for no toppled senator or snapped chain.
 The pause and the tablet show whole on a phone, at 390 by 800 or 800 by 390. In a smaller window,
 down to 568 by 320 or 320 by 568, their words may scroll, but every button stays whole and in sight.
 
+If the browser won't save something, a notice says so. It stays until it's dismissed or a later save
+of that thing works, and comes back at the next failure. It lies over nothing but scenery: it's
+beside the map in the cab and the replay, and by the title on the other screens.
+
 The brief left these open:
 - A snapped chain doesn't end the journey. Back onto the lost wagons, and they're hooked on again.
 - Stations can be served in any order.
@@ -220,7 +224,7 @@ has heard them.
 | In site/src | |
 |-|-|
 | rules/ | The train, the journey and its logbook, in whole numbers at 200 ticks a second. It has no vars or views |
-| game.stet, replay.stet, ghost.stet, controls.stet, commands.stet, records.stet | The page's state, and what changes it |
+| game.stet, replay.stet, ghost.stet, controls.stet, commands.stet, records.stet, saving.stet | The page's state, and what changes it |
 | errand.stet, advice.stet, account.stet, splits.stet, happenings.stet, sound.stet | What the player is told, and what they see and hear happen |
 | scene/ | The canvas |
 | views/ | What lies over the canvas |
@@ -234,6 +238,8 @@ It uses Stet's look, icons, dialogs and shortcuts. It leaves these parts:
   nothing to sort or search.
 - **Toasts,** since news such as a snapped chain has to stay up for just as long as it's true, and a
   split goes by the journey's clock.
+- **Stet's notices, for a failed save,** since those tell only of the first of a run of failures,
+  and lie over the levers unless the page draws them.
 - **widgets/range_slider,** since the replay's slider has one thumb, and is the browser's own.
 - **Tooltips,** since the only unlabeled buttons have the usual icons for sound, pause and play.
 - **Shortcuts, for the levers alone,** since those keys are held and not just pressed.

@@ -49,6 +49,9 @@ main > header h1 {
   white-space: nowrap;
 }
 
+main > header > .save-notice { flex: 0 1 14.5rem }
+main > header:has(.save-notice) > .map { min-width: 3.5rem }
+
 .notices { display: flex; flex-direction: column; align-items: center; gap: 0.35rem; width: 100% }
 
 main > footer {
@@ -96,7 +99,10 @@ dialog.stone > .inscription {
   overflow-y: auto;
 }
 
+.stone .heading { display: flex; flex-wrap: wrap; align-items: center; justify-content: center; gap: 0.5rem 1rem }
+
 .stone h2 {
+  margin: 0;
   outline: none;
   font: 700 clamp(1.4rem, 6vw, 2rem) / 1.15 var(--font-heading);
   letter-spacing: 0.16em;
@@ -125,10 +131,19 @@ dialog.stone > .inscription {
 
 @media (max-width: 600px) {
   main > header { flex-wrap: wrap; justify-content: space-between; column-gap: 0 }
+  main > header > .save-notice { flex: 1 1 0; margin-left: 0.4rem }
+}
+
+/* Where the figures' row has no room for a failed save's notice, it shares a second with the map. */
+@media (max-width: 540px), (max-width: 1000px) and (min-height: 481px) {
+  main > header:has(.save-notice) { flex-wrap: wrap; justify-content: space-between }
+  main > header:has(.save-notice) > .map { flex: 1 0 calc(100% - 16.5rem); order: 1 }
+  main > header > .save-notice { flex: 0 0 14.5rem; order: 2 }
 }
 
 @media (max-height: 480px) {
   .notices { flex-direction: row; justify-content: space-between; align-items: start }
   dialog.stone { gap: 0.5rem; width: min(100% - 1rem, 46rem); padding-block: 1.25rem }
-  .stone h2 { font-size: 1.2rem }
+  .stone h2 { flex: none; font-size: 1.2rem }
+  .stone .heading { flex-wrap: nowrap }
 }

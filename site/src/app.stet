@@ -20,9 +20,13 @@ import ./views/race { Race }
 import ./views/readouts { Readouts }
 import ./views/replay_bar { ReplayBar, ReplayNotes }
 import ./views/route_map { RouteMap }
+import ./views/save_notice { SaveNotice }
 import ./views/slack_gauge { SlackGauge }
 import ./views/stage { Stage }
 import ./views/tablet { Tablet }
+
+// The pause or the tablet is up, and nothing behind it can be pressed.
+live is_behind_stone = (game.is_paused or game.phase == :carved) and not replay.is_on
 
 view Page() {
   <main
@@ -33,9 +37,8 @@ view Page() {
   >
     <Stage/>
     if game.phase == :choosing { <Menu/> } else { <Cab/> }
-    if not replay.is_on {
-      if game.phase == :carved { <Tablet/> }
-      if game.is_paused { <Pause/> }
+    if @is_behind_stone {
+      if game.is_paused { <Pause/> } else { <Tablet/> }
     }
   </main>
 }
@@ -46,6 +49,7 @@ view Cab() {
     <h1>{game.journey.line.name}</h1>
     <RouteMap/>
     <Readouts/>
+    if not @is_behind_stone { <SaveNotice/> }
     <div class="tools">
       <Button
         class="ghost icon"

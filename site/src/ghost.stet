@@ -7,13 +7,17 @@ import ./rules/best { Best }
 import ./rules/lines { Route, line_of }
 import ./rules/rival { Rival }
 import ./rules/tape { Tape }
+import ./saving
 
-live hidden = storage.slot("ghost-hidden", false)
+live hidden = storage.slot("ghost-hidden", false, shows_notice: false)
 
 pub live is_shown = not @hidden.value
 pub live seen: Rival? = if @is_shown and not replay.is_on { game.ghost } else { none }
 
-pub fn toggle() { @hidden.set(@is_shown) }
+pub fn toggle() {
+  @hidden.set(@is_shown)
+  saving.note(:ghost_switch, not @hidden.has_failed)
+}
 
 // Finding a rival takes a whole journey's ticks, so the last is kept for starting over.
 var last_choice: (Grounds, Rival)? = none

@@ -5,12 +5,13 @@ import storage
 import ./rules/best { Best, better_of }
 import ./rules/lines { Route }
 import ./rules/tape { Tape }
+import ./saving
 
 // These are keyed by the route's name.
 data Records { lines: Map<Text, Best> = Map() }
 Records is Json
 
-live saved = storage.slot("records", Records {})
+live saved = storage.slot("records", Records {}, shows_notice: false)
 
 pub fn best_on(route: Route) -> Best? { @saved.value.lines.get(route.name) }
 
@@ -22,6 +23,8 @@ pub fn enter(route: Route, latest: Best, tape: Tape?) {
     it.lines[route.name] = best
     earlier != best
   })
+
+  saving.note(:records, not @saved.has_failed)
 
   // If there's no room for the tape, the record stands, and the computer's driver is its ghost.
   if is_replaced and not @saved.has_failed {

@@ -1,7 +1,7 @@
 import test_tabs { BrowserTab, css, role, wait }
 import ./helpers {
-  coarse, follow_by_touch, hold_finger, is_within, open_coarse_game, open_phone, pressures, text_of,
-  windows,
+  coarse, follow_by_touch, hold_finger, hold_key, is_within, open_coarse_game, open_phone,
+  pressures, text_of, windows,
 }
 import ./rules/helpers as journeys { hasty, wild }
 
@@ -97,7 +97,7 @@ test "on any screen and in any window, the notice can be dismissed, and is in no
     tab.press("g")
     expect is_told(tab)
     notice = tab.bounding_box(role(:alert))
-    expect is_within(notice, window)
+    expect is_within(notice, window) and notice.height < 50.0
     for i, box in tab.bounding_boxes(needed) {
       // Nor may it push anything out of the window.
       is_pushed_out = is_within(before[i], window) and not is_within(box, window)
@@ -111,23 +111,39 @@ test "on any screen and in any window, the notice can be dismissed, and is in no
 
 test "whatever fails to save is told of each time, until it's dismissed or has been saved" {
   set_time_limit(5m)
+  (key, other) = each(("m", "g"), ("g", "m"))
   tab = open_coarse_game()
-  for (key, other) in [("m", "g"), ("g", "m")] {
-    tab.set_storage_full(true)
-    for _ in 0..2 {
-      tab.press(key)
-      wait(1s)
-      expect is_told(tab)
-      tab.click("Dismiss")
-      expect tab.count(role(:alert)) == 0
-    }
-
+  tab.set_storage_full(true)
+  for _ in 0..2 {
     tab.press(key)
-    tab.set_storage_full(false)
-    tab.press(other)
-    wait(20s)
+    wait(1s)
     expect is_told(tab)
-    tab.press(key)
+    tab.click("Dismiss")
     expect tab.count(role(:alert)) == 0
   }
+
+  tab.press(key)
+  tab.set_storage_full(false)
+  tab.press(other)
+  wait(20s)
+  expect is_told(tab)
+  tab.press(key)
+  expect tab.count(role(:alert)) == 0
+}
+
+test "a second finger dismisses the notice, and the keys still work the levers afterward" {
+  tab = open_phone(800, 390)
+  tab.set_storage_full(true)
+  tab.tap("Sound")
+  tab.finger_down("Brake", 20.0, 20.0, finger: 1)
+  tab.finger_down("Dismiss", 10.0, 10.0, finger: 2)
+  tab.finger_up(finger: 2)
+  wait(1s)
+  expect tab.count(role(:alert)) == 0 and pressures(tab) == "0% | 40% | 0%"
+  tab.finger_up(finger: 1)
+
+  tab.press("m")
+  tab.press_in("Dismiss", "enter")
+  hold_key(tab, "right", 1s)
+  expect tab.count(role(:alert)) == 0 and pressures(tab) == "0% | 0% | 40%"
 }

@@ -2,8 +2,9 @@
 import browser
 import storage
 import ./happenings { Happening }
+import ./saving
 
-live muted = storage.slot("muted", false)
+live muted = storage.slot("muted", false, shows_notice: false)
 
 pub live is_on = not @muted.value
 
@@ -37,6 +38,7 @@ fn new_speaker() -> Speaker {
 
 pub fn toggle() {
   @muted.set(@is_on)
+  saving.note(:sound, not @muted.has_failed)
   wake()
 }
 

@@ -9,6 +9,7 @@ import ../rules/lines { Route, line_of }
 import ../sound
 import ./laurel { Laurel }
 import ./route_map { Profile }
+import ./save_notice { SaveNotice }
 
 pub view Menu() {
   <hgroup>
@@ -18,6 +19,7 @@ pub view Menu() {
       "each platform, and spare the wine and the senators."
     </p>
   </hgroup>
+  <SaveNotice/>
   <h2 id="choose">"Choose a line to drive"</h2>
   <ol aria-labelledby="choose" on.pointerdown={controls.note_covering_press(event)}>
     for route in Route.all { <li><LineCard route={route}/></li> }

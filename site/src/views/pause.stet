@@ -9,6 +9,7 @@ import ../ghost
 import ../replay
 import ./button { Button }
 import ./route_map { Mark }
+import ./save_notice { SaveNotice }
 
 pub view Pause() {
   <dialog.Dialog
@@ -18,7 +19,10 @@ pub view Pause() {
     on.keydown={commands.press(event)}
     on.pointerdown={controls.note_covering_press(event)}
   >
-    <h2 id="pause-title" tabindex="-1" autofocus><small>"Festina lente"</small> "Paused"</h2>
+    <div class="heading">
+      <h2 id="pause-title" tabindex="-1" autofocus><small>"Festina lente"</small> "Paused"</h2>
+      <SaveNotice/>
+    </div>
     <div class="inscription">
       <ul>
         <li>

@@ -13,6 +13,7 @@ import ../rules/lines { Line, line_of }
 import ../rules/tally { Tally, Wreath }
 import ./laurel { Laurel }
 import ./race { Finish }
+import ./save_notice { SaveNotice }
 
 pub view Tablet() {
   live line = game.journey.line
@@ -25,8 +26,11 @@ pub view Tablet() {
     on.keydown={commands.press(event, among: commands.on_tablet)}
     on.pointerdown={controls.note_covering_press(event)}
   >
-    // The player may still be holding Space for the brake, so the focus mustn't land on a button.
-    <h2 id="tablet-title" tabindex="-1" autofocus><small>"S·P·Q·R"</small> {@line.name}</h2>
+    <div class="heading">
+      // The player may still be holding Space for the brake, so the focus mustn't land on a button.
+      <h2 id="tablet-title" tabindex="-1" autofocus><small>"S·P·Q·R"</small> {@line.name}</h2>
+      <SaveNotice/>
+    </div>
     <div class="inscription">
       <dl class="carved">
         <div id="carved-time">
