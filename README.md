@@ -9,7 +9,7 @@ It's a web page that draws on a 2D canvas, written in Stet. Stet's pages are exp
 one has been tried only in Chromium.
 
     stet run --watch    # serves it at http://127.0.0.1:8080
-    stet test           # needs Node 22.15 or later, and Chromium
+    stet test           # needs Node 22.15 or later, and Chromium. Add --scripts for those in test/
     stet prove
     stet release        # writes the site to site/dist
 
@@ -117,7 +117,7 @@ These were left open:
 - Mishaps after 20 minutes are still marked and listed. Picking one that's past the replay's end
   gives its account, and leaves the replay at 20:00.
 - A journey that only equals the record doesn't replace the ghost. If the browser has no room for a
-  new best journey, the ghost is the computer's driver.
+  new best journey, the notice says so, and the ghost is the computer's driver.
 - G works on every screen, even those that have no ghost.
 - A split's 4 s are the clock's, so a pause holds it. The tablet cuts the last one short after
   1.5 s, and repeats it if it differs from the finish, as it can with stations served out of order.

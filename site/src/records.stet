@@ -28,7 +28,8 @@ pub fn enter(route: Route, latest: Best, tape: Tape?) {
 
   // If there's no room for the tape, the record stands, and the computer's driver is its ghost.
   if is_replaced and not @saved.has_failed {
-    _ = Storage.set(:local, tape_key(route), tape.map(whole => json.encode(sealed(whole))))
+    text = tape.map(whole => json.encode(sealed(whole)))
+    saving.note(:best_journey, Storage.set(:local, tape_key(route), text))
   }
 }
 

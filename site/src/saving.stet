@@ -1,7 +1,7 @@
 // What the browser wouldn't save. Stet's own notice of that lies over the levers, so each slot
 // says `shows_notice: false`, and each save is noted here.
 
-pub type Kept = sound | ghost_switch | records
+pub type Kept = sound | ghost_switch | records | best_journey
 
 // The player is told for as long as there are any.
 var failures = Set<Kept>()
