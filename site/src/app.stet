@@ -6,6 +6,7 @@
 must only panic explicitly
 
 import icons { Icon }
+import widgets/shortcuts
 import ./commands
 import ./controls
 import ./game
@@ -24,6 +25,9 @@ import ./views/save_notice { SaveNotice }
 import ./views/slack_gauge { SlackGauge }
 import ./views/stage { Stage }
 import ./views/tablet { Tablet }
+
+// Every screen's shortcuts go through the one function, so its claim covers them all.
+claim never uses shortcuts.Listener.press except [commands.press]
 
 // The pause or the tablet is up, and nothing behind it can be pressed.
 live is_behind_stone = (game.is_paused or game.phase == :carved) and not replay.is_on

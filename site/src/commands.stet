@@ -1,5 +1,6 @@
 // The keys that are pressed once, unlike the levers' keys, which are held.
 import widgets/shortcuts
+import ./controls
 import ./game
 import ./ghost
 import ./replay
@@ -32,6 +33,9 @@ fn ignore_held_escape(event: KeyEvent) {
 }
 
 pub fn press(event: KeyEvent, among: [shortcuts.Command<Command>] = all) {
+  // A key in a lever's place is never taken for a shortcut, whatever letter it types.
+  claim before shortcuts.Listener.press(_, key, _) { controls.lever_for_key(key.code) is none }
+
   ignore_held_escape(event)
   if event.repeat { return }
   command = @listener.press(event, among) else return
