@@ -22,10 +22,13 @@ one has been tried only in Chromium.
 | ← or A | Reverse |
 | Esc, R, M, W, G | Pause, start over, sound, whistle, ghost |
 
-A, S and D go by their places on a QWERTY keyboard. The three levers are also buttons, for a mouse
-or fingers. Pressure builds while a lever is held, so tap it for a little. Start in short bursts,
-keep to about 20 km/h, and brake early. Taut chains glow orange and touching buffers glow blue. Both
-are safe, and the harm comes in rushing between them.
+A, S and D go by their places on a QWERTY keyboard, and a key in one of those places never runs a
+shortcut, on any screen. So on Colemak, where the brake's key types R, start over by the button.
+R, M, W and G go by the letter that's typed, so they need a keyboard with Latin letters.
+
+The three levers are also buttons, for a mouse or fingers. Pressure builds while a lever is held, so
+tap it for a little. Start in short bursts, keep to about 20 km/h, and brake early. Taut chains glow
+orange and touching buffers glow blue. Both are safe, and the harm comes in rushing between them.
 
 A second finger can work the sound and the pause while the first holds a lever. A bare click on a
 lever, as a screen reader or voice control sends, holds it for a quarter of a second. On the tablet,
@@ -183,6 +186,8 @@ says what a tick has to do to each car, and conservation.stet what a crash must 
 - A station's time is taken as it's served. A split is rounded down to a tenth of a second, and is
   "level" just when it's under a tenth. Which two times it compares, and how long it shows, are only
   tested.
+- A key in a lever's place is never looked up among the shortcuts, on any screen. Which places those
+  are is only tested.
 - **The rules, the frame loop, the drawing and the sounds can't panic,** and a tick always ends.
   Nor can the menu, the tablet, the replay's controls or the cab's instruments and levers panic.
 

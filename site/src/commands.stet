@@ -37,7 +37,7 @@ pub fn press(event: KeyEvent, among: [shortcuts.Command<Command>] = all) {
   claim before shortcuts.Listener.press(_, key, _) { controls.lever_for_key(key.code) is none }
 
   ignore_held_escape(event)
-  if event.repeat { return }
+  if event.repeat or controls.lever_for_key(event.code) is not none { return }
   command = @listener.press(event, among) else return
   match command {
     :pause if replay.is_on => replay.close()
