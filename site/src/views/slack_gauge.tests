@@ -1,6 +1,8 @@
+import random
 import test_tabs { BrowserTab, becomes_true, css, wait }
 import ../helpers { follow, hold_key, open_coarse_game, open_game, text_of }
-import ../rules/helpers as journeys { brake, hasty, steam }
+import ../rules/helpers as journeys { brake, hasty, logged, reverse_gear, steam, wild }
+import ../rules/logbook { Logbook, Playback }
 
 with test_tabs
 
@@ -91,4 +93,57 @@ test "so does starting over from the pause, after its replay" {
   }
 
   expect_hasty_flashes(tab)
+}
+
+// The wagons that lose a jar or topple a senator between these two seconds of a journey.
+fn harmed(log: Logbook, from: Int, to: Int) -> Text {
+  var before = Playback(log), after = Playback(log)
+  before.go_to(from * 200)
+  after.go_to(to * 200)
+  cars = after.journey.train.cars.filter(car => {
+    was = before.journey.train.cars[car.number]
+    car.jars.broken > was.jars.broken or car.tumbles > was.tumbles
+  })
+
+  cars.map(car => roman(car.number)).join(" | ")
+}
+
+fn press_each(tab: BrowserTab, buttons: [Str]) {
+  for button in buttons { tab.press_in(button, "enter") }
+}
+
+test "however a player drives, watches and starts over, just the harm that they saw has flashed" {
+  set_time_limit(5m)
+  var rng = random.new(each(1, 2))
+  log = logged(:augusta, wild)
+  tab = open_coarse_game(line: "Via Augusta")
+  for _ in 0..10 {
+    driven = rng.between(1, 8)
+    for second in 0..driven {
+      expect flashed(tab) == harmed(log, 0, second)
+      follow(tab, [(if second < 4 { reverse_gear } else { steam }, 1_000)])
+    }
+
+    press_each(tab, ["Pause"])
+    for _ in 0..rng.below(3) {
+      press_each(tab, ["Watch it again"])
+      from = rng.below(driven)
+      tab.type("Moment", "{from * 200}")
+      for second in from..=rng.between(from, driven) {
+        expect flashed(tab) == harmed(log, from, second)
+        wait(1s)
+      }
+
+      press_each(tab, ["Back"])
+      expect flashed(tab) == ""
+    }
+
+    match rng.below(4) {
+      0 => tab.press("r")
+      1 => press_each(tab, ["All lines", "Drive the Via Augusta"])
+      else => press_each(tab, ["Start over"])
+    }
+
+    wait(500ms)
+  }
 }
