@@ -34,6 +34,9 @@ A second finger can work the sound and the pause while the first holds a lever. 
 lever, as a screen reader or voice control sends, holds it for a quarter of a second. On the tablet,
 R drives the line again and M switches the sound, unless the key was already held.
 
+The gauge flashes a wagon just when it loses a jar to a jolt or topples a senator, in a journey or a
+replay. What the replay's slider skips doesn't flash.
+
 Each station wants one wagon, whose middle has to stand between its banners for a second. After the
 last, a tablet gives the time and each wagon's breakage, and up to three wreaths: for time, for
 breakage, and for no toppled senator or snapped chain.

@@ -28,7 +28,7 @@ pub var is_paused = false
 // It keeps up even while it's hidden. The menu has none.
 pub var ghost: Rival? = none
 
-// This changes with each journey that's begun, so that the canvas can tell one from the next.
+// This changes with each journey that's begun, so that the page can tell one from the next.
 pub var outing = 0
 
 pub live journey = @log.journey

@@ -27,8 +27,11 @@ var is_held = false
 // Time that has passed, but doesn't yet make a whole tick.
 var spare_ms = 0.0
 
-// This changes whenever what's shown jumps to another moment, so that nothing is made of the jump.
-pub var cut = 0
+var jumps = 0
+
+// This changes whenever what's shown jumps to another moment or another journey, so that nothing is
+// made of the jump.
+pub live cut = (game.outing, @jumps)
 
 pub live is_on = @playback is not none
 pub live is_offered = game.phase == :carved or (game.phase == :driving and game.is_paused)
@@ -56,7 +59,7 @@ pub fn open() {
 
 pub fn close() {
   (@playback, @picked) = (none, none)
-  @cut = @cut +% 1
+  @jumps = @jumps +% 1
 }
 
 // Playing from the end starts again.
@@ -76,7 +79,7 @@ pub fn pick(mishap: Mishap) {
 
 pub fn slide_to(tick: Int) {
   @spare_ms = 0.0
-  @cut = @cut +% 1
+  @jumps = @jumps +% 1
   go_to(tick)
 }
 

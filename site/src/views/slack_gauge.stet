@@ -74,7 +74,7 @@ view Link(coupling: Coupling) {
 }
 
 view Outline(car: Car, is_wanted: Bool) {
-  // What was lost before a jump of the replay isn't flashed.
+  // What was lost before the latest cut isn't flashed.
   var lost_before = car.jars.broken + car.tumbles
 
   <g class="car" class.wanted={is_wanted}>
