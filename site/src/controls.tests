@@ -1,5 +1,6 @@
 import test_tabs { BrowserTab, css, wait }
-import ./helpers { open_game, text_of }
+import ./helpers { follow, open_coarse_game, open_game, text_of }
+import ./rules/helpers as journeys { hasty }
 
 with test_tabs
 
@@ -33,6 +34,41 @@ test "a key that's held does no more than it did as it went down" {
       tab.press("r")
     }
   }
+}
+
+test "braking with Space at the last station leaves the sound off, whenever it's let go" {
+  set_time_limit(5m)
+  waits_for_tablet = each(false, true)
+  tab = open_coarse_game()
+  tab.click("Sound")
+  follow(tab, hasty[..4])
+  tab.key_down("space")
+  wait(11s)
+  for _ in 0..(if waits_for_tablet { 12 } else { 4 }) {
+    wait(250ms)
+    tab.key_repeat("space")
+  }
+
+  expect tab.is_visible(if waits_for_tablet { "Drive it again" } else { "Every station is served" })
+  tab.key_up("space")
+  wait(2s)
+  expect tab.is_visible("Drive it again") and tab.attribute("Sound", "aria-checked") == "false"
+  tab.reload()
+  tab.click("Drive the Via Appia")
+  expect tab.attribute("Sound", "aria-checked") == "false"
+}
+
+test "in a pause, a fresh press of Space carries on, though the last one braked" {
+  tab = open_coarse_game()
+  tab.key_down("space")
+  wait(500ms)
+  tab.click("Pause")
+  tab.key_up("space")
+  tab.focus("Carry on")
+  tab.key_down("space")
+  tab.key_repeat("space")
+  tab.key_up("space")
+  expect not tab.is_visible("Carry on")
 }
 
 // Presses a point of the window with the mouse or a finger, and returns whether it held a lever.
