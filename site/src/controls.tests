@@ -71,6 +71,53 @@ test "in a pause, a fresh press of Space carries on, though the last one braked"
   expect not tab.is_visible("Carry on")
 }
 
+test "a key that went down as a lever does nothing else, wherever the page and the focus go" {
+  set_time_limit(5m)
+  key = each("space", "enter", "left", "right", "down")
+  tab = open_coarse_game()
+  for (buttons, focused) in [
+    ("Pause", "Carry on"),
+    ("Pause", "Start over"),
+    ("Pause", "Ghost"),
+    ("Pause, Watch it again", "Moment"),
+    ("Pause, Watch it again", "Back"),
+    ("Pause, Watch it again", "Sound"),
+    ("Pause, All lines", "Drive the Via Latina"),
+    ("Pause, Carry on", "Sound"),
+  ] {
+    tab.focus("Brake")
+    tab.key_down(key)
+    wait(2s)
+    for button in buttons.split_text(", ") { tab.fire_event(button, "click") }
+    if focused == "Moment" { tab.type("Moment", "200") }
+
+    // With Ctrl, a key is the browser's even at the levers.
+    is_at_the_levers = buttons.ends_with("Carry on")
+    if is_at_the_levers { tab.key_down("ctrl") }
+    tab.focus(focused)
+    before = tab.screen()
+    tab.key_repeat(key)
+    if is_at_the_levers { tab.key_up("ctrl") }
+    tab.key_up(key)
+    expect (focused, tab.screen()) == (focused, before)
+
+    if buttons.ends_with("All lines") { tab.fire_event("Drive the Via Appia", "click") }
+    tab.press("r")
+  }
+}
+
+test "a lever's key that's held through a pause takes hold again as it repeats" {
+  tab = open_coarse_game()
+  tab.key_down("space")
+  tab.click("Pause")
+  tab.key_repeat("space")
+  tab.click("Carry on")
+  tab.key_repeat("space")
+  expect text_of(tab, "[aria-pressed=true] b") == "Brake"
+  tab.key_up("space")
+  expect text_of(tab, "[aria-pressed=true] b") == "" and not tab.is_visible("Carry on")
+}
+
 // Presses a point of the window with the mouse or a finger, and returns whether it held a lever.
 fn does_pull(tab: BrowserTab, x: F64, y: F64, is_touch: Bool) -> Bool {
   on_top = css(if tab.count(css("dialog")) > 0 { "dialog" } else { "main" })
