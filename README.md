@@ -26,6 +26,10 @@ A, S and D go by their places on a QWERTY keyboard, and a key in one of those pl
 shortcut, on any screen. So on Colemak, where the brake's key types R, start over by the button.
 R, M, W and G go by the letter that's typed, so they need a keyboard with Latin letters.
 
+A key that went down as a lever does nothing else until it's let go, whatever has the focus and
+whatever the page has gone on to. Away from the levers, which is from the moment that the last
+station is served too, a fresh press of Space works the button that has the focus.
+
 The three levers are also buttons, for a mouse or fingers. Pressure builds while a lever is held, so
 tap it for a little. Start in short bursts, keep to about 20 km/h, and brake early. Taut chains glow
 orange and touching buffers glow blue. Both are safe, and the harm comes in rushing between them.

@@ -1,5 +1,5 @@
 #!/usr/bin/env node
-// On Colemak, the key in the place of QWERTY's S types R. It brakes, and never starts over.
+// Keys that a page test can't press: another layout's, and one that's let go in another window.
 import assert from "node:assert/strict";
 import { withPage } from "./chromium.mjs";
 
@@ -24,6 +24,7 @@ await withPage(async (page) => {
     assert.equal(await page.textOf(".lever small"), "0% | 40% | 0%");
   }
 
+  // On Colemak, the key in the place of QWERTY's S types R. It brakes, and never starts over.
   await page.click("Drive the Via Appia");
   for (const [reach, expected] of [
     [driveAndPause, ["Festina lentePaused", "0:03 / 1:15"]],
@@ -39,4 +40,11 @@ await withPage(async (page) => {
     await page.hold("KeyR", 0, "r");
     assert.deepEqual(await shown(), ["", "0:00 / 1:15"]);
   }
+
+  // The brake's Space is never heard to lift, and a fresh one still carries on.
+  await page.send("Input.dispatchKeyEvent", { type: "keyDown", code: "Space", key: " " });
+  await page.click("Pause");
+  await page.run(() => document.querySelector("dialog .primary").focus());
+  await page.hold("Space", 0, " ");
+  assert.equal(await page.textOf("dialog h2"), "");
 });

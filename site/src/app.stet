@@ -5,6 +5,7 @@
 // It's in the other views, and covers all that they import.
 must only panic explicitly
 
+import browser
 import icons { Icon }
 import widgets/shortcuts
 import ./commands
@@ -35,6 +36,7 @@ live is_behind_stone = (game.is_paused or game.phase == :carved) and not replay.
 view Page() {
   <main
     class="light"
+    on.mount={keep_keys_to_levers()}
     on.keydown={press(event)}
     on.keyup={controls.let_go(:key(event.code))}
     on.pointerup={controls.note_lift(event)}
@@ -101,4 +103,29 @@ fn press(event: KeyEvent) {
   } else {
     commands.press(event)
   }
+}
+
+// A key that went down as a lever does nothing else until it's let go. A dialog keeps its keys from
+// the page, so these listen at the window, ahead of whatever has the focus.
+fn keep_keys_to_levers() {
+  window.on_keydown(
+    event => {
+      // This is a fresh press, so the last was let go, perhaps in another window.
+      if not event.repeat { controls.forget_key(event.code) }
+      if controls.went_down_as_lever(event.code) {
+        event.prevent_default()
+        if not game.is_at_the_levers { event.stop_propagation() }
+      }
+    },
+    capture: true,
+  )
+
+  window.on_keyup(
+    event => {
+      // Some browsers click a button as Space comes up, whatever became of its going down.
+      if controls.went_down_as_lever(event.code) { event.prevent_default() }
+      controls.forget_key(event.code)
+    },
+    capture: true,
+  )
 }

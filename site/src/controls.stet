@@ -20,6 +20,9 @@ pub table lever_for_key(code: Str) -> Lever? {
 // Two things may hold one lever, and it stays over until both let go.
 var held = Map<Holder, Lever>()
 
+// The keys that have pulled a lever, and are still down. This outlasts a pause or a journey.
+var lever_keys = Set<Text>()
+
 pub live levers = Levers {
   ahead: is_held(:ahead),
   astern: is_held(:astern),
@@ -36,11 +39,18 @@ pub fn Lever.is_in(self, setting: Levers) -> Bool {
 
 fn is_held(lever: Lever) -> Bool { @held.any((_, other) => other == lever) }
 
-pub fn hold(holder: Holder, lever: Lever) { @held[holder] = lever }
+pub fn hold(holder: Holder, lever: Lever) {
+  @held[holder] = lever
+  if holder is :key(code) { _ = @lever_keys.add(code) }
+}
 
 pub fn let_go(holder: Holder) { _ = @held.swap_remove(holder) }
 
 pub fn let_go_of_all() { @held = Map() }
+
+pub fn went_down_as_lever(code: Str) -> Bool { @lever_keys.has(code) }
+
+pub fn forget_key(code: Str) { _ = @lever_keys.swap_remove(code) }
 
 // The latest press on the menu, the pause or the tablet, any of which may give way to the levers.
 var covering_press: PointerEvent? = none

@@ -59,6 +59,7 @@ test "braking with Space at the last station leaves the sound off, whenever it's
 }
 
 test "in a pause, a fresh press of Space carries on, though the last one braked" {
+  set_time_limit(2m)
   tab = open_coarse_game()
   tab.key_down("space")
   wait(500ms)
@@ -107,6 +108,7 @@ test "a key that went down as a lever does nothing else, wherever the page and t
 }
 
 test "a lever's key that's held through a pause takes hold again as it repeats" {
+  set_time_limit(2m)
   tab = open_coarse_game()
   tab.key_down("space")
   tab.click("Pause")

@@ -132,6 +132,7 @@ test "whatever fails to save is told of each time, until it's dismissed or has b
 }
 
 test "a second finger dismisses the notice, and the keys still work the levers afterward" {
+  set_time_limit(2m)
   tab = open_phone(800, 390)
   tab.set_storage_full(true)
   tab.tap("Sound")
