@@ -1,5 +1,5 @@
 import test_tabs { BrowserTab, css, wait }
-import ./helpers { follow, open_coarse_game, open_game, text_of }
+import ./helpers { follow, open_coarse_game, open_game, open_phone, text_of }
 import ./rules/helpers as journeys { hasty }
 
 with test_tabs
@@ -160,6 +160,23 @@ test "a double press never pulls a lever that it uncovers, though a later press 
 
   // Quick presses on a lever all count.
   expect does_pull(tab, x, y, is_touch) and does_pull(tab, x, y, is_touch)
+}
+
+test "a finger that came down on a lever presses no button that has covered it by the time it lifts" {
+  set_time_limit(2m)
+  button = each("Start over", "Carry on", "Watch it again", "All lines", "Ghost")
+  tab = open_phone(800, 390)
+  follow(tab, hasty[..1])
+  tab.press("escape")
+  (paused, box) = (tab.screen(), tab.bounding_box(button))
+  tab.press("escape")
+
+  (x, y) = (box.x + box.width / 2.0, box.y + box.height - 5.0)
+  tab.finger_down(css("main"), x, y)
+  expect tab.count(css(".lever[aria-pressed=true]")) == 1
+  tab.press("escape")
+  tab.finger_up()
+  expect tab.screen() == paused
 }
 
 test "a lever that's somewhere else can be pulled straight after carrying on" {
