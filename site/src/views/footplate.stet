@@ -37,6 +37,8 @@ view LeverButton(lever: Lever) {
     on.pointermove={}
     on.pointerup={controls.let_go(:pointer(event.id))}
     on.pointercancel={controls.let_go(:pointer(event.id))}
+    // A tap clicks whatever is under it as it ends, which by then may be the pause or the tablet.
+    on.touchend={if not game.is_at_the_levers { event.prevent_default() }}
     // A repeat may be from the Enter that closed a dialog, and gave this button the focus back.
     // Enter mustn't click the button too, since that would pass for a bare click.
     on.keydown.enter.prevent={if not event.repeat { game.pull(:key(event.code), lever) }}
