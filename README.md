@@ -132,6 +132,17 @@ These were left open:
 - A split's 4 s are the clock's, so a pause holds it. The tablet cuts the last one short after
   1.5 s, and repeats it if it differs from the finish, as it can with stations served out of order.
 
+## Limits
+
+- A record from before jars were fetched is compared as it was saved. So a slower journey can
+  replace it by breaking fewer jars than it says, though today it would break just as few.
+- Equalling a record doesn't bring back its ghost. If that journey wasn't kept, only a better one
+  gives you a ghost of your own.
+- One record that can't be read hides every line's, with no warning. The next journey that's
+  finished then counts as its line's best.
+- On a phone's side, the orders may hide the train's tail on a steep descent. The gauge still shows
+  it.
+
 ## The rules that it keeps
 
 These are proved for every train and every use of the levers, on any line of up to 100 km. A *car*
@@ -220,6 +231,12 @@ These are only tested:
 - The page: its keys, pointer and touch, its timekeeping, the pause, the saved records, and what it
   shows. Tests drive whole journeys by the keys, and read back the figures, the gauge, the map, the
   tablet and some of the canvas's pixels.
+- That working a lever never starts over or switches the sound. Tests hold the levers' keys into
+  each screen, and a script presses Colemak's brake.
+- That a failed save is told, and that its notice covers no control and the pause and the tablet
+  show their buttons. Those are measured in 19 windows from 568 by 320 and 320 by 568 up.
+- Which wagons the gauge flashes, through random driving, watching and starting over. Tests see a
+  wagon's first flash, and its later ones were checked by hand.
 - That watching and the ghost change no journey, clock or record, and that a best journey is
   replaced only with its record.
 - The replay's controls and camera, the mishaps' accounts, and that sliding throws no shards. The
