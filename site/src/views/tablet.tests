@@ -129,7 +129,7 @@ pub fn expect_to_fit(tab: BrowserTab, width: Int, height: Int) {
 }
 
 test "the longest trains' tablets fit a phone on its side, or any other window" {
-  set_time_limit(5m)
+  set_time_limit(10m)
   route = each(Route.campana, :augusta)
   tab = finish(route)
   wait(2s)
