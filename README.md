@@ -27,8 +27,8 @@ shortcut, on any screen. So on Colemak, where the brake's key types R, start ove
 R, M, W and G go by the letter that's typed, so they need a keyboard with Latin letters.
 
 A key that went down as a lever does nothing else until it's let go, whatever has the focus and
-whatever the page has gone on to. Nor does a finger. Away from the levers, a fresh press of Space
-works the button that has the focus, and that goes for the cheer at the last station too.
+whatever the page has gone on to. The same goes for a finger on a lever. Away from the levers, a
+fresh press of Space works the button that has the focus, as it does during the last station's cheer.
 
 The three levers are also buttons, for a mouse or fingers. Pressure builds while a lever is held, so
 tap it for a little. Start in short bursts, keep to about 20 km/h, and brake early. Taut chains glow

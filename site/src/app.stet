@@ -108,24 +108,18 @@ fn press(event: KeyEvent) {
 // A key that went down as a lever does nothing else until it's let go. A dialog keeps its keys from
 // the page, so these listen at the window, ahead of whatever has the focus.
 fn keep_keys_to_levers() {
-  window.on_keydown(
-    event => {
-      // This is a fresh press, so the last was let go, perhaps in another window.
-      if not event.repeat { controls.forget_key(event.code) }
-      if controls.went_down_as_lever(event.code) {
-        event.prevent_default()
-        if not game.is_at_the_levers { event.stop_propagation() }
-      }
-    },
-    capture: true,
-  )
+  window.on_keydown(event => {
+    // This is a fresh press, so the last was let go, perhaps in another window.
+    if not event.repeat { controls.forget_key(event.code) }
+    if controls.went_down_as_lever(event.code) {
+      event.prevent_default()
+      if not game.is_at_the_levers { event.stop_propagation() }
+    }
+  }, capture: true)
 
-  window.on_keyup(
-    event => {
-      // Some browsers click a button as Space comes up, whatever became of its going down.
-      if controls.went_down_as_lever(event.code) { event.prevent_default() }
-      controls.forget_key(event.code)
-    },
-    capture: true,
-  )
+  window.on_keyup(event => {
+    // Some browsers click a button as Space comes up, whatever became of its going down.
+    if controls.went_down_as_lever(event.code) { event.prevent_default() }
+    controls.forget_key(event.code)
+  }, capture: true)
 }

@@ -88,8 +88,10 @@ pub fn hold_finger(tab: BrowserTab, lever: Str, time: Duration) {
 }
 
 pub fn is_within(inner: BoundingBox, outer: BoundingBox, margin: F64 = 0.0) -> Bool {
-  inner.x >= outer.x + margin and inner.x + inner.width <= outer.x + outer.width - margin
-    and inner.y >= outer.y + margin and inner.y + inner.height <= outer.y + outer.height - margin
+  inner.x >= outer.x + margin
+    and inner.x + inner.width <= outer.x + outer.width - margin
+    and inner.y >= outer.y + margin
+    and inner.y + inner.height <= outer.y + outer.height - margin
 }
 
 // These have to lie within the stone's groove, which is 13 pixels from its edge.
