@@ -1,7 +1,5 @@
 import test_tabs { css, open_tab, wait }
-import ./helpers {
-  coarse, expect_in_groove, follow_by_touch, open_coarse_game, open_game, open_phone, windows,
-}
+import ./helpers { coarse, coarse_desktop, expect_in_groove, follow, open_game, phone, windows }
 import ./rules/helpers as journeys { hasty }
 
 with test_tabs
@@ -33,8 +31,8 @@ test "the longest train's controls fit a phone, whichever way it's held" {
 test "in any window, the pause and the tablet open with every button whole and in sight" {
   set_time_limit(5m)
   (is_finished, is_touch) = (each(false, true), each(true, false))
-  tab = if is_touch { open_phone(800, 390) } else { open_coarse_game() }
-  follow_by_touch(tab, if is_finished { hasty } else { hasty[..1] })
+  tab = open_game(on: if is_touch { phone(800, 390) } else { coarse_desktop })
+  follow(tab, if is_finished { hasty } else { hasty[..1] }, by_touch: true)
   if is_finished { wait(2s) } else { tab.tap("Pause") }
 
   for (width, height) in windows() {

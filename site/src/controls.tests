@@ -1,5 +1,5 @@
 import test_tabs { BrowserTab, css, wait }
-import ./helpers { follow, open_coarse_game, open_game, open_phone, text_of }
+import ./helpers { coarse_desktop, follow, open_game, phone, text_of }
 import ./rules/helpers as journeys { hasty }
 
 with test_tabs
@@ -39,7 +39,7 @@ test "a key that's held does no more than it did as it went down" {
 test "braking with Space at the last station leaves the sound off, whenever it's let go" {
   set_time_limit(5m)
   waits_for_tablet = each(false, true)
-  tab = open_coarse_game()
+  tab = open_game(on: coarse_desktop)
   tab.click("Sound")
   follow(tab, hasty[..4])
   tab.key_down("space")
@@ -60,7 +60,7 @@ test "braking with Space at the last station leaves the sound off, whenever it's
 
 test "in a pause, a fresh press of Space carries on, though the last one braked" {
   set_time_limit(2m)
-  tab = open_coarse_game()
+  tab = open_game(on: coarse_desktop)
   tab.key_down("space")
   wait(500ms)
   tab.click("Pause")
@@ -75,7 +75,7 @@ test "in a pause, a fresh press of Space carries on, though the last one braked"
 test "a key that went down as a lever does nothing else, wherever the page and the focus go" {
   set_time_limit(5m)
   key = each("space", "enter", "left", "right", "down")
-  tab = open_coarse_game()
+  tab = open_game(on: coarse_desktop)
   for (buttons, focused) in [
     ("Pause", "Carry on"),
     ("Pause", "Start over"),
@@ -109,7 +109,7 @@ test "a key that went down as a lever does nothing else, wherever the page and t
 
 test "a lever's key that's held through a pause takes hold again as it repeats" {
   set_time_limit(2m)
-  tab = open_coarse_game()
+  tab = open_game(on: coarse_desktop)
   tab.key_down("space")
   tab.click("Pause")
   tab.key_repeat("space")
@@ -165,7 +165,7 @@ test "a double press never pulls a lever that it uncovers, though a later press 
 test "a finger that came down on a lever presses no button that has covered it by the time it lifts" {
   set_time_limit(2m)
   button = each("Start over", "Carry on", "Watch it again", "All lines", "Ghost")
-  tab = open_phone(800, 390)
+  tab = open_game(on: phone(800, 390))
   follow(tab, hasty[..1])
   tab.press("escape")
   (paused, box) = (tab.screen(), tab.bounding_box(button))

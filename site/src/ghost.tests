@@ -1,5 +1,5 @@
 import test_tabs { BrowserTab, css, open_tab, wait }
-import ./helpers { color_in_scene, follow, open_coarse_game, text_of }
+import ./helpers { coarse_desktop, color_in_scene, follow, open_game, start_line, text_of }
 import ./rules/helpers as journeys { brake, steam }
 import ./rules/journey { Journey }
 import ./rules/old_hand
@@ -19,7 +19,7 @@ fn engine_of(journey: Journey) -> F64 { in_meters(journey.train.cars[0].at) }
 
 test "the ghost goes by the player's clock, and neither the menu nor a replay has one" {
   set_time_limit(2m)
-  tab = open_coarse_game()
+  tab = open_game(on: coarse_desktop)
   wait(5s)
   expect text_of(tab, "#whose") == "Ghost: the computer's driver"
   expect place_on_map(tab).is_near(39.8, 0.5)
@@ -40,16 +40,14 @@ test "the ghost goes by the player's clock, and neither the menu nor a replay ha
 
 test "G or the pause's switch hides the ghost, which is remembered, and it keeps up unseen" {
   set_time_limit(2m)
-  tab = open_coarse_game()
+  tab = open_game(on: coarse_desktop)
   tab.press("escape")
   expect tab.attribute("Ghost", "aria-checked") == "true"
   if each(true, false) { tab.press("g") } else { tab.click("Ghost") }
   expect tab.attribute("Ghost", "aria-checked") == "false" and tab.count(css(".ring, #whose")) == 0
 
   tab.reload()
-  tab.set_frame_rate(4)
-  tab.click("Drive the Via Appia")
-  wait(1s)
+  start_line(tab, on: coarse_desktop)
   follow(tab, [(steam, 10_000)])
   expect tab.count(css(".ring, #whose")) == 0
   tab.press("g")
@@ -66,7 +64,7 @@ test "G works at the menu too" {
 test "the ghost is see-through on the canvas, and leaves the player's chains as they were" {
   set_time_limit(2m)
   route = each(Route.appia, :augusta)
-  tab = open_coarse_game(line: line_of(route).name)
+  tab = open_game(line: line_of(route).name, on: coarse_desktop)
   follow(tab, [(brake, 6_500)])
   tab.press("escape")
   tab.resize(900, 600)

@@ -1,4 +1,4 @@
-import test_tabs { BoundingBox, BrowserTab, TestColor, css, open_blank_tab, open_tab, wait }
+import test_tabs { BoundingBox, BrowserTab, TestColor, css, open_blank_tab, wait }
 import ./rules/helpers { Script }
 import ./rules/journey { Journey }
 import ./rules/levers { Levers }
@@ -8,18 +8,44 @@ import ./rules/track { Track }
 import ./rules/units { in_meters }
 import ./scene/camera { Camera, rail_level, rail_y }
 
-// Starts a line in a small window, at ten frames a second, so that long runs are quick.
-pub fn open_game(line: Str = "Via Appia") -> BrowserTab {
-  tab = open_tab("/")
-  tab.resize(900, 600)
-  tab.set_frame_rate(10)
-  tab.click("Drive the {line}")
-  wait(300ms)
+// A pixel ratio for long drives, since painting the canvas is most of what they cost.
+pub const coarse = 0.25
+
+// What a test plays on. Small windows and few frames make long drives quick.
+pub data Device { width: Int, height: Int, frame_rate: Int, pixel_ratio: F64, has_touch: Bool }
+
+pub const desktop = Device {
+  width: 900,
+  height: 600,
+  frame_rate: 10,
+  pixel_ratio: 1.0,
+  has_touch: false,
+}
+
+pub const slow_desktop = Device { ..desktop, frame_rate: 4 }
+pub const coarse_desktop = Device { ..slow_desktop, pixel_ratio: coarse }
+
+// On a touch screen, the words and the buttons are larger than for a mouse.
+pub fn phone(width: Int, height: Int) -> Device {
+  Device { ..coarse_desktop, width, height, has_touch: true }
+}
+
+// Opens a new tab, and starts a line in it.
+pub fn open_game(line: Str = "Via Appia", on: Device = desktop) -> BrowserTab {
+  tab = open_blank_tab()
+  if on.has_touch { tab.add_touch_screen() }
+  tab.visit("/")
+  tab.resize(on.width, on.height, pixel_ratio: on.pixel_ratio)
+  start_line(tab, line: line, on: on)
   tab
 }
 
-// A pixel ratio for long drives, since painting the canvas is most of what they cost.
-pub const coarse = 0.25
+// Starts a line from the menu, and waits until its frames have begun to count.
+pub fn start_line(tab: BrowserTab, line: Str = "Via Appia", on: Device = desktop) {
+  tab.set_frame_rate(on.frame_rate)
+  if on.has_touch { tab.tap("Drive the {line}") } else { tab.click("Drive the {line}") }
+  wait(3s / on.frame_rate)
+}
 
 pub fn text_of(tab: BrowserTab, selector: Str) -> Text { tab.texts(css(selector)).join(" | ") }
 
@@ -29,17 +55,41 @@ pub fn hold_key(tab: BrowserTab, key: Str, time: Duration) {
   tab.key_up(key)
 }
 
+pub fn hold_finger(tab: BrowserTab, lever: Str, time: Duration) {
+  tab.finger_down(lever, 20.0, 20.0)
+  wait(time)
+  tab.finger_up()
+}
+
+// Holds each of the script's levers in turn, by its key or by a finger.
+pub fn follow(tab: BrowserTab, script: Script, by_touch: Bool = false) {
+  for (levers, ms) in script {
+    time = Duration.from_ms(ms)
+    match key_and_label_of(levers) {
+      some((_, label)) if by_touch => hold_finger(tab, label, time)
+      some((key, _)) => hold_key(tab, key, time)
+      none => wait(time)
+    }
+  }
+}
+
+fn key_and_label_of(levers: Levers) -> (Text, Text)? {
+  match levers {
+    Levers { ahead: true, .. } => ("right", "Steam")
+    Levers { astern: true, .. } => ("left", "Reverse")
+    Levers { brake: true, .. } => ("down", "Brake")
+    else => none
+  }
+}
+
 // The percentages on the reverse, brake and steam levers.
 pub fn pressures(tab: BrowserTab) -> Text { text_of(tab, ".lever small") }
 
-// A journey of the test's own, which keeps step with the page's, and the levers that are held.
+// A journey of the test's own, which keeps step with the page's at four frames a second, and the
+// levers that are held.
 pub data Twin { journey: Journey, held: Levers = Levers {} }
 
-pub fn twin_of(tab: BrowserTab, route: Route) -> Twin {
-  tab.set_frame_rate(4)
-  wait(1s)
-  Twin { journey: Journey(line_of(route)) }
-}
+pub fn Twin.new(route: Route) -> Twin { Twin { journey: Journey(line_of(route)) } }
 
 // Drives the page by its keys for a quarter of a second, and the twin by the same levers.
 pub fn Twin.drive(edit self, tab: BrowserTab, levers: Levers) {
@@ -54,37 +104,10 @@ pub fn Twin.drive(edit self, tab: BrowserTab, levers: Levers) {
 
 // Drives until the journey is over. `choose` decides the levers four times a second.
 pub fn drive_to_the_end(tab: BrowserTab, route: Route, choose: fn(Journey) -> Levers) -> Journey {
-  var twin = twin_of(tab, route)
+  var twin = Twin(route)
   while not twin.journey.is_over() { twin.drive(tab, choose(twin.journey)) }
 
   twin.journey
-}
-
-// Starts a line at four frames a second, with a canvas that's quick to paint.
-pub fn open_coarse_game(line: Str = "Via Appia") -> BrowserTab {
-  tab = open_game(line: line)
-  tab.resize(900, 600, pixel_ratio: coarse)
-  tab.set_frame_rate(4)
-  wait(1s)
-  tab
-}
-
-// The same on a touch screen, where the words and the buttons are larger than for a mouse.
-pub fn open_phone(width: Int, height: Int, line: Str = "Via Appia") -> BrowserTab {
-  tab = open_blank_tab()
-  tab.add_touch_screen()
-  tab.visit("/")
-  tab.resize(width, height, pixel_ratio: coarse)
-  tab.set_frame_rate(4)
-  tab.tap("Drive the {line}")
-  wait(1s)
-  tab
-}
-
-pub fn hold_finger(tab: BrowserTab, lever: Str, time: Duration) {
-  tab.finger_down(lever, 20.0, 20.0)
-  wait(time)
-  tab.finger_up()
 }
 
 pub fn is_within(inner: BoundingBox, outer: BoundingBox, margin: F64 = 0.0) -> Bool {
@@ -103,29 +126,12 @@ pub fn expect_in_groove(tab: BrowserTab, selector: Str) {
   }
 }
 
-// Holds each of the script's levers in turn by its key.
-pub fn follow(tab: BrowserTab, script: Script) {
-  for (levers, ms) in script {
-    time = Duration.from_ms(ms)
-    match levers {
-      Levers { ahead: true, .. } => hold_key(tab, "right", time)
-      Levers { astern: true, .. } => hold_key(tab, "left", time)
-      Levers { brake: true, .. } => hold_key(tab, "down", time)
-      else => wait(time)
-    }
-  }
-}
-
-pub fn follow_by_touch(tab: BrowserTab, script: Script) {
-  for (levers, ms) in script {
-    time = Duration.from_ms(ms)
-    match levers {
-      Levers { ahead: true, .. } => hold_finger(tab, "Steam", time)
-      Levers { astern: true, .. } => hold_finger(tab, "Reverse", time)
-      Levers { brake: true, .. } => hold_finger(tab, "Brake", time)
-      else => wait(time)
-    }
-  }
+// All of the pause or the tablet has to lie within its groove, with nothing left to scroll to.
+pub fn expect_to_fit(tab: BrowserTab, width: Int, height: Int) {
+  tab.resize(width, height)
+  expect_in_groove(tab, "h2, dt, dd, li, svg, b, small, p, .comparisons span, button")
+  shown = tab.bounding_box(css(".inscription"))
+  expect tab.bounding_boxes(css(".inscription > *")).all(box => is_within(box, shown))
 }
 
 // The smallest windows that the page is for, common ones, and those at each edge of its layouts.

@@ -1,6 +1,6 @@
 import test_tabs { BrowserTab, css, wait }
 import ./helpers {
-  coarse, drive_to_the_end, follow, hurriedly, open_coarse_game, open_game, text_of,
+  coarse, coarse_desktop, drive_to_the_end, follow, hurriedly, open_game, slow_desktop, text_of,
 }
 import ./rules/helpers as journeys { brake, hasty, logged, smooth }
 import ./rules/levers { Levers }
@@ -9,11 +9,12 @@ with test_tabs
 
 test "a journey isn't called the best if another tab did better while this one slept" {
   set_time_limit(5m)
-  tab = open_game()
+  tab = open_game(on: slow_desktop)
   better = `{"lines":{"appia":{"wreaths":3,"broken":0,"seconds":70}}}`
   tab.hide()
   tab.store(:local, "records", better, is_heard: false)
   tab.show()
+  wait(1s)
 
   _ = drive_to_the_end(tab, :appia, hurriedly)
   wait(2s)
@@ -23,7 +24,7 @@ test "a journey isn't called the best if another tab did better while this one s
 
 test "the tablet says what's kept for its line, whatever another tab saves" {
   set_time_limit(5m)
-  tab = open_game()
+  tab = open_game(on: slow_desktop)
   _ = drive_to_the_end(tab, :appia, hurriedly)
   wait(2s)
 
@@ -52,7 +53,7 @@ fn kept(tab: BrowserTab) -> Text? { tab.stored(:local, "journey/appia") }
 
 test "a journey is kept just when it sets the record, and is the next one's ghost" {
   set_time_limit(5m)
-  tab = open_coarse_game()
+  tab = open_game(on: coarse_desktop)
 
   // The last has Smooth's figures, but isn't the same journey.
   tie = [(brake, 250)] + smooth
@@ -75,7 +76,7 @@ test "a journey is kept just when it sets the record, and is the next one's ghos
 
 test "a record from before there were ghosts stays, and a worse journey isn't kept with it" {
   set_time_limit(5m)
-  tab = open_coarse_game()
+  tab = open_game(on: coarse_desktop)
   record = `{"lines":{"appia":{"wreaths":3,"broken":0,"seconds":73}}}`
   tab.store(:local, "records", record)
   tab.press("r")
@@ -136,7 +137,7 @@ test "another tab's record changes the ghost at the next start, and not before" 
 
 test "when storage is full, the record that's saved keeps its journey" {
   set_time_limit(5m)
-  tab = open_coarse_game()
+  tab = open_game(on: coarse_desktop)
   tab.store(:local, "records", `{"lines":{"appia":{"wreaths":1,"broken":5,"seconds":49}}}`)
   tab.store(:local, "journey/appia", kept_text(hasty))
   tab.set_storage_full(true)
@@ -150,7 +151,7 @@ test "when storage is full, the record that's saved keeps its journey" {
 
 test "a journey of over 20 minutes sets a record, but has no ghost, and its replay is cut short" {
   set_time_limit(10m)
-  tab = open_coarse_game()
+  tab = open_game(on: coarse_desktop)
   tab.store(:local, "journey/appia", kept_text(smooth))
   tab.resize(200, 100, pixel_ratio: coarse)
   follow(tab, [(brake, 250), (Levers {}, 1_200_000)] + hasty)

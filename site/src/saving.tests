@@ -1,7 +1,7 @@
 import test_tabs { BrowserTab, css, role, wait }
 import ./helpers {
-  coarse, follow_by_touch, hold_finger, hold_key, is_within, open_coarse_game, open_phone,
-  pressures, text_of, windows,
+  coarse, coarse_desktop, follow, hold_finger, hold_key, is_within, open_game, phone, pressures,
+  text_of, windows,
 }
 import ./rules/helpers as journeys { hasty, wild }
 
@@ -14,7 +14,7 @@ fn is_told(tab: BrowserTab) -> Bool {
 test "with a failed save's notice up, every part of each lever can be pressed, and so can Pause" {
   set_time_limit(2m)
   (width, height) = each((390, 800), (800, 390))
-  tab = open_phone(width, height)
+  tab = open_game(on: phone(width, height))
   tab.set_storage_full(true)
   tab.tap("Sound")
   expect is_told(tab)
@@ -38,9 +38,9 @@ test "with a failed save's notice up, every part of each lever can be pressed, a
 test "after a journey that couldn't be saved, the tablet, the replay and the levers all work" {
   set_time_limit(5m)
   (width, height) = each((390, 800), (800, 390))
-  tab = open_phone(width, height)
+  tab = open_game(on: phone(width, height))
   tab.set_storage_full(true)
-  follow_by_touch(tab, hasty)
+  follow(tab, hasty, by_touch: true)
   wait(2s)
   expect is_told(tab) and tab.is_visible("Drive it again")
 
@@ -64,8 +64,11 @@ type Screen = menu | cab | pause | replay | tablet
 
 // The longest train has just snapped a chain, so the orders and the replay have much to say.
 fn open_screen(screen: Screen) -> BrowserTab {
-  tab = open_phone(800, 390, line: if screen == :tablet { "Via Appia" } else { "Via Augusta" })
-  follow_by_touch(tab, if screen == :tablet { hasty } else { wild })
+  tab = open_game(
+    line: if screen == :tablet { "Via Appia" } else { "Via Augusta" },
+    on: phone(800, 390),
+  )
+  follow(tab, if screen == :tablet { hasty } else { wild }, by_touch: true)
   if screen is (:menu | :pause | :replay) { tab.tap("Pause") }
   wait(2s)
   if screen == :menu { tab.tap("All lines") }
@@ -112,7 +115,7 @@ test "on any screen and in any window, the notice can be dismissed, and is in no
 test "whatever fails to save is told of each time, until it's dismissed or has been saved" {
   set_time_limit(5m)
   (key, other) = each(("m", "g"), ("g", "m"))
-  tab = open_coarse_game()
+  tab = open_game(on: coarse_desktop)
   tab.set_storage_full(true)
   for _ in 0..2 {
     tab.press(key)
@@ -133,7 +136,7 @@ test "whatever fails to save is told of each time, until it's dismissed or has b
 
 test "a second finger dismisses the notice, and the keys still work the levers afterward" {
   set_time_limit(2m)
-  tab = open_phone(800, 390)
+  tab = open_game(on: phone(800, 390))
   tab.set_storage_full(true)
   tab.tap("Sound")
   tab.finger_down("Brake", 20.0, 20.0, finger: 1)

@@ -1,5 +1,7 @@
 import test_tabs { BrowserTab, css, wait }
-import ../helpers { at_pace, coarse, color_seen, twin_of, hold_key, open_game, text_of }
+import ../helpers {
+  Device, Twin, at_pace, coarse_desktop, color_seen, hold_key, open_game, text_of,
+}
 import ../rules/helpers as journeys
 import ../rules/journey { Journey }
 import ../rules/levers { Levers }
@@ -36,9 +38,11 @@ test "a snapped chain is announced, shown on the gauge and counted as an upset" 
   expect tab.count(css(".gauge .parted")) == 1 and text_of(tab, "#upsets dd") == "3 / 0"
 }
 
+const narrow = Device { ..coarse_desktop, width: 390, height: 800 }
+
 // Rolls on, ever more slowly, until this stop's wagon is that many meters short of it. `camera`
 // keeps step with a phone's, whose canvas is sharp by the time that the wagon is at the platform.
-fn roll_up(tab: BrowserTab, edit twin: helpers.Twin, edit camera: Camera, stop: Int, meters: F64) {
+fn roll_up(tab: BrowserTab, edit twin: Twin, edit camera: Camera, stop: Int, meters: F64) {
   loop {
     distance = in_meters(twin.journey.distance_to(twin.journey.stops[stop].station))
     if distance < meters + 0.5 { return }
@@ -61,9 +65,8 @@ fn past_bovillae(journey: Journey) -> Text {
 
 test "with Bovillae skipped, the page guides wagon V to Aricia, and then goes back" {
   set_time_limit(5m)
-  tab = open_game()
-  tab.resize(390, 800, pixel_ratio: coarse)
-  var twin = twin_of(tab, :appia), camera = Camera.on(twin.journey, 390.0, 800.0)
+  tab = open_game(on: narrow)
+  var twin = Twin(:appia), camera = Camera.on(twin.journey, 390.0, 800.0)
   roll_up(tab, edit twin, edit camera, 1, 45.0)
   expect text_of(tab, "#goal") == past_bovillae(twin.journey)
   expect text_of(tab, ".gauge .wanted .number") == "II"
@@ -84,9 +87,8 @@ test "with Bovillae skipped, the page guides wagon V to Aricia, and then goes ba
 
 test "a snap and its gap stay announced, beside the orders of the platform at hand" {
   set_time_limit(5m)
-  tab = open_game(line: "Via Augusta")
-  tab.resize(390, 800, pixel_ratio: coarse)
-  var twin = twin_of(tab, :augusta), camera = Camera.on(twin.journey, 390.0, 800.0)
+  tab = open_game(line: "Via Augusta", on: narrow)
+  var twin = Twin(:augusta), camera = Camera.on(twin.journey, 390.0, 800.0)
   for _ in 0..4 * 4 { twin.drive(tab, Levers { astern: true }) }
   for _ in 0..15 * 4 { twin.drive(tab, Levers { ahead: true }) }
   expect tab.texts(css(".orders p")) == [

@@ -1,8 +1,7 @@
 import test_tabs { css, wait }
 import ../helpers {
-  expect_in_groove, hold_finger, hold_key, open_game, open_phone, pressures, text_of,
+  expect_in_groove, expect_to_fit, hold_finger, hold_key, open_game, phone, pressures, text_of,
 }
-import ./tablet { expect_to_fit }
 
 with test_tabs
 
@@ -99,7 +98,7 @@ test "the pause fits a phone either way, with the replay's button and the ghost'
 test "by touch, the pause fits a phone either way, and a lower window still has its buttons" {
   set_time_limit(2m)
   (width, height) = each((800, 390), (390, 800), (844, 340), (667, 331), (568, 320))
-  tab = open_phone(width, height)
+  tab = open_game(on: phone(width, height))
   hold_finger(tab, "Steam", 1s)
   tab.tap("Pause")
   buttons = tab.bounding_boxes(css("dialog button"))

@@ -1,7 +1,6 @@
 import test_tabs { BrowserTab, css, wait }
-import ../helpers { coarse, follow, open_coarse_game, text_of }
+import ../helpers { coarse, coarse_desktop, expect_to_fit, follow, open_game, start_line, text_of }
 import ../rules/helpers as journeys { Script, brake, hasty, reverse_gear, smooth, steam }
-import ./tablet { expect_to_fit }
 
 with test_tabs
 
@@ -23,13 +22,11 @@ fn drive_again(tab: BrowserTab) {
 
 test "the splits and the tablet compare each journey with the ghost that it started with" {
   set_time_limit(5m)
-  tab = open_coarse_game()
+  tab = open_game(on: coarse_desktop)
   expect race(tab, hasty) == ("Bovillae: 15.5 s ahead", "Against the ghost: 23.3 s ahead.")
 
   tab.reload()
-  tab.set_frame_rate(4)
-  tab.click("Drive the Via Appia")
-  wait(1s)
+  start_line(tab, on: coarse_desktop)
   expect race(tab, smooth) == ("Bovillae: 1.7 s behind", "Against the ghost: 1.0 s behind.")
   expect text_of(tab, "#record") == "Your best on this line."
   drive_again(tab)
@@ -40,7 +37,7 @@ test "the splits and the tablet compare each journey with the ghost that it star
 
 test "Smooth, as it was kept before jars were fetched, is still the ghost and is level" {
   set_time_limit(5m)
-  tab = open_coarse_game()
+  tab = open_game(on: coarse_desktop)
   tape = `{"moves":[[0,1],[1400,0],[3000,4],[4400,1],[5800,0],[7800,4]],"length":10141}`
   tab.store(:local, "records", `{"lines":{"appia":{"wreaths":3,"broken":1,"seconds":50}}}`)
   tab.store(:local, "journey/appia", `{"tape":` + tape + `,"checksum":4100141368}`)
@@ -55,7 +52,7 @@ test "Smooth, as it was kept before jars were fetched, is still the ghost and is
 
 test "with the ghost hidden there are no splits, and the journey is the same" {
   set_time_limit(5m)
-  tab = open_coarse_game()
+  tab = open_game(on: coarse_desktop)
   tab.press("g")
   expect race(tab, hasty) == ("", "")
   expect text_of(tab, ".carved dd") == "XLIX | 49 seconds | V | 5 jars broken"
@@ -65,7 +62,7 @@ test "with the ghost hidden there are no splits, and the journey is the same" {
 
 test "a split shows for 4 s of the clock, and hides nothing on a phone" {
   set_time_limit(5m)
-  tab = open_coarse_game()
+  tab = open_game(on: coarse_desktop)
 
   // Bovillae is served at 19.815 s.
   follow(tab, hasty[..1] + [(brake, 8_250)])
@@ -90,7 +87,7 @@ test "a split shows for 4 s of the clock, and hides nothing on a phone" {
 
 test "out of order, the tablet keeps the last split beside the finish, and still fits" {
   set_time_limit(5m)
-  tab = open_coarse_game()
+  tab = open_game(on: coarse_desktop)
 
   // This serves Aricia at 34.91 s, and backs up to serve Bovillae at 61.3 s.
   follow(tab, [(steam, 20_500), (brake, 15_000)])

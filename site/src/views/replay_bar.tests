@@ -1,5 +1,5 @@
 import test_tabs { BrowserTab, css, wait }
-import ../helpers { color_seen, follow, hold_key, open_coarse_game, pressures, text_of }
+import ../helpers { coarse_desktop, color_seen, follow, hold_key, open_game, pressures, text_of }
 import ../rules/helpers as journeys { brake, hasty, logged, smooth, steam, wild }
 import ../rules/levers { Levers }
 import ../rules/logbook { Playback }
@@ -21,7 +21,7 @@ fn instruments(tab: BrowserTab) -> List<Text> {
 
 test "a replay shows each moment as it was, whether it's played to or slid to" {
   set_time_limit(5m)
-  tab = open_coarse_game()
+  tab = open_game(on: coarse_desktop)
   var seen = List<(Int, List<Text>)>(), ms = 0
   for (key, time) in [("right", 5_000), ("right", 6_500), ("down", 9_500)] {
     tab.key_down(key)
@@ -58,7 +58,7 @@ test "a replay shows each moment as it was, whether it's played to or slid to" {
 test "the replay's speeds, its stop and its slider work by keys, pointer and touch" {
   set_time_limit(5m)
   way = each("keys", "pointer", "touch")
-  tab = open_coarse_game()
+  tab = open_game(on: coarse_desktop)
   follow(tab, [(steam, 12_000)])
   tab.press("escape")
   for (button, ms) in [
@@ -102,7 +102,7 @@ test "the replay's speeds, its stop and its slider work by keys, pointer and tou
 
 test "watching from the pause changes nothing, and leaves no gap in the next replay" {
   set_time_limit(5m)
-  tab = open_coarse_game()
+  tab = open_game(on: coarse_desktop)
   tab.press("escape")
   expect tab.is_visible("Carry on") and not tab.is_visible("Watch it again")
   tab.press("escape")
@@ -137,7 +137,7 @@ test "watching from the pause changes nothing, and leaves no gap in the next rep
 }
 
 test "in a replay, M switches the sound and R starts over" {
-  tab = open_coarse_game()
+  tab = open_game(on: coarse_desktop)
   follow(tab, [(steam, 1_000)])
   tab.press("escape")
   tab.click("Watch it again")
@@ -152,7 +152,7 @@ test "in a replay, M switches the sound and R starts over" {
 
 test "the tablet hides the orders, and Esc brings it back from a replay as it was" {
   set_time_limit(5m)
-  tab = open_coarse_game()
+  tab = open_game(on: coarse_desktop)
   follow(tab, hasty)
   expect tab.count(css(".orders")) == 1
   wait(2s)
@@ -184,7 +184,7 @@ test "the tablet hides the orders, and Esc brings it back from a replay as it wa
 
 test "fetched jars are on the tablet, and leave the replay's gauge as their station is served" {
   set_time_limit(5m)
-  tab = open_coarse_game()
+  tab = open_game(on: coarse_desktop)
   follow(tab, hasty)
   wait(2s)
   expect text_of(tab, "#ledger") == "24 delivered + 5 broken + 19 aboard = 48 loaded"
@@ -202,7 +202,7 @@ test "fetched jars are on the tablet, and leave the replay's gauge as their stat
 }
 
 fn wild_replay() -> BrowserTab {
-  tab = open_coarse_game(line: "Via Augusta")
+  tab = open_game(line: "Via Augusta", on: coarse_desktop)
   follow(tab, wild)
   tab.press("escape")
   tab.click("Watch it again")
@@ -275,7 +275,7 @@ test "a replay fits a phone either way, and leaves the train clear" {
 }
 
 test "a journey that's paused in its first tick has an empty replay, with no mishaps" {
-  tab = open_coarse_game()
+  tab = open_game(on: coarse_desktop)
   tab.press("down")
   tab.press("escape")
   tab.click("Watch it again")

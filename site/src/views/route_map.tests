@@ -1,5 +1,5 @@
 import test_tabs { css }
-import ../helpers { follow, open_coarse_game, open_game, text_of }
+import ../helpers { coarse_desktop, follow, open_game, text_of }
 import ../rules/helpers as journeys { logged, reverse_gear, steam, wild }
 
 with test_tabs
@@ -27,7 +27,7 @@ test "higher ground is higher on the map" {
 
 test "each mishap is marked as it happens, where its first wagon was, until the next journey" {
   set_time_limit(2m)
-  tab = open_coarse_game(line: "Via Augusta")
+  tab = open_game(line: "Via Augusta", on: coarse_desktop)
   expect tab.count(css(".map .mark")) == 0
   follow(tab, [(reverse_gear, 4_000)])
   expect text_of(tab, ".map .mark") == "■"

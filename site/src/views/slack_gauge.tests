@@ -1,6 +1,6 @@
 import random
 import test_tabs { BrowserTab, becomes_true, css, wait }
-import ../helpers { follow, hold_key, open_coarse_game, open_game, text_of }
+import ../helpers { coarse_desktop, follow, open_game, text_of }
 import ../rules/helpers as journeys { brake, hasty, logged, reverse_gear, steam, wild }
 import ../rules/logbook { Logbook, Playback }
 
@@ -63,7 +63,7 @@ fn expect_hasty_flashes(tab: BrowserTab) {
 
 test "after the tablet's replay, the next journey flashes just the wagons that it harms" {
   set_time_limit(5m)
-  tab = open_coarse_game()
+  tab = open_game(on: coarse_desktop)
   follow(tab, hasty)
   wait(2s)
   for button in ["Watch it again", "Back", "Drive it again"] {
@@ -85,7 +85,7 @@ test "after the tablet's replay, the next journey flashes just the wagons that i
 
 test "so does starting over from the pause, after its replay" {
   set_time_limit(5m)
-  tab = open_coarse_game()
+  tab = open_game(on: coarse_desktop)
   expect_hasty_flashes(tab)
   for button in ["Pause", "Watch it again", "Back", "Start over"] {
     tab.click(button)
@@ -116,7 +116,7 @@ test "however a player drives, watches and starts over, just the harm that they 
   set_time_limit(5m)
   var rng = random.new(each(1, 2))
   log = logged(:augusta, wild)
-  tab = open_coarse_game(line: "Via Augusta")
+  tab = open_game(line: "Via Augusta", on: coarse_desktop)
   for _ in 0..10 {
     driven = rng.between(1, 8)
     for second in 0..driven {

@@ -1,7 +1,7 @@
 import test_tabs { BoundingBox, TestColor, css, wait }
 import ../helpers {
-  coarse, color_in_scene, color_seen, follow, hold_key, open_coarse_game, open_game, pressures,
-  text_of, twin_of,
+  Twin, coarse, coarse_desktop, color_in_scene, color_seen, follow, hold_key, open_game, pressures,
+  slow_desktop, text_of,
 }
 import ../rules/helpers as journeys { Script, brake, hasty, rough, wrecked }
 import ../rules/journey { Journey }
@@ -70,8 +70,8 @@ fn is_orange(color: TestColor) -> Bool {
 data ChainColors { along: List<TestColor>, beside: TestColor, above: TestColor }
 
 fn taut_chains(route: Route, seconds: Int) -> List<ChainColors> {
-  tab = open_game(line: line_of(route).name)
-  var twin = twin_of(tab, route), camera = Camera.on(twin.journey, 900.0, 600.0)
+  tab = open_game(line: line_of(route).name, on: slow_desktop)
+  var twin = Twin(route), camera = Camera.on(twin.journey, 900.0, 600.0)
   for left in reverse 0..4 * seconds {
     if left == 0 { tab.resize(900, 600, pixel_ratio: 2.0) }
     twin.drive(tab, Levers { ahead: true })
@@ -139,7 +139,7 @@ test "a second after a delivery, a phone shows each count over its wagon, with n
     each((Route.appia, 390, 800), (:flaminia, 390, 800), (:augusta, 390, 800), (:augusta, 800, 390))
 
   (script, expected) = drive_on(route)
-  tab = open_coarse_game(line: line_of(route).name)
+  tab = open_game(line: line_of(route).name, on: coarse_desktop)
   tab.resize(width, height, pixel_ratio: coarse)
   follow(tab, script + [(brake, 750)])
   tab.resize(width, height, pixel_ratio: 2.0)

@@ -1,8 +1,9 @@
 import test_tabs { BrowserTab, css, wait }
 import ../helpers {
-  coarse, twin_of, color_in_scene, drive_to_the_end, expect_in_groove, hurriedly, is_within,
-  open_game, text_of,
+  coarse, coarse_desktop, color_in_scene, drive_to_the_end, expect_to_fit, hurriedly, open_game,
+  slow_desktop, text_of,
 }
+import ../rules/journey { Journey }
 import ../rules/levers { Levers }
 import ../rules/lines { Route }
 import ../rules/old_hand
@@ -12,7 +13,7 @@ with test_tabs
 
 test "a hurried journey is carved with its time, and its breakage wagon by wagon" {
   set_time_limit(5m)
-  tab = open_game()
+  tab = open_game(on: slow_desktop)
   twin = drive_to_the_end(tab, :appia, hurriedly)
   expect twin.ms() / 1_000 == 42
     and twin.train.cars.map(car => car.jars.broken) == [0, 0, 0, 0, 7, 9]
@@ -58,13 +59,14 @@ test "a hurried journey is carved with its time, and its breakage wagon by wagon
 
 test "a careful journey wins every wreath, and a worse one doesn't replace its record" {
   set_time_limit(5m)
-  tab = open_game()
+  tab = open_game(on: slow_desktop)
   _ = drive_to_the_end(tab, :appia, old_hand.levers_for)
   wait(2s)
   expect text_of(tab, ".carved dd") == "LXXIII | 73 seconds | NIHIL | 0 jars broken"
   expect tab.count(css(".wreaths .laurel.won")) == 3
 
   tab.click("Drive it again")
+  wait(1s)
   _ = drive_to_the_end(tab, :appia, hurriedly)
   wait(2s)
   expect text_of(tab, "#record") == "Your best: 3 wreaths, 1:13, 0 broken."
@@ -78,7 +80,7 @@ test "a careful journey wins every wreath, and a worse one doesn't replace its r
 
 test "a better journey replaces the record, and keeps one that another tab set meanwhile" {
   set_time_limit(5m)
-  tab = open_game()
+  tab = open_game(on: slow_desktop)
   slower = `"appia":{"wreaths":1,"broken":16,"seconds":43}`
   tab.store(:local, "records", `{"lines":{` + slower + `}}`)
   _ = drive_to_the_end(tab, :appia, journey => {
@@ -100,9 +102,9 @@ test "a better journey replaces the record, and keeps one that another tab set m
 // Drives a line carefully, until its last station is served. A real key or pointer has the browser
 // paint at each step, which would take minutes, so this sends its events straight to the levers.
 fn finish(route: Route) -> BrowserTab {
-  tab = open_game(line: line_of(route).name)
+  tab = open_game(line: line_of(route).name, on: coarse_desktop)
   tab.resize(400, 200, pixel_ratio: coarse)
-  var journey = twin_of(tab, route).journey, held = Levers {}, unplayed = 0s
+  var journey = Journey(line_of(route)), held = Levers {}, unplayed = 0s
   while not journey.is_over() and journey.ms() < 300_000 {
     levers = old_hand.levers_for(journey)
     if levers != held {
@@ -118,14 +120,6 @@ fn finish(route: Route) -> BrowserTab {
 
   wait(unplayed)
   tab
-}
-
-// All of the tablet has to lie within its groove, with nothing left to scroll to.
-pub fn expect_to_fit(tab: BrowserTab, width: Int, height: Int) {
-  tab.resize(width, height)
-  expect_in_groove(tab, "h2, dt, dd, li, svg, b, small, p, .comparisons span, button")
-  shown = tab.bounding_box(css(".inscription"))
-  expect tab.bounding_boxes(css(".inscription > *")).all(box => is_within(box, shown))
 }
 
 test "the longest trains' tablets fit a phone on its side, or any other window" {
