@@ -1,5 +1,5 @@
 import test_tabs { BoundingBox, BrowserTab, TestColor, css, open_blank_tab, wait }
-import ./rules/helpers { Script }
+import ./rules/helpers { Script, hold }
 import ./rules/journey { Journey }
 import ./rules/levers { Levers }
 import ./rules/lines { Route, line_of }
@@ -7,6 +7,7 @@ import ./rules/old_hand
 import ./rules/track { Track }
 import ./rules/units { in_meters }
 import ./scene/camera { Camera, rail_level, rail_y }
+import ./scene/helpers as scenes { Film }
 
 // A pixel ratio for long drives, since painting the canvas is most of what they cost.
 pub const coarse = 0.25
@@ -85,29 +86,44 @@ fn key_and_label_of(levers: Levers) -> (Text, Text)? {
 // The percentages on the reverse, brake and steam levers.
 pub fn pressures(tab: BrowserTab) -> Text { text_of(tab, ".lever small") }
 
-// A journey of the test's own, which keeps step with the page's at four frames a second, and the
-// levers that are held.
-pub data Twin { journey: Journey, held: Levers = Levers {} }
+// A journey of the test's own, and its film, which keep step with the page's on this device.
+pub type Twin { pub readonly film: Film, frame_ms: Int, held: Levers = Levers {} }
 
-pub fn Twin.new(route: Route) -> Twin { Twin { journey: Journey(line_of(route)) } }
+pub fn Twin.new(route: Route, on: Device) -> Twin {
+  Twin { film: Film(Journey(line_of(route)), on.width, on.height), frame_ms: 1_000 / on.frame_rate }
+}
 
-// Drives the page by its keys for a quarter of a second, and the twin by the same levers.
+pub fn Twin.journey(self) -> read Journey { @film.journey }
+
+// Drives the twin for one frame.
+pub fn Twin.advance(edit self, levers: Levers) {
+  expect @journey().ms() < 300_000
+  var next = copy @film.journey
+  hold(edit next, levers, @frame_ms / 5)
+  @film.advance(next, @frame_ms)
+}
+
+// Drives the page by its keys for one frame, and the twin by the same levers.
 pub fn Twin.drive(edit self, tab: BrowserTab, levers: Levers) {
-  expect @journey.ms() < 300_000
   set_key(tab, "right", @held.ahead, levers.ahead)
   set_key(tab, "left", @held.astern, levers.astern)
   set_key(tab, "down", @held.brake, levers.brake)
   @held = levers
-  wait(250ms)
-  for _ in 0..50 { @journey.tick(levers) }
+  wait(Duration.from_ms(@frame_ms))
+  @advance(levers)
 }
 
-// Drives until the journey is over. `choose` decides the levers four times a second.
-pub fn drive_to_the_end(tab: BrowserTab, route: Route, choose: fn(Journey) -> Levers) -> Journey {
-  var twin = Twin(route)
-  while not twin.journey.is_over() { twin.drive(tab, choose(twin.journey)) }
+fn set_key(tab: BrowserTab, key: Str, was_down: Bool, is_down: Bool) {
+  if is_down and not was_down { tab.key_down(key) }
+  if was_down and not is_down { tab.key_up(key) }
+}
 
-  twin.journey
+// Drives a `slow_desktop` until the journey is over. `choose` decides the levers at each frame.
+pub fn drive_to_the_end(tab: BrowserTab, route: Route, choose: fn(Journey) -> Levers) -> Journey {
+  var twin = Twin(route, slow_desktop)
+  while not twin.journey().is_over() { twin.drive(tab, choose(twin.journey())) }
+
+  twin.journey()
 }
 
 pub fn is_within(inner: BoundingBox, outer: BoundingBox, margin: F64 = 0.0) -> Bool {
@@ -153,11 +169,6 @@ pub fn at_pace(journey: Journey, pace: F64) -> Levers {
     ahead: speed < pace and journey.pressure.steam < 600,
     brake: speed > pace + 1.0 and journey.pressure.brake < 500,
   }
-}
-
-fn set_key(tab: BrowserTab, key: Str, was_down: Bool, is_down: Bool) {
-  if is_down and not was_down { tab.key_down(key) }
-  if was_down and not is_down { tab.key_up(key) }
 }
 
 // Hurries at full steam and then full brake, and leaves the last few meters to the old hand.

@@ -1,6 +1,7 @@
 import ../rules/journey { near_stop }
 import ../rules/lines { Route, line_of }
 import ./camera { rail_level }
+import ./helpers { camera_for }
 
 fn showing(journey: Journey, counts: [(Int, Int)]) -> Effects {
   var effects = Effects(journey)
@@ -47,10 +48,6 @@ test "a greeting doesn't wait at the window's edge, as a count does" {
   camera = Camera { ..Camera.on(journey, 390.0, 800.0), x: 770.0 }
   plates = plates_of(showing(journey, [(12, 0), (11, 12)]), journey, camera)
   expect plates.map(plate => (plate.words, plate.x, plate.off_by)) == [("+12 jars", 752.75, -37.75)]
-}
-
-pub fn camera_for(effects: Effects, journey: Journey, width: F64, height: F64) -> Camera {
-  Camera.on(journey, width, height, counts: places_to_show(effects, journey))
 }
 
 test "on a phone, any wagon's count at any station is over it, and clear of the split" {

@@ -8,7 +8,7 @@ import ../rules/levers { Levers }
 import ../rules/lines { line_of }
 import ../rules/tally { tally_of }
 import ../rules/units { in_meters }
-import ../scene/camera { Camera, rail_y }
+import ../scene/camera { rail_y }
 import ../scene/rolling_stock { point_on }
 
 with test_tabs
@@ -40,22 +40,21 @@ test "a snapped chain is announced, shown on the gauge and counted as an upset" 
 
 const narrow = Device { ..coarse_desktop, width: 390, height: 800 }
 
-// Rolls on, ever more slowly, until this stop's wagon is that many meters short of it. `camera`
-// keeps step with a phone's, whose canvas is sharp by the time that the wagon is at the platform.
-fn roll_up(tab: BrowserTab, edit twin: Twin, edit camera: Camera, stop: Int, meters: F64) {
+// Rolls on, ever more slowly, until this stop's wagon is that many meters short of it. The canvas
+// is sharp by the time that the wagon is at the platform.
+fn roll_up(tab: BrowserTab, edit twin: Twin, stop: Int, meters: F64) {
   loop {
-    distance = in_meters(twin.journey.distance_to(twin.journey.stops[stop].station))
+    distance = in_meters(twin.journey().distance_to(twin.journey().stops[stop].station))
     if distance < meters + 0.5 { return }
     if meters < 3.0 and distance < 4.0 { tab.resize(390, 800) }
-    twin.drive(tab, at_pace(twin.journey, ((distance - meters) / 6.0).clamp(1.0, 9.0)))
-    camera = camera.eased_toward(Camera.on(twin.journey, 390.0, 800.0), 0.25)
+    twin.drive(tab, at_pace(twin.journey(), ((distance - meters) / 6.0).clamp(1.0, 9.0)))
   }
 }
 
-fn is_marked(tab: BrowserTab, journey: Journey, camera: Camera, wagon: Int) -> Bool {
-  track = journey.line.track
-  (x, y) = point_on(track, journey.train.cars[wagon], 0.0, -4.5)
-  color = color_seen(tab, camera, track, x, y - 0.8 - rail_y(track, x))
+fn is_marked(tab: BrowserTab, twin: Twin, wagon: Int) -> Bool {
+  track = twin.journey().line.track
+  (x, y) = point_on(track, twin.journey().train.cars[wagon], 0.0, -4.5)
+  color = color_seen(tab, twin.film.camera, track, x, y - 0.8 - rail_y(track, x))
   (color.r, color.g, color.b) == (0xa8, 0x32, 0x2a)
 }
 
@@ -66,29 +65,29 @@ fn past_bovillae(journey: Journey) -> Text {
 test "with Bovillae skipped, the page guides wagon V to Aricia, and then goes back" {
   set_time_limit(5m)
   tab = open_game(on: narrow)
-  var twin = Twin(:appia), camera = Camera.on(twin.journey, 390.0, 800.0)
-  roll_up(tab, edit twin, edit camera, 1, 45.0)
-  expect text_of(tab, "#goal") == past_bovillae(twin.journey)
+  var twin = Twin(:appia, narrow)
+  roll_up(tab, edit twin, 1, 45.0)
+  expect text_of(tab, "#goal") == past_bovillae(twin.journey())
   expect text_of(tab, ".gauge .wanted .number") == "II"
 
-  roll_up(tab, edit twin, edit camera, 1, 30.0)
+  roll_up(tab, edit twin, 1, 30.0)
   expect text_of(tab, "#goal") == "Aricia wants wagon V · 30 m"
   expect text_of(tab, ".gauge .wanted .number") == "V"
 
-  roll_up(tab, edit twin, edit camera, 1, 1.0)
+  roll_up(tab, edit twin, 1, 1.0)
   expect text_of(tab, ".orders p") == "Wagon V is at Aricia | Stop here."
-  expect is_marked(tab, twin.journey, camera, 5)
+  expect is_marked(tab, twin, 5)
 
-  while not twin.journey.stops[1].is_served() { twin.drive(tab, Levers { brake: true }) }
+  while not twin.journey().stops[1].is_served() { twin.drive(tab, Levers { brake: true }) }
 
-  expect text_of(tab, "#goal") == past_bovillae(twin.journey)
+  expect text_of(tab, "#goal") == past_bovillae(twin.journey())
   expect text_of(tab, ".gauge .wanted .number") == "II"
 }
 
 test "a snap and its gap stay announced, beside the orders of the platform at hand" {
   set_time_limit(5m)
   tab = open_game(line: "Via Augusta", on: narrow)
-  var twin = Twin(:augusta), camera = Camera.on(twin.journey, 390.0, 800.0)
+  var twin = Twin(:augusta, narrow)
   for _ in 0..4 * 4 { twin.drive(tab, Levers { astern: true }) }
   for _ in 0..15 * 4 { twin.drive(tab, Levers { ahead: true }) }
   expect tab.texts(css(".orders p")) == [
@@ -97,12 +96,12 @@ test "a snap and its gap stay announced, beside the orders of the platform at ha
     "Wagon X is about 75 m behind.",
   ]
 
-  roll_up(tab, edit twin, edit camera, 0, 1.0)
-  gap = in_meters(twin.journey.train.cars[9].at - twin.journey.train.cars[10].at) - 4.6
+  roll_up(tab, edit twin, 0, 1.0)
+  gap = in_meters(twin.journey().train.cars[9].at - twin.journey().train.cars[10].at) - 4.6
   expect tab.texts(css(".orders p")) == [
     "Wagon VIII is at Tridentum",
     "Stop here.",
     "The chain to wagon X has snapped. It's about {gap.to_fixed(0)} m behind.",
   ]
-  expect is_marked(tab, twin.journey, camera, 8)
+  expect is_marked(tab, twin, 8)
 }

@@ -5,6 +5,7 @@ import ../rules/levers { Levers }
 import ../rules/logbook { Playback }
 import ../rules/units { in_meters }
 import ../scene/camera { Camera }
+import ../scene/helpers as scenes { Film }
 
 with test_tabs
 
@@ -220,12 +221,12 @@ test "on a phone, a mishap that's picked has its first wagon in view as it begin
   expect text_of(tab, "#account").starts_with("Run-in at 0:05. Wagon III lost 6 jars;")
 
   log = logged(:augusta, wild)
-  var playback = Playback(log), camera: Camera? = none
-  for frame in 0..=8 {
-    playback.go_to(log.mishaps[1].first().tick - 400 + 50 * frame)
-    x = in_meters(playback.journey.train.cars[12].at)
-    aim = Camera.on(playback.journey, 390.0, 800.0).showing(log.journey.line.track, x)
-    camera = camera?.eased_toward(aim, 0.25) else aim
+  var playback = Playback(log)
+  playback.go_to(log.mishaps[1].first().tick - 400)
+  var film = Film(playback.journey, 390, 800, followed: 12)
+  for _ in 0..8 {
+    playback.go_to(playback.journey.ticks + 50)
+    film.advance(playback.journey, 250)
   }
 
   // Wagon XII's number is on a cream plate.
@@ -233,7 +234,7 @@ test "on a phone, a mishap that's picked has its first wagon in view as it begin
   tab.resize(390, 800, pixel_ratio: 2.0)
   wait(250ms)
   x = in_meters(playback.journey.train.cars[12].at)
-  plate = color_seen(tab, camera else panic("no frames"), log.journey.line.track, x, -1.73)
+  plate = color_seen(tab, film.camera, log.journey.line.track, x, -1.73)
   expect ms_shown(tab) == log.mishaps[1].first().tick * 5
   expect (plate.r, plate.g, plate.b) == (0xfb, 0xf3, 0xdc)
 }

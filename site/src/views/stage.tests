@@ -1,7 +1,7 @@
 import test_tabs { BoundingBox, TestColor, css, wait }
 import ../helpers {
-  Twin, coarse, coarse_desktop, color_in_scene, color_seen, follow, hold_key, open_game, pressures,
-  slow_desktop, text_of,
+  Device, Twin, coarse_desktop, color_in_scene, color_seen, desktop, follow, hold_key, open_game,
+  pressures, slow_desktop, text_of,
 }
 import ../rules/helpers as journeys { Script, brake, hasty, rough, wrecked }
 import ../rules/journey { Journey }
@@ -9,7 +9,7 @@ import ../rules/levers { Levers }
 import ../rules/lines { Route, line_of }
 import ../rules/units { in_meters }
 import ../scene/camera { Camera, rail_level, rail_y }
-import ../scene/counts { Plate, camera_for, plates_of }
+import ../scene/counts { Plate, plates_of }
 import ../scene/rolling_stock { point_on }
 
 with test_tabs
@@ -28,18 +28,16 @@ test "the senators' canopy is over wagon III, and the marker is over wagon II" {
 
 test "chains glow orange under steam, and buffers glow blue under the brake" {
   tab = open_game()
-  var twin = Journey(line_of(:appia)), camera = Camera.on(twin, 900.0, 600.0)
+  var twin = Twin(:appia, desktop)
   for (key, levers) in [("right", Levers { ahead: true }), ("down", Levers { brake: true })] {
     hold_key(tab, key, 4s)
-    for _ in 0..40 {
-      for _ in 0..20 { twin.tick(levers) }
-      camera = camera.eased_toward(Camera.on(twin, 900.0, 600.0), 0.1)
-    }
+    for _ in 0..40 { twin.advance(levers) }
 
-    expect twin.train.coupling(2).grip() == (if levers.ahead { :taut } else { :touching })
-    between = in_meters(twin.train.cars[1].at + twin.train.cars[2].at) / 2.0
+    (train, track) = (twin.journey().train, twin.journey().line.track)
+    expect train.coupling(2).grip() == (if levers.ahead { :taut } else { :touching })
+    between = in_meters(train.cars[1].at + train.cars[2].at) / 2.0
     glow =
-      color_seen(tab, camera, twin.line.track, between, if levers.ahead { -0.75 } else { -1.7 })
+      color_seen(tab, twin.film.camera, track, between, if levers.ahead { -0.75 } else { -1.7 })
     expect if levers.ahead { glow.r > glow.b + 100 } else { glow.b > glow.r + 80 }
   }
 }
@@ -71,14 +69,13 @@ data ChainColors { along: List<TestColor>, beside: TestColor, above: TestColor }
 
 fn taut_chains(route: Route, seconds: Int) -> List<ChainColors> {
   tab = open_game(line: line_of(route).name, on: slow_desktop)
-  var twin = Twin(route), camera = Camera.on(twin.journey, 900.0, 600.0)
+  var twin = Twin(route, slow_desktop)
   for left in reverse 0..4 * seconds {
     if left == 0 { tab.resize(900, 600, pixel_ratio: 2.0) }
     twin.drive(tab, Levers { ahead: true })
-    camera = camera.eased_toward(Camera.on(twin.journey, 900.0, 600.0), 0.25)
   }
 
-  (train, track) = (twin.journey.train, twin.journey.line.track)
+  (train, track, camera) = (twin.journey().train, twin.journey().line.track, twin.film.camera)
   taut = train.cars.filter(
     car => train.coupling(car.number).grip() == :taut and in_meters(car.at) > camera.left()
   )
@@ -109,22 +106,14 @@ test "each taut chain's glow follows it and leaves its links showing, by day and
   }
 }
 
-// The camera and the counts that the page should have after this script, at four frames a second.
-fn filmed(route: Route, script: Script, width: F64, height: F64) -> (Camera, List<Plate>) {
-  var journey = Journey(line_of(route)), effects = Effects(journey)
-  var camera = Camera.on(journey, width, height)
+// The camera and the counts that the page should have after this script.
+fn filmed(route: Route, script: Script, on: Device) -> (Camera, List<Plate>) {
+  var twin = Twin(route, on)
   for (levers, ms) in script {
-    for _ in 0..ms / 250 {
-      before = copy journey
-      for _ in 0..50 { journey.tick(levers) }
-      effects.advance(before, journey, 0.25)
-      for happening in happenings.between(before, journey) { effects.show(journey, happening) }
-
-      camera = camera.eased_toward(camera_for(effects, journey, width, height), 0.25)
-    }
+    for _ in 0..ms * on.frame_rate / 1_000 { twin.advance(levers) }
   }
 
-  (camera, plates_of(effects, journey, camera))
+  (twin.film.camera, plates_of(twin.film.effects, twin.journey(), twin.film.camera))
 }
 
 table drive_on(route: Route) -> (Script, Text) {
@@ -139,13 +128,13 @@ test "a second after a delivery, a phone shows each count over its wagon, with n
     each((Route.appia, 390, 800), (:flaminia, 390, 800), (:augusta, 390, 800), (:augusta, 800, 390))
 
   (script, expected) = drive_on(route)
-  tab = open_game(line: line_of(route).name, on: coarse_desktop)
-  tab.resize(width, height, pixel_ratio: coarse)
+  device = Device { ..coarse_desktop, width, height }
+  tab = open_game(line: line_of(route).name, on: device)
   follow(tab, script + [(brake, 750)])
   tab.resize(width, height, pixel_ratio: 2.0)
   follow(tab, [(brake, 250)])
 
-  (camera, plates) = filmed(route, script + [(brake, 1_000)], F64(width), F64(height))
+  (camera, plates) = filmed(route, script + [(brake, 1_000)], device)
   expect plates.map(plate => "{plate.wagon}: {plate.words}").join(", ") == expected
   notices = tab.bounding_boxes(css(".panel, .orders, .race p"))
   expect tab.count(css(".split")) == 1
