@@ -126,6 +126,24 @@ pub fn drive_to_the_end(tab: BrowserTab, route: Route, choose: fn(Journey) -> Le
   twin.journey()
 }
 
+// A line's record, which may have figures that the game would refuse.
+pub data Record { route: Route = :appia, wreaths: Int, broken: Int, seconds: Int }
+
+// The text in which these are saved. It's spelled out here, so that it checks the game's own.
+pub fn text_of_records(records: [Record]) -> Text {
+  entries = records.map(record => {
+    Record { route, wreaths, broken, seconds } = record
+    "\"{route.name}\":\{\"wreaths\":{wreaths},\"broken\":{broken},\"seconds\":{seconds}}"
+  })
+
+  `{"lines":{` + entries.join(",") + `}}`
+}
+
+// Saves just these records, as another tab would.
+pub fn store_records(tab: BrowserTab, records: [Record]) {
+  tab.store(:local, "records", text_of_records(records))
+}
+
 pub fn is_within(inner: BoundingBox, outer: BoundingBox, margin: F64 = 0.0) -> Bool {
   inner.x >= outer.x + margin
     and inner.x + inner.width <= outer.x + outer.width - margin

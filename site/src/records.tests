@@ -1,6 +1,7 @@
 import test_tabs { BrowserTab, css, wait }
 import ./helpers {
-  coarse, coarse_desktop, drive_to_the_end, follow, hurriedly, open_game, slow_desktop, text_of,
+  Record, coarse, coarse_desktop, drive_to_the_end, follow, hurriedly, open_game, slow_desktop,
+  store_records, text_of, text_of_records,
 }
 import ./rules/helpers as journeys { brake, hasty, logged, smooth }
 import ./rules/levers { Levers }
@@ -10,7 +11,7 @@ with test_tabs
 test "a journey isn't called the best if another tab did better while this one slept" {
   set_time_limit(5m)
   tab = open_game(on: slow_desktop)
-  better = `{"lines":{"appia":{"wreaths":3,"broken":0,"seconds":70}}}`
+  better = text_of_records([Record { wreaths: 3, broken: 0, seconds: 70 }])
   tab.hide()
   tab.store(:local, "records", better, is_heard: false)
   tab.show()
@@ -27,6 +28,7 @@ test "the tablet says what's kept for its line, whatever another tab saves" {
   tab = open_game(on: slow_desktop)
   _ = drive_to_the_end(tab, :appia, hurriedly)
   wait(2s)
+  latina = Record { route: :latina, wreaths: 3, broken: 0, seconds: 30 }
 
   // That took 42 seconds, broke 16 jars and won one wreath.
   for (wreaths, broken, seconds, expected) in [
@@ -35,10 +37,7 @@ test "the tablet says what's kept for its line, whatever another tab saves" {
     (1, 15, 42, "Your best: 1 wreath, 0:42, 15 broken."),
     (2, 16, 42, "Your best: 2 wreaths, 0:42, 16 broken."),
   ] {
-    var kept = Records {}
-    kept.lines["appia"] = Best { wreaths, broken, seconds }
-    kept.lines["latina"] = Best { wreaths: 3, broken: 0, seconds: 30 }
-    tab.store(:local, "records", json.encode(kept))
+    store_records(tab, [Record { wreaths, broken, seconds }, latina])
     wait(250ms)
     expect text_of(tab, "#record") == expected
   }
@@ -46,6 +45,8 @@ test "the tablet says what's kept for its line, whatever another tab saves" {
 
 const computer = "Ghost: the computer's driver"
 const player = "Ghost: your best journey"
+
+const smooth_record = Record { wreaths: 3, broken: 1, seconds: 50 }
 
 fn kept_text(script: journeys.Script) -> Text { json.encode(sealed(logged(:appia, script).tape)) }
 
@@ -105,7 +106,7 @@ test "a kept journey that's damaged, or isn't the record's, costs only the ghost
   set_time_limit(5m)
   tab = open_game()
   tab.set_frame_rate(2)
-  tab.store(:local, "records", `{"lines":{"appia":{"wreaths":3,"broken":1,"seconds":50}}}`)
+  store_records(tab, [smooth_record])
   whole = kept_text(smooth)
   for (text, ghost) in [
     (whole, player),
@@ -127,7 +128,7 @@ test "a kept journey that's damaged, or isn't the record's, costs only the ghost
 
 test "another tab's record changes the ghost at the next start, and not before" {
   tab = open_game()
-  tab.store(:local, "records", `{"lines":{"appia":{"wreaths":3,"broken":1,"seconds":50}}}`)
+  store_records(tab, [smooth_record])
   tab.store(:local, "journey/appia", kept_text(smooth))
   follow(tab, [(brake, 500)])
   expect text_of(tab, "#whose") == computer
@@ -138,7 +139,7 @@ test "another tab's record changes the ghost at the next start, and not before" 
 test "when storage is full, the record that's saved keeps its journey" {
   set_time_limit(5m)
   tab = open_game(on: coarse_desktop)
-  tab.store(:local, "records", `{"lines":{"appia":{"wreaths":1,"broken":5,"seconds":49}}}`)
+  store_records(tab, [Record { wreaths: 1, broken: 5, seconds: 49 }])
   tab.store(:local, "journey/appia", kept_text(hasty))
   tab.set_storage_full(true)
   follow(tab, smooth)

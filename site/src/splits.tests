@@ -1,4 +1,4 @@
-import ./rules/helpers { hasty, logged, smooth }
+import ./rules/helpers { hasty, logged, smooth, times }
 import ./rules/journey { served_at }
 import ./rules/lines { line_of }
 import ./rules/rival { Rival }
@@ -11,10 +11,6 @@ test "a lead is rounded down to a tenth, and is level under one" {
       "5.0 s ahead", "0.1 s ahead", "level", "level", "level", "0.1 s behind", "0.1 s behind",
       "0.2 s behind", "120.0 s behind",
     ]
-}
-
-fn times(journey: Journey) -> List<Int> {
-  journey.stops.filter_map(stop => stop.served_at).map(tick => tick * 5)
 }
 
 test "each station's time is that of the tick in which it's served" {

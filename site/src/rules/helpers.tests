@@ -68,3 +68,8 @@ pub fn logged(route: Route, script: Script) -> Logbook {
 
   log
 }
+
+// The milliseconds at which the stations were served, in the line's order.
+pub fn times(journey: Journey) -> List<Int> {
+  journey.stops.filter_map(stop => stop.served_at).map(tick => tick * 5)
+}

@@ -1,5 +1,5 @@
 import ./car { Kind }
-import ./helpers { brake, hasty, hold, logged, rough, smooth, steam, wrecked }
+import ./helpers { brake, hasty, hold, logged, rough, smooth, steam, times, wrecked }
 import ./jars { hard_jolt, safe_jolt }
 import ./journey { Journey, with_train }
 import ./levers { Levers }
@@ -15,10 +15,6 @@ fn given(journey: Journey) -> List<Int> { journey.train.cars[1..].map(car => car
 fn aboard(journey: Journey) -> List<Int> { journey.train.cars[1..].map(car => car.jars.aboard) }
 
 fn handed(journey: Journey) -> List<Int> { journey.stops.map(stop => stop.jars) }
-
-fn times(journey: Journey) -> List<Int> {
-  journey.stops.filter_map(stop => stop.served_at).map(tick => tick * 5)
-}
 
 test "a whole wagon needs nothing fetched, and a short one is made up from the nearest spare" {
   expect given(logged(:appia, hasty[..2].list()).journey) == [0, 12, 0, 0, 0]

@@ -1,5 +1,5 @@
 import test_tabs { css, open_blank_tab, open_tab, wait }
-import ../helpers { hold_key, open_game, text_of }
+import ../helpers { Record, hold_key, open_game, store_records, text_of }
 
 with test_tabs
 
@@ -33,7 +33,7 @@ test "a double click on a card doesn't start the clock" {
 
 test "the cards show what was saved, and the focus goes to the first line that hasn't been driven" {
   tab = open_blank_tab()
-  tab.store(:local, "records", `{"lines":{"appia":{"wreaths":2,"broken":5,"seconds":64}}}`)
+  store_records(tab, [Record { wreaths: 2, broken: 5, seconds: 64 }])
   tab.visit("/")
   expect text_of(tab, "#best-appia small") == "1:04, 5 broken"
   expect tab.count(css("#best-appia .won")) == 2 and tab.count(css(".won")) == 2
@@ -42,7 +42,7 @@ test "the cards show what was saved, and the focus goes to the first line that h
 
 test "records that can't be read count as none" {
   tab = open_blank_tab()
-  tab.store(:local, "records", `{"lines":{"appia":{"wreaths":9,"broken":5,"seconds":64}}}`)
+  store_records(tab, [Record { wreaths: 9, broken: 5, seconds: 64 }])
   tab.visit("/")
   expect text_of(tab, "#best-appia small") == "Not yet driven"
 }

@@ -1,5 +1,8 @@
 import test_tabs { BrowserTab, css, wait }
-import ../helpers { coarse, coarse_desktop, expect_to_fit, follow, open_game, start_line, text_of }
+import ../helpers {
+  Record, coarse, coarse_desktop, expect_to_fit, follow, open_game, start_line, store_records,
+  text_of,
+}
 import ../rules/helpers as journeys { Script, brake, hasty, reverse_gear, smooth, steam }
 
 with test_tabs
@@ -98,6 +101,6 @@ test "out of order, the tablet keeps the last split beside the finish, and still
   expect text_of(tab, "#finish") == "Against the ghost: 11.7 s ahead."
   expect text_of(tab, ".last-split") == "Bovillae: 25.9 s behind."
 
-  tab.store(:local, "records", `{"lines":{"appia":{"wreaths":3,"broken":0,"seconds":1}}}`)
+  store_records(tab, [Record { wreaths: 3, broken: 0, seconds: 1 }])
   for (width, height) in [(390, 800), (800, 390)] { expect_to_fit(tab, width, height) }
 }

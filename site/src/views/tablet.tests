@@ -1,7 +1,7 @@
 import test_tabs { BrowserTab, css, wait }
 import ../helpers {
-  coarse, coarse_desktop, color_in_scene, drive_to_the_end, expect_to_fit, hurriedly, open_game,
-  slow_desktop, text_of,
+  Record, coarse, coarse_desktop, color_in_scene, drive_to_the_end, expect_to_fit, hurriedly,
+  open_game, slow_desktop, store_records, text_of,
 }
 import ../rules/journey { Journey }
 import ../rules/levers { Levers }
@@ -81,13 +81,11 @@ test "a careful journey wins every wreath, and a worse one doesn't replace its r
 test "a better journey replaces the record, and keeps one that another tab set meanwhile" {
   set_time_limit(5m)
   tab = open_game(on: slow_desktop)
-  slower = `"appia":{"wreaths":1,"broken":16,"seconds":43}`
-  tab.store(:local, "records", `{"lines":{` + slower + `}}`)
+  slower = Record { wreaths: 1, broken: 16, seconds: 43 }
+  latina = Record { route: :latina, wreaths: 3, broken: 1, seconds: 99 }
+  store_records(tab, [slower])
   _ = drive_to_the_end(tab, :appia, journey => {
-    if journey.ms() == 20_000 {
-      latina = `"latina":{"wreaths":3,"broken":1,"seconds":99}`
-      tab.store(:local, "records", `{"lines":{` + slower + "," + latina + `}}`)
-    }
+    if journey.ms() == 20_000 { store_records(tab, [slower, latina]) }
 
     hurriedly(journey)
   })
@@ -131,8 +129,7 @@ test "the longest trains' tablets fit a phone on its side, or any other window" 
   expect_to_fit(tab, 800, 390)
 
   // The record line is longer after a journey that isn't the best.
-  best = `":{"wreaths":3,"broken":0,"seconds":1}}}`
-  tab.store(:local, "records", `{"lines":{"` + route.name + best)
+  store_records(tab, [Record { route, wreaths: 3, broken: 0, seconds: 1 }])
   expect text_of(tab, "#record") == "Your best: 3 wreaths, 0:01, 0 broken."
   for (width, height) in [
     (800, 390), (740, 360), (667, 375), (932, 430), (390, 800), (1_280, 800),
