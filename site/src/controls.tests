@@ -247,3 +247,23 @@ test "a bare click holds any lever for a quarter of a second, and a press only w
     }
   }
 }
+
+test "during the last cheer and at the menu, R, M and Esc do nothing, though G works" {
+  set_time_limit(5m)
+  tab = open_game(on: coarse_desktop)
+  follow(tab, hasty)
+  for key in ["r", "m", "escape"] { tab.press(key) }
+  expect tab.is_visible("Every station is served") and text_of(tab, "#time dd") == "0:49 / 1:15"
+  expect tab.attribute("Sound", "aria-checked") == "true" and not tab.is_visible("Carry on")
+  expect tab.count(css("#whose")) == 1
+  tab.press("g")
+  expect tab.count(css("#whose")) == 0
+
+  wait(2s)
+  expect tab.is_visible("Drive it again") and tab.count(css("#finish")) == 0
+  tab.press("escape")
+  for key in ["r", "m"] { tab.press(key) }
+  expect text_of(tab, "#best-appia") == "1 wreath 0:49, 5 broken"
+  tab.click("Drive the Via Appia")
+  expect tab.attribute("Sound", "aria-checked") == "true"
+}

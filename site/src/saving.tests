@@ -134,6 +134,20 @@ test "whatever fails to save is told of each time, until it's dismissed or has b
   expect tab.count(role(:alert)) == 0
 }
 
+test "a switch that can't be saved still works, and the notice stays until each has been saved" {
+  tab = open_game(on: coarse_desktop)
+  tab.set_storage_full(true)
+  for key in ["g", "m"] { tab.press(key) }
+  expect tab.count(css("#whose")) == 0 and tab.attribute("Sound", "aria-checked") == "false"
+  expect is_told(tab)
+
+  tab.set_storage_full(false)
+  tab.press("g")
+  expect tab.count(css("#whose")) == 1 and is_told(tab)
+  tab.press("m")
+  expect tab.attribute("Sound", "aria-checked") == "true" and tab.count(role(:alert)) == 0
+}
+
 test "a second finger dismisses the notice, and the keys still work the levers afterward" {
   set_time_limit(2m)
   tab = open_game(on: phone(800, 390))

@@ -46,6 +46,17 @@ pub const smooth: Script = [
   (brake, 11_750),
 ]
 
+// This rams the buffer stop, and finishes the Via Appia with few jars to deliver.
+pub const ruinous: Script = [
+  (reverse_gear, 3_000),
+  (steam, 11_500),
+  (Levers {}, 1_500),
+  (brake, 9_000),
+  (steam, 7_000),
+  (Levers {}, 10_000),
+  (brake, 11_750),
+]
+
 // On the Via Augusta, this rams the buffer stop and then snaps a chain.
 pub const wild: Script = [(reverse_gear, 4_000), (steam, 15_000)]
 

@@ -1,5 +1,5 @@
 import ./car { Kind }
-import ./helpers { brake, hasty, hold, logged, rough, smooth, steam, times, wrecked }
+import ./helpers { brake, hasty, hold, logged, rough, ruinous, smooth, steam, times, wrecked }
 import ./jars { hard_jolt, safe_jolt }
 import ./journey { Journey, with_train }
 import ./levers { Levers }
@@ -37,6 +37,12 @@ test "each spare wagon is emptied before the next, and a wanted one is passed ov
   journey = logged(:flaminia, rough).journey
   expect times(journey) == [29_550] and given(journey) == [0, 3, 0, 3, 2, 3, 1, 0, 0]
   expect aboard(journey)[..7] == [9, 6, 6, 0, 0, 0, 0]
+}
+
+test "once the spare wagons are empty, a station goes short or gets nothing" {
+  journey = logged(:appia, ruinous).journey
+  expect times(journey) == [24_100, 53_665]
+  expect handed(journey) == [4, 0] and given(journey) == [2, 2, 0, 0, 0]
 }
 
 test "the porters can't reach past a snapped chain" {

@@ -106,3 +106,17 @@ test "a bare click on Steam starts the clock, and gives a little steam" {
   expect seen.has("0% | 0% | 10%") and not seen.has("0% | 0% | 11%")
   expect pressures(tab) == "0% | 0% | 0%" and text_of(tab, "#time dd") == "0:01 / 1:15"
 }
+
+test "Shift neither sticks a lever's key nor keeps it from working" {
+  tab = open_game()
+  tab.key_down("a")
+  wait(500ms)
+  tab.key_down("shift")
+  wait(500ms)
+  expect pressures(tab) == "40% | 0% | 0%"
+  tab.key_up("a")
+  wait(500ms)
+  expect pressures(tab) == "0% | 0% | 0%"
+  hold_key(tab, "s", 1s)
+  expect pressures(tab) == "0% | 40% | 0%"
+}

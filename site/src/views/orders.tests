@@ -1,8 +1,8 @@
 import test_tabs { BrowserTab, css, wait }
 import ../helpers {
-  Device, Twin, at_pace, coarse_desktop, color_seen, hold_key, open_game, text_of,
+  Device, Twin, at_pace, coarse_desktop, color_seen, follow, hold_key, open_game, text_of,
 }
-import ../rules/helpers as journeys
+import ../rules/helpers as journeys { Script, logged, reverse_gear, steam }
 import ../rules/journey { Journey }
 import ../rules/levers { Levers }
 import ../rules/lines { line_of }
@@ -36,6 +36,26 @@ test "a snapped chain is announced, shown on the gauge and counted as an upset" 
   expect twin.snaps == 1 and tally_of(twin).tumbles == 2
   expect text_of(tab, "#goal") == "The chain to wagon IV has snapped"
   expect tab.count(css(".gauge .parted")) == 1 and text_of(tab, "#upsets dd") == "3 / 0"
+}
+
+test "a lost wagon that's hooked on again is no longer announced, but stays an upset" {
+  set_time_limit(2m)
+  tab = open_game(line: "Via Augusta", on: coarse_desktop)
+  to_and_fro: Script = [(reverse_gear, 4_000), (steam, 4_000)]
+  snapped = to_and_fro + to_and_fro + [(reverse_gear, 9_500)]
+  follow(tab, snapped)
+  expect text_of(tab, "#goal") == "The chain to wagon IV has snapped"
+  expect tab.count(css(".gauge .parted")) == 1 and text_of(tab, "#upsets dd") == "3 / 0"
+
+  follow(tab, [(reverse_gear, 250)])
+  expect text_of(tab, "#goal, #news") == "Tridentum wants wagon VIII · 287 m"
+  expect tab.count(css(".gauge .parted")) == 0 and text_of(tab, "#upsets dd") == "3 / 0"
+
+  // It's hooked on at 25.555 s.
+  for (ms, is_chained) in [(50, false), (55, true)] {
+    journey = logged(:augusta, snapped + [(reverse_gear, ms)]).journey
+    expect journey.train.cars[4].is_chained == is_chained
+  }
 }
 
 const narrow = Device { ..coarse_desktop, width: 390, height: 800 }

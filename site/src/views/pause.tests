@@ -40,6 +40,17 @@ test "leaving the window pauses the game" {
   expect tab.is_visible("Carry on") and text_of(tab, "#time dd") == "0:00 / 1:15"
 }
 
+test "leaving the window before the first lever brings no pause" {
+  tab = open_game()
+  tab.hide()
+  wait(10s)
+  tab.show()
+  wait(1s)
+  expect not tab.is_visible("Carry on") and text_of(tab, "#time dd") == "0:00 / 1:15"
+  hold_key(tab, "right", 1s)
+  expect pressures(tab) == "0% | 0% | 40%"
+}
+
 test "after carrying on, Space is the brake, and doesn't press Pause again" {
   tab = open_game()
   tab.click("Pause")

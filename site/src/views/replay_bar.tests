@@ -296,3 +296,38 @@ test "a mishap that's picked plays even if the slider was never heard to lift" {
   wait(2s)
   expect text_of(tab, "#time dd") == "0:08 / 3:10"
 }
+
+test "a slow replay keeps time when a frame isn't a whole number of ticks" {
+  set_time_limit(2m)
+  tab = open_game(on: coarse_desktop)
+  follow(tab, [(steam, 5_000)])
+  tab.press("escape")
+  tab.set_frame_rate(30)
+  wait(1s)
+  tab.click("Watch it again")
+  tab.click("Quarter speed")
+  wait(4_100ms)
+  expect 1_020 <= ms_shown(tab) <= 1_030 and text_of(tab, "#time dd") == "0:01 / 1:15"
+}
+
+test "nothing of a replay is left over in the next line's journey, or in its replay" {
+  set_time_limit(5m)
+  tab = open_game(on: coarse_desktop)
+  follow(tab, hasty)
+  wait(2s)
+  for button in ["Watch it again", "Four times", "Run-in at 0:13", "Back", "On to the Via Latina"] {
+    tab.click(button)
+    wait(1s)
+  }
+
+  expect text_of(tab, ".gauge .number") == "I | II | III | IV | V | VI | VII"
+  expect tab.count(css(".gauge .hurt, .map .mark")) == 0
+  expect text_of(tab, "#time dd") == "0:00 / 1:55"
+
+  follow(tab, [(brake, 2_000)])
+  tab.press("escape")
+  tab.click("Watch it again")
+  wait(1s)
+  expect ms_shown(tab) == 1_000 and tab.count(css("#account")) == 0
+  expect text_of(tab, ".mishaps") == "There were no mishaps."
+}

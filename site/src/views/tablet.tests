@@ -1,8 +1,9 @@
 import test_tabs { BrowserTab, css, wait }
 import ../helpers {
-  Record, coarse, coarse_desktop, color_in_scene, drive_to_the_end, expect_to_fit, hurriedly,
-  open_game, slow_desktop, store_records, text_of,
+  Record, coarse, coarse_desktop, color_in_scene, drive_to_the_end, expect_to_fit, follow,
+  hurriedly, open_game, slow_desktop, store_records, text_of,
 }
+import ../rules/helpers as journeys { ruinous }
 import ../rules/journey { Journey }
 import ../rules/levers { Levers }
 import ../rules/lines { Route }
@@ -55,6 +56,16 @@ test "a hurried journey is carved with its time, and its breakage wagon by wagon
   tab.double_click("Drive it again")
   wait(2s)
   expect text_of(tab, ".readouts dd") == "0 km/h | 0:00 / 1:15 | 0 / 2 | 0 / 0"
+}
+
+test "a journey that breaks nearly every jar still adds up, and wins the wreath for time" {
+  set_time_limit(5m)
+  tab = open_game(on: coarse_desktop)
+  follow(tab, ruinous)
+  wait(2s)
+  expect text_of(tab, "#ledger") == "4 delivered + 44 broken + 0 aboard = 48 loaded"
+  expect text_of(tab, ".wagons .hurt span") == "−12 | −12 | 2 fell | −10 | −10"
+  expect tab.count(css(".wreaths .laurel.won")) == 1
 }
 
 test "a careful journey wins every wreath, and a worse one doesn't replace its record" {
