@@ -10,18 +10,8 @@ pub table Lever | label: Str | key_name: Str {
 // A key is known by its place on the keyboard, which Shift can't change while it's down.
 pub type Holder = key(Text) | pointer(Int) | bare_click(Lever)
 
-pub table lever_for_key(code: Str) -> Lever? {
-  "ArrowLeft" or "KeyA"            => :astern
-  "ArrowDown" or "KeyS" or "Space" => :brake
-  "ArrowRight" or "KeyD"           => :ahead
-  else                             => none
-}
-
 // Two things may hold one lever, and it stays over until both let go.
 var held = Map<Holder, Lever>()
-
-// The keys that have pulled a lever, and are still down. This outlasts a pause or a journey.
-var lever_keys = Set<Text>()
 
 pub live levers = Levers {
   ahead: is_held(:ahead),
@@ -39,18 +29,11 @@ pub fn Lever.is_in(self, setting: Levers) -> Bool {
 
 fn is_held(lever: Lever) -> Bool { @held.any((_, other) => other == lever) }
 
-pub fn hold(holder: Holder, lever: Lever) {
-  @held[holder] = lever
-  if holder is :key(code) { _ = @lever_keys.add(code) }
-}
+pub fn hold(holder: Holder, lever: Lever) { @held[holder] = lever }
 
 pub fn let_go(holder: Holder) { _ = @held.swap_remove(holder) }
 
 pub fn let_go_of_all() { @held = Map() }
-
-pub fn went_down_as_lever(code: Str) -> Bool { @lever_keys.has(code) }
-
-pub fn forget_key(code: Str) { _ = @lever_keys.swap_remove(code) }
 
 // The latest press on the menu, the pause or the tablet, any of which may give way to the levers.
 var covering_press: PointerEvent? = none

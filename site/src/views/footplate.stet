@@ -3,6 +3,7 @@ must not panic
 
 import ../controls { Lever }
 import ../game
+import ../keys
 import ../replay
 import ../rules/levers { Pressure, full }
 
@@ -39,9 +40,7 @@ view LeverButton(lever: Lever) {
     on.pointercancel={controls.let_go(:pointer(event.id))}
     // A tap clicks whatever is under it as it ends, which by then may be the pause or the tablet.
     on.touchend={if not game.is_at_the_levers { event.prevent_default() }}
-    // A repeat may be from the Enter that closed a dialog, and gave this button the focus back.
-    // Enter mustn't click the button too, since that would pass for a bare click.
-    on.keydown.enter.prevent={if not event.repeat { game.pull(:key(event.code), lever) }}
+    on.keydown.enter={keys.press_enter_on(lever, event)}
     on.click={if controls.is_bare(event) { hold_briefly() }}
     on.contextmenu.prevent={}
   >

@@ -2,10 +2,10 @@
 import icons { Icon }
 import widgets/dialog
 import widgets/shortcuts
-import ../commands
 import ../controls
 import ../game
 import ../ghost
+import ../keys
 import ../replay
 import ./button { Button }
 import ./route_map { Mark }
@@ -16,7 +16,7 @@ pub view Pause() {
     class="stone"
     aria-labelledby="pause-title"
     on.close={game.resume()}
-    on.keydown={commands.press(event)}
+    on.keydown={keys.press(event)}
     on.pointerdown={controls.note_covering_press(event)}
   >
     <div class="heading">
@@ -47,7 +47,7 @@ pub view Pause() {
           " for time, for breakage, and for no upsets. An upset is a toppled senator or a snapped chain."
         </li>
       </ul>
-      <div class="keys"><shortcuts.Sheet commands={commands.all}/></div>
+      <div class="keys"><shortcuts.Sheet commands={keys.commands}/></div>
     </div>
     <footer>
       <Button class="primary" on.press={game.resume()}>"Carry on"</Button>

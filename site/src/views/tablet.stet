@@ -2,9 +2,9 @@
 must not panic
 
 import widgets/dialog
-import ../commands
 import ../controls
 import ../game
+import ../keys
 import ../numerals { clock, roman }
 import ../records
 import ../replay
@@ -23,7 +23,7 @@ pub view Tablet() {
     class="stone"
     aria-labelledby="tablet-title"
     on.close={game.show_menu()}
-    on.keydown={commands.press(event, among: commands.on_tablet)}
+    on.keydown={keys.press(event)}
     on.pointerdown={controls.note_covering_press(event)}
   >
     <div class="heading">
