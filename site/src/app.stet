@@ -7,9 +7,9 @@ must only panic explicitly
 
 import icons { Icon }
 import widgets/shortcuts
-import ./controls
 import ./game
 import ./keys
+import ./presses
 import ./replay
 import ./screen
 import ./sound
@@ -38,7 +38,7 @@ view Page() {
     class="light"
     on.mount={keys.watch_held_keys()}
     on.keydown={keys.press(event)}
-    on.pointerup={controls.note_lift(event)}
+    on.pointerup={presses.note_lift(event)}
   >
     <Stage/>
     if screen.current == :menu { <Menu/> } else { <Cab/> }

@@ -2,8 +2,8 @@
 must not panic
 
 import ../controls { Lever }
-import ../game
 import ../keys
+import ../presses
 import ../replay
 import ../rules/levers { Pressure, full }
 
@@ -15,33 +15,21 @@ pub view Footplate() {
 
 view LeverButton(lever: Lever) {
   live percent = level_of(lever, replay.journey.pressure) * 100 / full
-
-  action hold_briefly() {
-    restart if running
-
-    game.pull(:bare_click(lever), lever)
-    await sleep(250ms)
-    controls.let_go(:bare_click(lever))
-  }
+  live pointer = presses.on_lever(lever)
 
   <button
     class="plain lever lever-{lever.name}"
     aria-label={lever.label}
     aria-pressed={lever.is_in(replay.levers)}
     disabled={replay.is_on}
-    on.pointerdown={
-      if event.button == 0 and not controls.is_rest_of_double_press(event) {
-        game.pull(:pointer(event.id), lever)
-      }
-    }
+    on.pointerdown={@pointer.press(event)}
     // With this handler, the button hears the pointer lift even if it has slid off.
     on.pointermove={}
-    on.pointerup={controls.let_go(:pointer(event.id))}
-    on.pointercancel={controls.let_go(:pointer(event.id))}
-    // A tap clicks whatever is under it as it ends, which by then may be the pause or the tablet.
-    on.touchend={if not game.is_at_the_levers { event.prevent_default() }}
+    on.pointerup={@pointer.lift(event)}
+    on.pointercancel={@pointer.lift(event)}
+    on.touchend={@pointer.end_touch(event)}
+    on.click={@pointer.click(event)}
     on.keydown.enter={keys.press_enter_on(lever, event)}
-    on.click={if controls.is_bare(event) { hold_briefly() }}
     on.contextmenu.prevent={}
   >
     <span class="level" style.width="{@percent}%"></span>

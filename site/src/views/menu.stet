@@ -1,9 +1,9 @@
 // The first screen, which says what the game is and offers its lines.
 must not panic
 
-import ../controls
 import ../game
 import ../numerals { clock, roman }
+import ../presses
 import ../records
 import ../rules/lines { Route, line_of }
 import ../sound
@@ -21,7 +21,7 @@ pub view Menu() {
   </hgroup>
   <SaveNotice/>
   <h2 id="choose">"Choose a line to drive"</h2>
-  <ol aria-labelledby="choose" on.pointerdown={controls.note_covering_press(event)}>
+  <ol aria-labelledby="choose" on.pointerdown={presses.note_covering_press(event)}>
     for route in Route.all { <li><LineCard route={route}/></li> }
   </ol>
 }

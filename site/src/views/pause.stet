@@ -2,10 +2,10 @@
 import icons { Icon }
 import widgets/dialog
 import widgets/shortcuts
-import ../controls
 import ../game
 import ../ghost
 import ../keys
+import ../presses
 import ../replay
 import ./button { Button }
 import ./route_map { Mark }
@@ -17,7 +17,7 @@ pub view Pause() {
     aria-labelledby="pause-title"
     on.close={game.resume()}
     on.keydown={keys.press(event)}
-    on.pointerdown={controls.note_covering_press(event)}
+    on.pointerdown={presses.note_covering_press(event)}
   >
     <div class="heading">
       <h2 id="pause-title" tabindex="-1" autofocus><small>"Festina lente"</small> "Paused"</h2>

@@ -2,10 +2,10 @@
 must not panic
 
 import widgets/dialog
-import ../controls
 import ../game
 import ../keys
 import ../numerals { clock, roman }
+import ../presses
 import ../records
 import ../replay
 import ../rules/car { Car }
@@ -24,7 +24,7 @@ pub view Tablet() {
     aria-labelledby="tablet-title"
     on.close={game.show_menu()}
     on.keydown={keys.press(event)}
-    on.pointerdown={controls.note_covering_press(event)}
+    on.pointerdown={presses.note_covering_press(event)}
   >
     <div class="heading">
       // The player may still be holding Space for the brake, so the focus mustn't land on a button.
