@@ -8,7 +8,7 @@ import ./rules/logbook { Logbook }
 import ./rules/old_hand
 import ./rules/rival { Rival }
 import ./rules/tally { tally_of }
-import ./rules/units { tick_ms }
+import ./ticker { Ticker }
 
 pub type Phase =
   // The menu is up, and the old hand drives behind it.
@@ -42,8 +42,7 @@ tested claim @journey.line.name == line_of(@route).name
 tested claim if @phase is (:arrived | :carved) { @journey.is_over() }
 tested claim if @phase == :ready { @journey.ticks == 0 }
 
-// Time that has passed, but doesn't yet make a whole tick.
-var spare_ms = 0.0
+var ticker = Ticker()
 
 pub fn start(chosen: Route) {
   (@route, @phase, @ghost) = (chosen, :ready, ghosts.choose(chosen))
@@ -79,12 +78,11 @@ pub fn pause() {
 
 pub fn resume() { @is_paused = false }
 
-// Lets a frame's time pass, and returns how many seconds of it came to whole ticks.
-pub fn advance(ms: F64) -> F64 {
-  if @is_paused { return 0.0 }
+// Lets a frame's time pass, and returns how many ticks that came to.
+pub fn advance(ms: F64) -> Int {
+  if @is_paused { return 0 }
 
-  ticks = ((@spare_ms + ms) / F64(tick_ms)).floor().to_int_clamped(0, 1_000)
-  @spare_ms += ms - F64(ticks * tick_ms)
+  ticks = @ticker.advance(ms)
   match @phase {
     :choosing => {
       levers = old_hand.levers_for(@journey)
@@ -98,7 +96,7 @@ pub fn advance(ms: F64) -> F64 {
     :ready | :arrived | :carved => {}
   }
 
-  F64(ticks * tick_ms) / 1_000.0
+  ticks
 }
 
 fn arrive() {

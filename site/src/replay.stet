@@ -4,7 +4,8 @@ import ./game
 import ./rules/levers { Levers }
 import ./rules/logbook { Playback }
 import ./rules/mishaps { Mishap }
-import ./rules/units { tick_ms, ticks_a_second }
+import ./rules/units { ticks_a_second }
+import ./ticker { Ticker }
 
 pub table Pace | label: Str | name_in_full: Str | factor: F64 {
   slow         | "¼×"       | "Quarter speed"   | 0.25
@@ -24,8 +25,8 @@ pub var picked: Mishap? = none
 // browser's menu is never heard to lift, so playing lets go too.
 var is_held = false
 
-// Time that has passed, but doesn't yet make a whole tick.
-var spare_ms = 0.0
+// It isn't the game's, since watching mustn't move that clock by even part of a tick.
+var ticker = Ticker()
 
 var jumps = 0
 
@@ -78,20 +79,18 @@ pub fn pick(mishap: Mishap) {
 }
 
 pub fn slide_to(tick: Int) {
-  @spare_ms = 0.0
+  @ticker = Ticker()
   @jumps = @jumps +% 1
   go_to(tick)
 }
 
-// Lets a frame's time pass, and returns how many seconds of the journey that showed.
-pub fn advance(ms: F64) -> F64 {
-  if not @is_playing or @is_held { return 0.0 }
+// Lets a frame's time pass, and returns how many of the journey's ticks that came to.
+pub fn advance(ms: F64) -> Int {
+  if not @is_playing or @is_held { return 0 }
 
-  @spare_ms += ms * @pace.factor
-  ticks = (@spare_ms / F64(tick_ms)).floor().to_int_clamped(0, 1_000)
-  @spare_ms -= F64(ticks * tick_ms)
+  ticks = @ticker.advance(ms * @pace.factor)
   go_to(@journey.ticks + ticks)
-  F64(ticks * tick_ms) / 1_000.0
+  ticks
 }
 
 fn go_to(tick: Int) {

@@ -6,7 +6,7 @@ import ../game
 import ../ghost
 import ../happenings
 import ../replay
-import ../rules/units { in_meters }
+import ../rules/units { in_meters, ticks_a_second }
 import ../scene/camera { Camera }
 import ../scene/counts { places_to_show }
 import ../scene/effects { Effects }
@@ -55,7 +55,8 @@ fn show_outing(canvas: HTMLCanvasElement, pen: Pen) {
     }
 
     ms = min(now - last_frame, longest_frame_ms)
-    seconds = if replay.is_on { replay.advance(ms) } else { game.advance(ms) }
+    ticks = if replay.is_on { replay.advance(ms) } else { game.advance(ms) }
+    seconds = F64(ticks) / F64(ticks_a_second)
     last_frame = now
 
     // A train of another length is another journey's, whatever `outing` says.
