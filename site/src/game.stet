@@ -8,6 +8,7 @@ import ./rules/logbook { Logbook }
 import ./rules/old_hand
 import ./rules/rival { Rival }
 import ./rules/tally { tally_of }
+import ./shown
 import ./ticker { Ticker }
 
 pub type Phase =
@@ -27,9 +28,6 @@ pub var is_paused = false
 
 // It keeps up even while it's hidden. The menu has none.
 pub var ghost: Rival? = none
-
-// This changes with each journey that's begun, so that the page can tell one from the next.
-pub var outing = 0
 
 pub live journey = @log.journey
 pub live mishaps = @log.mishaps
@@ -56,13 +54,13 @@ pub fn show_menu() {
 
 fn begin(take fresh: Logbook) {
   @log = fresh
-  @outing = @outing +% 1
   @is_paused = false
   controls.let_go_of_all()
+  shown.cut_to_journey()
 }
 
 // A journey that has got as far as its first hill, which is more to look at than its start.
-fn under_way(shown: Route) -> Logbook { old_hand.log_of(line_of(shown), 16_000) }
+fn under_way(toured: Route) -> Logbook { old_hand.log_of(line_of(toured), 16_000) }
 
 pub fn pull(holder: Holder, lever: Lever) {
   if not @is_at_the_levers { return }

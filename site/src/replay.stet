@@ -1,10 +1,9 @@
 // Watching the journey again, from the pause or the tablet. Nothing here changes the game.
-import ./controls
 import ./game
-import ./rules/levers { Levers }
 import ./rules/logbook { Playback }
 import ./rules/mishaps { Mishap }
 import ./rules/units { ticks_a_second }
+import ./shown
 import ./ticker { Ticker }
 
 pub table Pace | label: Str | name_in_full: Str | factor: F64 {
@@ -16,7 +15,7 @@ pub table Pace | label: Str | name_in_full: Str | factor: F64 {
 // A mishap is shown from this long before it, and the camera stays for as long after.
 const lead_in = 2 * ticks_a_second
 
-var playback: Playback? = none
+pub var playback: Playback? = none
 pub var is_playing = false
 pub var pace = Pace.normal
 pub var picked: Mishap? = none
@@ -28,24 +27,17 @@ var is_held = false
 // It isn't the game's, since watching mustn't move that clock by even part of a tick.
 var ticker = Ticker()
 
-var jumps = 0
-
-// This changes whenever what's shown jumps to another moment or another journey, so that nothing is
-// made of the jump.
-pub live cut = (game.outing, @jumps)
-
 pub live is_on = @playback is not none
 pub live is_offered = game.phase == :carved or (game.phase == :driving and game.is_paused)
-pub live is_at_end = @journey.ticks == game.log.tape.length
 
-// What the page shows, which is the replay while there is one, and otherwise the game.
-pub live journey = @playback?.journey else game.journey
-pub live levers: Levers = @playback?.levers() else controls.levers
+// The tick that it has got to.
+pub live moment: Int = @playback?.journey.ticks else 0
+pub live is_at_end = @moment == game.log.tape.length
 
 // The wagon that the camera has to keep in view, while the mishap that was picked plays out.
 pub live followed: Size? = {
   mishap = try @picked
-  is_playing_out = mishap.first().tick - lead_in <= @journey.ticks <= mishap.last().tick + lead_in
+  is_playing_out = mishap.first().tick - lead_in <= @moment <= mishap.last().tick + lead_in
   if is_playing_out { mishap.first().wagon } else { none }
 }
 
@@ -60,7 +52,7 @@ pub fn open() {
 
 pub fn close() {
   (@playback, @picked) = (none, none)
-  @jumps = @jumps +% 1
+  shown.cut_to_moment()
 }
 
 // Playing from the end starts again.
@@ -80,7 +72,7 @@ pub fn pick(mishap: Mishap) {
 
 pub fn slide_to(tick: Int) {
   @ticker = Ticker()
-  @jumps = @jumps +% 1
+  shown.cut_to_moment()
   go_to(tick)
 }
 
@@ -89,7 +81,7 @@ pub fn advance(ms: F64) -> Int {
   if not @is_playing or @is_held { return 0 }
 
   ticks = @ticker.advance(ms * @pace.factor)
-  go_to(@journey.ticks + ticks)
+  go_to(@moment + ticks)
   ticks
 }
 

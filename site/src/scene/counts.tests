@@ -4,7 +4,7 @@ import ./camera { rail_level }
 import ./helpers { camera_for }
 
 fn showing(journey: Journey, counts: [(Int, Int)]) -> Effects {
-  var effects = Effects(journey)
+  var effects = Effects()
   for (wagon, jars) in counts { effects.show(journey, :fetch(wagon, jars)) }
 
   effects

@@ -25,13 +25,13 @@ pub const caption_life = 1.6
 pub fn opacity_at(age: F64) -> F64 { min(3.0 * (1.0 - age / caption_life), 1.0) }
 
 // A load rocks as if it were on a spring.
-pub data Sway { angle: F64 = 0.0, rate: F64 = 0.0 }
+data Sway { angle: F64 = 0.0, rate: F64 = 0.0 }
 
 pub type Effects {
   pub readonly motes: List<Mote> = [],
   pub readonly captions: Map<Int, Caption> = Map(),
   pub readonly counts: Map<Int, Count> = Map(),
-  pub readonly sways: List<Sway>,
+  sways: Map<Int, Sway> = Map(),
   steam_due: F64 = 0.0,
   rng: random.Rng = random.new(753),
 }
@@ -40,18 +40,17 @@ const protests: List<Text> = [
   "Eheu!", "O tempora!", "O mores!", "Et tu, driver?", "Vae mihi!", "Veto!",
 ]
 
-pub fn Effects.new(journey: Journey) -> Effects {
-  Effects { sways: journey.train.cars.map(_ => Sway {}) }
-}
+pub fn Effects.new() -> Effects { Effects {} }
 
-// Whether these have a load to sway for each of that journey's cars.
-pub fn Effects.suit(self, journey: Journey) -> Bool { @sways.size == journey.train.cars.size }
+// The angle to which this car's load has swayed. Every load starts upright.
+pub fn Effects.lean_of(self, car: Int) -> F64 { @sways.get(car)?.angle else 0.0 }
 
 pub fn Effects.advance(edit self, before: Journey, journey: Journey, seconds: F64) {
-  require @suit(before) and @suit(journey)
+  require before.train.cars.size == journey.train.cars.size
 
   for i, car in journey.train.cars {
-    @sways[i].advance(in_meters(car.speed - before.train.cars[i].speed), seconds)
+    edit sway = @sways.get_or_insert(i, Sway {})
+    sway.advance(in_meters(car.speed - before.train.cars[i].speed), seconds)
   }
 
   for edit mote in @motes { mote.advance(seconds) }

@@ -10,7 +10,7 @@ test "a load leans back when its wagon is snatched forward, and then settles" {
 
 test "a count outlasts a jar that breaks on its wagon, and then clears away" {
   journey = Journey(line_of(:appia))
-  var effects = Effects(journey)
+  var effects = Effects()
   effects.show(journey, :fetch(4, 3))
   effects.show(journey, :breakage(4, 1))
   effects.advance(journey, journey, 1.5)
@@ -21,7 +21,7 @@ test "a count outlasts a jar that breaks on its wagon, and then clears away" {
 
 test "breakage is shown over the wagon that suffered it, and clears away" {
   journey = Journey(line_of(:appia))
-  var effects = Effects(journey)
+  var effects = Effects()
   effects.show(journey, :breakage(4, 2))
   expect effects.motes.all(mote => mote.x.is_near(19.9, 0.01))
   effects.show(journey, :breakage(4, 1))

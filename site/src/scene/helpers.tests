@@ -15,7 +15,7 @@ pub data Film { journey: Journey, effects: Effects, camera: Camera, followed: In
 
 pub fn Film.new(journey: Journey, width: Int, height: Int, followed: Int? = none) -> Film {
   camera = Camera.on(journey, F64(width), F64(height))
-  var film = Film { journey, effects: Effects(journey), camera, followed }
+  var film = Film { journey, effects: Effects(), camera, followed }
   film.camera = film.aim()
   film
 }

@@ -22,8 +22,6 @@ pub fn draw(
   theme: Theme,
   seconds: F64,
 ) {
-  require effects.suit(journey)
-
   backdrop.draw(pen, camera, theme, seconds)
 
   pen.save()
@@ -34,7 +32,12 @@ pub fn draw(
   aqueduct.draw(pen, camera, theme, journey.line.track)
   stations.draw_edges(pen, journey)
   if ghost is some(other) { ghost_train.draw(pen, theme, other, journey) }
-  rolling_stock.draw(pen, theme, journey, effects.sways.map(sway => sway.angle))
+  rolling_stock.draw(
+    pen,
+    theme,
+    journey,
+    journey.train.cars.map(car => effects.lean_of(car.number)),
+  )
   stations.mark_wanted_wagon(pen, journey, seconds)
   for mote in effects.motes { draw_mote(pen, mote) }
   for car in journey.train.cars {

@@ -6,6 +6,7 @@ import ../keys
 import ../presses
 import ../replay
 import ../rules/levers { Pressure, full }
+import ../shown
 
 pub view Footplate() {
   <div class="footplate" role="group" aria-label="Levers">
@@ -14,13 +15,13 @@ pub view Footplate() {
 }
 
 view LeverButton(lever: Lever) {
-  live percent = level_of(lever, replay.journey.pressure) * 100 / full
+  live percent = level_of(lever, shown.journey.pressure) * 100 / full
   live pointer = presses.on_lever(lever)
 
   <button
     class="plain lever lever-{lever.name}"
     aria-label={lever.label}
-    aria-pressed={lever.is_in(replay.levers)}
+    aria-pressed={lever.is_in(shown.levers)}
     disabled={replay.is_on}
     on.pointerdown={@pointer.press(event)}
     // With this handler, the button hears the pointer lift even if it has slid off.

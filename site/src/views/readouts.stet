@@ -2,14 +2,14 @@
 must not panic
 
 import ../numerals { clock }
-import ../replay
 import ../rules/tally { tally_of }
 import ../rules/units { in_meters }
+import ../shown
 
 pub view Readouts() {
-  live speed = in_meters(replay.journey.train.cars[0].speed.abs()) * 3.6
-  live line = replay.journey.line
-  live figures = tally_of(replay.journey)
+  live speed = in_meters(shown.journey.train.cars[0].speed.abs()) * 3.6
+  live line = shown.journey.line
+  live figures = tally_of(shown.journey)
 
   <dl class="readouts">
     <div id="speed">

@@ -39,18 +39,16 @@ pub view ReplayBar() {
 
 // Its own step is a tick, which the arrows keep while Shift is held. Otherwise they go a second.
 view Slider() {
-  live tick: Int = replay.journey.ticks
-
   <input
     type="range"
     aria-label="Moment"
-    aria-valuetext={clock(@tick / ticks_a_second)}
+    aria-valuetext={clock(replay.moment / ticks_a_second)}
     min="0"
     max={game.log.tape.length}
-    value={@tick}
+    value={replay.moment}
     on.input={replay.slide_to(value)}
-    on.keydown.left.prevent={replay.slide_to(replay.journey.ticks - ticks_a_second)}
-    on.keydown.right.prevent={replay.slide_to(replay.journey.ticks + ticks_a_second)}
+    on.keydown.left.prevent={replay.slide_to(replay.moment - ticks_a_second)}
+    on.keydown.right.prevent={replay.slide_to(replay.moment + ticks_a_second)}
     on.pointerdown={if event.button == 0 { replay.hold(true) }}
     on.pointerup={replay.hold(false)}
     on.pointercancel={replay.hold(false)}

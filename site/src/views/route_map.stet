@@ -4,17 +4,17 @@ must not panic
 import ../game
 import ../ghost
 import ../numerals { roman }
-import ../replay
 import ../rules/mishaps { Cause }
 import ../rules/track { Track }
 import ../rules/units { in_meters }
+import ../shown
 
 pub view RouteMap() {
-  live track = replay.journey.line.track
+  live track = shown.journey.line.track
 
   <div class="map" role="img" aria-label="The hills and stations of the line">
     <Profile track={@track}/>
-    for i, stop in replay.journey.stops key i {
+    for i, stop in shown.journey.stops key i {
       <span
         class="stop"
         class.served={stop.is_served()}
@@ -33,7 +33,7 @@ pub view RouteMap() {
       x = in_meters(seen.playback.journey.train.cars[0].at)
       <span class="ring" style.left="{across(@track, x)}%" style.top="{down(@track, x)}%"></span>
     }
-    for i, car in replay.journey.train.cars key i {
+    for i, car in shown.journey.train.cars key i {
       x = in_meters(car.at)
       <span
         class="dot"

@@ -4,26 +4,26 @@ must not panic
 
 import ../errand { wanted_stop }
 import ../numerals { roman }
-import ../replay
 import ../rules/car { Car }
 import ../rules/coupling { Coupling, chain_length }
 import ../rules/train { Train }
+import ../shown
 
 const car_width = 44.0
 const buffers_width = 6.0
 const slack_width = 26.0
 
 pub view SlackGauge() {
-  live train = replay.journey.train
+  live train = shown.journey.train
   live width = F64(@train.cars.size) * (car_width + buffers_width + slack_width * 1.2)
-  live wanted = wanted_stop(replay.journey)?.station.wagon
+  live wanted = wanted_stop(shown.journey)?.station.wagon
 
   <div class="gauge">
     <svg viewBox="0 0 {@width} 46" role="img" aria-label="The slack in each chain">
       for i, berth in berths(@train, @width) key i {
         <g transform="translate({berth.left.round_to(1)} 0)">
           if i > 0 { <Link coupling={berth.ahead}/> }
-          <Outline key={replay.cut} car={berth.car} is_wanted={@wanted == i}/>
+          <Outline key={shown.cuts} car={berth.car} is_wanted={@wanted == i}/>
         </g>
       }
     </svg>

@@ -6,13 +6,14 @@ import ../game
 import ../ghost
 import ../happenings
 import ../replay
-import ../rules/units { in_meters, ticks_a_second }
+import ../rules/units { in_meters }
 import ../scene/camera { Camera }
 import ../scene/counts { places_to_show }
 import ../scene/effects { Effects }
 import ../scene/scene
 import ../scene/shapes { Pen }
 import ../scene/theme { theme_of }
+import ../shown
 import ../sound
 
 // A stalled tab mustn't send the train off by itself, so a longer gap between frames counts as
@@ -29,43 +30,39 @@ pub view Stage() {
 
 fn animate(canvas: HTMLCanvasElement) {
   pen = canvas.get_context("2d") else return
-  loop { await show_outing(canvas, pen) }
-}
-
-// Runs one journey, and returns when another has taken its place.
-fn show_outing(canvas: HTMLCanvasElement, pen: Pen) {
   var last_frame = await Window.next_frame()
-  outing = game.outing
-  var shown = copy replay.journey, cut = replay.cut
-  var effects = Effects(shown), camera = aim(effects)
+  var cuts = shown.cuts, effects = Effects(), camera = aim(effects)
   loop {
     fit(canvas, pen, camera)
     theme = theme_of(game.route)
     rival = ghost.seen?.playback.journey
-    scene.draw(pen, shown, rival, effects, camera, theme, last_frame / 1_000.0)
+    scene.draw(pen, shown.journey, rival, effects, camera, theme, last_frame / 1_000.0)
 
-    now = await Window.next_frame()
-    if game.outing != outing { return }
+    var now = await Window.next_frame()
 
-    // What a jump skips is neither seen nor heard.
-    if cut != replay.cut {
-      (shown, cut) = (copy replay.journey, replay.cut)
-      effects = Effects(shown)
+    // What a cut skips is neither seen nor heard.
+    if shown.cuts != cuts {
+      // Choosing a ghost can stall the page, so a new journey is timed from the next frame.
+      if shown.cuts.to_journey != cuts.to_journey {
+        now = await Window.next_frame()
+        last_frame = now
+      }
+
+      (cuts, effects) = (shown.cuts, Effects())
       camera = aim(effects)
     }
 
-    ms = min(now - last_frame, longest_frame_ms)
-    ticks = if replay.is_on { replay.advance(ms) } else { game.advance(ms) }
-    seconds = F64(ticks) / F64(ticks_a_second)
+    before = copy shown.journey
+    seconds = shown.advance(min(now - last_frame, longest_frame_ms))
+    after = shown.journey
     last_frame = now
 
-    // A train of another length is another journey's, whatever `outing` says.
-    before = replace(edit shown, replay.journey)
-    if not effects.suit(shown) { return }
+    // This never happens, but the proof that the loop can't panic doesn't see into the page's vars.
+    if after.train.cars.size != before.train.cars.size { continue }
 
-    effects.advance(before, shown, seconds)
-    for happening in happenings.between(before, shown) {
-      effects.show(shown, happening)
+    effects.advance(before, after, seconds)
+    for happening in happenings.between(before, after) {
+      effects.show(after, happening)
       if game.phase != :choosing { sound.play(happening) }
     }
 
@@ -75,7 +72,7 @@ fn show_outing(canvas: HTMLCanvasElement, pen: Pen) {
 
 fn aim(effects: Effects) -> Camera {
   (width, height) = Window.size()
-  journey = replay.journey
+  journey = shown.journey
   counts = places_to_show(effects, journey)
   camera = Camera.on(journey, F64(max(width, 1)), F64(max(height, 1)), counts: counts)
   wagon = journey.train.cars.get(replay.followed else return camera) else return camera
