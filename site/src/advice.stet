@@ -1,7 +1,8 @@
 // What the driver is told: where to go next, and how.
 import ./errand { first_snap, last_joined, pressing_snap, stop_at_hand }
 import ./numerals { roman }
-import ./rules/journey { Journey, platform_reach }
+import ./rules/journey { Journey }
+import ./rules/porters { platform_reach }
 import ./rules/lines { Station }
 import ./rules/units { in_meters, meter }
 

@@ -2,7 +2,8 @@
 // by this, so that they agree.
 import ./rules/car { car_length }
 import ./rules/coupling { Gap }
-import ./rules/journey { Journey, Stop, platform_reach }
+import ./rules/journey { Journey }
+import ./rules/porters { Stop, platform_reach }
 import ./rules/train { Train }
 import ./rules/units { meter }
 

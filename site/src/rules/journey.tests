@@ -1,7 +1,8 @@
 import ./helpers { hold, yard }
 import ./lines { Route, line_of }
+import ./porters { platform_reach }
 import ./train { arranged }
-import ./units { counter_limit }
+import ./units { counter_limit, ticks_a_second }
 
 fn delivered(journey: Journey) -> List<Int> { journey.train.cars.map(car => car.jars.delivered) }
 

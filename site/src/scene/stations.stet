@@ -2,7 +2,8 @@
 import browser
 import ../errand { wanted_stop }
 import ../numerals { roman }
-import ../rules/journey { Journey, Stop, platform_reach, unloading_ticks }
+import ../rules/journey { Journey }
+import ../rules/porters { Stop, platform_reach, unloading_ticks }
 import ../rules/units { in_meters }
 import ./camera { Camera, rail_y }
 import ./figures
