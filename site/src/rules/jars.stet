@@ -16,17 +16,17 @@ pub type Jars {
   pub readonly aboard: JarCount,
   pub readonly broken: JarCount,
   pub readonly delivered: JarCount,
-  // How many of those delivered would have broken since, if they had stayed aboard.
-  pub readonly rescued: JarCount,
-  wear: Int,
+  pub readonly wear: Int,
+  // These are among those delivered, and aren't a fourth kind. Only older_records.stet needs them.
+  pub readonly would_have_broken: JarCount,
 }
-  claim @delivered + @broken + @aboard == @loaded and @rescued <= @delivered
+  claim @delivered + @broken + @aboard == @loaded and @would_have_broken <= @delivered
   claim 0 <= @wear < wear_per_jar
 
 pub fn Jars.new(count: u8) -> Jars {
   claim result.loaded == count and result.aboard == count
 
-  Jars { loaded: count, aboard: count, broken: 0, delivered: 0, rescued: 0, wear: 0 }
+  Jars { loaded: count, aboard: count, broken: 0, delivered: 0, wear: 0, would_have_broken: 0 }
 }
 
 // The jars after one tick of a jolt.
@@ -43,12 +43,12 @@ pub fn Jars.shaken(self, jolt: Size) -> Jars {
   if jolt <= safe_jolt { return self }
   wear = @wear + jolt - safe_jolt
   lost = min(wear / wear_per_jar, @aboard)
-  rescued = min(@rescued + wear / wear_per_jar - lost, @delivered)
+  would_have_broken = min(@would_have_broken + wear / wear_per_jar - lost, @delivered)
   Jars {
     ..self,
     aboard: @aboard - lost,
     broken: @broken + lost,
-    rescued,
+    would_have_broken,
     wear: wear % wear_per_jar,
   }
 }
@@ -65,25 +65,4 @@ pub fn Jars.handed_over(self, count: JarCount) -> Jars {
   claim result.delivered == @delivered + count
 
   Jars { ..self, aboard: @aboard - count, delivered: @delivered + count }
-}
-
-// `kept` is what these would be if none had been handed over.
-spec fn stand_for(jars: Jars, kept: Jars) -> Bool {
-  kept.loaded == jars.loaded
-    and kept.wear == jars.wear
-    and kept.delivered == 0
-    and kept.broken == jars.broken + jars.rescued
-}
-
-// That's so at the start, and stays so whatever happens to them.
-pub proof fn rescued_would_have_broken(
-  loaded: u8,
-  jars: Jars,
-  kept: Jars,
-  jolt: Size,
-  count: JarCount,
-) {
-  require stand_for(jars, kept) and count <= jars.aboard
-  claim stand_for(Jars(loaded), Jars(loaded))
-  claim stand_for(jars.shaken(jolt), kept.shaken(jolt)) and stand_for(jars.handed_over(count), kept)
 }

@@ -5,7 +5,8 @@ import ./journey { Journey, with_train }
 import ./levers { Levers }
 import ./lines { Line, Route, line_of }
 import ./old_hand
-import ./tally { tally_of, unfetched_tally }
+import ./older_records { tally_without_fetching }
+import ./tally { tally_of }
 import ./track { Track }
 import ./train { with_cars }
 
@@ -63,7 +64,7 @@ test "jars that were fetched can't break afterward" {
   expect journey.train.cars[1..].map(car => car.jars.broken) == [3, 4, 8, 9, 10, 9, 11, 12, 0]
 
   // In the game before, two more broke on IV, two on V and one on VII.
-  before = unfetched_tally(journey)
+  before = tally_without_fetching(journey)
   expect (before.delivered, before.broken, before.aboard) == (3, 71, 22)
 }
 

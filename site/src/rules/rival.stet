@@ -4,7 +4,8 @@ import ./journey { Journey }
 import ./lines { Line }
 import ./logbook { Logbook, Playback }
 import ./old_hand
-import ./tally { tally_of, unfetched_tally }
+import ./older_records { tally_without_fetching }
+import ./tally { tally_of }
 import ./tape { Tape, longest_tape }
 import ./units { tick_ms }
 
@@ -20,13 +21,13 @@ pub fn Rival.of_old_hand(line: Line) -> Rival {
 }
 
 // It's none unless the tape ends just as it finishes the line, and with the record's figures. A
-// record from before the porters fetched jars has the figures that the journey had then.
+// record that an older version saved may have the figures without fetching.
 pub fn Rival.of_best(line: Line, tape: Tape, record: Best) -> Rival? {
   spec driven = Logbook.of_tape(line, tape)
   spec is_the_record = driven.journey.is_over()
     and driven.journey.ticks == tape.length
     and (Best.of(tally_of(driven.journey), line) == record
-      or Best.of(unfetched_tally(driven.journey), line) == record)
+      or Best.of(tally_without_fetching(driven.journey), line) == record)
   claim (result is not none) == is_the_record
   claim if result is some(rival) {
     rival.driver == :player and identical(rival.playback.log.value, driven)
@@ -34,7 +35,7 @@ pub fn Rival.of_best(line: Line, tape: Tape, record: Best) -> Rival? {
 
   log = Logbook.of_tape(line, tape)
   is_whole = log.journey.is_over() and log.journey.ticks == tape.length
-  tallies = [tally_of(log.journey), unfetched_tally(log.journey)]
+  tallies = [tally_of(log.journey), tally_without_fetching(log.journey)]
   if not is_whole or not tallies.any(tally => Best.of(tally, line) == record) { return none }
 
   Rival { driver: :player, playback: Playback(log) }

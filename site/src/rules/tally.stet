@@ -36,24 +36,6 @@ pub fn tally_of(journey: Journey) -> Tally {
   Tally { ms: journey.ms(), loaded, delivered, broken, aboard, tumbles, snaps: journey.snaps }
 }
 
-// What the figures would be if no jar had been fetched from a spare wagon.
-pub fn unfetched_tally(journey: Journey) -> Tally {
-  var delivered = 0, broken = 0, aboard = 0
-  for car in journey.train.cars {
-    (fetched, rescued) = if car.is_unloaded {
-      (0, 0)
-    } else {
-      (car.jars.delivered, car.jars.rescued)
-    }
-
-    delivered += car.jars.delivered - fetched
-    broken += car.jars.broken + rescued
-    aboard += car.jars.aboard + fetched - rescued
-  }
-
-  Tally { ..tally_of(journey), delivered, broken, aboard }
-}
-
 // The tablet counts only whole seconds.
 pub fn Tally.seconds(self) -> Int { @ms / 1_000 }
 
