@@ -3,16 +3,16 @@ import ./controls { Holder, Lever }
 import ./ghost as ghosts
 import ./records
 import ./rules/best { Best }
+import ./rules/computer_driver
 import ./rules/lines { Route, line_of }
 import ./rules/logbook { Logbook }
-import ./rules/old_hand
 import ./rules/rival { Rival }
 import ./rules/tally { tally_of }
 import ./shown
 import ./ticker { Ticker }
 
 pub type Phase =
-  // The menu is up, and the old hand drives behind it.
+  // The menu is up, with the computer's driver at work behind it.
   | choosing
   // The clock waits for the player to touch a lever.
   | ready
@@ -60,7 +60,7 @@ fn begin(take fresh: Logbook) {
 }
 
 // A journey that has got as far as its first hill, which is more to look at than its start.
-fn under_way(toured: Route) -> Logbook { old_hand.log_of(line_of(toured), 16_000) }
+fn under_way(toured: Route) -> Logbook { computer_driver.log_of(line_of(toured), 16_000) }
 
 pub fn pull(holder: Holder, lever: Lever) {
   if not @is_at_the_levers { return }
@@ -83,7 +83,7 @@ pub fn advance(ms: F64) -> Int {
   ticks = @ticker.advance(ms)
   match @phase {
     :choosing => {
-      levers = old_hand.levers_for(@journey)
+      levers = computer_driver.levers_for(@journey)
       for _ in 0..ticks { @log.tick(levers) }
     }
     :driving => {

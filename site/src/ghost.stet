@@ -39,6 +39,6 @@ pub fn choose(route: Route) -> Rival {
 
 fn rival_for(grounds: Grounds) -> Rival {
   line = line_of(grounds.route)
-  (some(record), some(tape)) = (grounds.record, grounds.tape) else return Rival.of_old_hand(line)
-  Rival.of_best(line, tape, record) else Rival.of_old_hand(line)
+  (some(record), some(tape)) = (grounds.record, grounds.tape) else return Rival.of_computer(line)
+  Rival.of_best(line, tape, record) else Rival.of_computer(line)
 }

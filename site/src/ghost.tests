@@ -1,8 +1,8 @@
 import test_tabs { BrowserTab, css, open_tab, wait }
 import ./helpers { coarse_desktop, color_in_scene, follow, open_game, start_line, text_of }
+import ./rules/computer_driver
 import ./rules/helpers as journeys { brake, steam }
 import ./rules/journey { Journey }
-import ./rules/old_hand
 import ./rules/units { in_meters }
 
 with test_tabs
@@ -13,7 +13,9 @@ fn place_on_map(tab: BrowserTab) -> F64 {
   (ring.x + ring.width / 2.0 - map.x) / map.width * 400.0
 }
 
-fn old_hand_at(route: Route, ms: Int) -> Journey { old_hand.log_of(line_of(route), ms).journey }
+fn computer_at(route: Route, ms: Int) -> Journey {
+  computer_driver.log_of(line_of(route), ms).journey
+}
 
 fn engine_of(journey: Journey) -> F64 { in_meters(journey.train.cars[0].at) }
 
@@ -27,13 +29,13 @@ test "the ghost goes by the player's clock, and neither the menu nor a replay ha
   follow(tab, [(brake, 10_000)])
   tab.press("escape")
   wait(5s)
-  expect place_on_map(tab).is_near(engine_of(old_hand_at(:appia, 10_000)), 0.5)
+  expect place_on_map(tab).is_near(engine_of(computer_at(:appia, 10_000)), 0.5)
 
   tab.click("Watch it again")
   wait(2s)
   expect tab.count(css(".ring, #whose")) == 0
   tab.press("escape")
-  expect place_on_map(tab).is_near(engine_of(old_hand_at(:appia, 10_000)), 0.5)
+  expect place_on_map(tab).is_near(engine_of(computer_at(:appia, 10_000)), 0.5)
   tab.click("All lines")
   expect tab.count(css(".ring, #whose")) == 0
 }
@@ -51,7 +53,7 @@ test "G or the pause's switch hides the ghost, which is remembered, and it keeps
   follow(tab, [(steam, 10_000)])
   expect tab.count(css(".ring, #whose")) == 0
   tab.press("g")
-  expect place_on_map(tab).is_near(engine_of(old_hand_at(:appia, 10_000)), 0.5)
+  expect place_on_map(tab).is_near(engine_of(computer_at(:appia, 10_000)), 0.5)
 }
 
 test "G works at the menu too" {
@@ -70,7 +72,7 @@ test "the ghost is see-through on the canvas, and leaves the player's chains as 
   tab.resize(900, 600)
 
   // The player hasn't moved. The ghost's engine is clear ahead, and its wagons are alongside.
-  (player, x) = (Journey(line_of(route)), engine_of(old_hand_at(route, 6_500)))
+  (player, x) = (Journey(line_of(route)), engine_of(computer_at(route, 6_500)))
   expect engine_of(player) + 5.0 < x < engine_of(player) + 20.0
   var points: List<(F64, F64)> = [(x, -1.5)]
   for car in player.train.cars[1..4] {

@@ -1,7 +1,7 @@
+import ./rules/computer_driver
 import ./rules/helpers { brake, logged, rough, wrecked, yard }
 import ./rules/levers { Levers }
 import ./rules/lines { Station, line_of }
-import ./rules/old_hand
 
 fn watch(edit journey: Journey, levers: Levers, frames: Int) -> List<Happening> {
   var seen = List<Happening>()
@@ -47,7 +47,7 @@ test "a spare wagon that gives twice shows just what it gives each time" {
   var journey = logged(:flaminia, rough).journey, seen = List<Happening>()
   while not journey.stops[1].is_served() and journey.ms() < 300_000 {
     before = copy journey
-    old_hand.drive(edit journey)
+    computer_driver.drive(edit journey)
     seen += handovers(between(before, journey))
   }
 

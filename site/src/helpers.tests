@@ -1,9 +1,9 @@
 import test_tabs { BoundingBox, BrowserTab, TestColor, css, open_blank_tab, wait }
+import ./rules/computer_driver
 import ./rules/helpers { Script, hold }
 import ./rules/journey { Journey }
 import ./rules/levers { Levers }
 import ./rules/lines { Route, line_of }
-import ./rules/old_hand
 import ./rules/track { Track }
 import ./rules/units { in_meters }
 import ./scene/camera { Camera, rail_level, rail_y }
@@ -189,12 +189,13 @@ pub fn at_pace(journey: Journey, pace: F64) -> Levers {
   }
 }
 
-// Hurries at full steam and then full brake, and leaves the last few meters to the old hand.
+// Hurries at full steam and then full brake, and leaves the last few meters to the computer's
+// driver.
 pub fn hurriedly(journey: Journey) -> Levers {
   stop = journey.next_stop() else return Levers {}
   distance = in_meters(journey.distance_to(stop.station))
   speed = in_meters(journey.train.cars[0].speed)
-  if distance < 8.0 { return old_hand.levers_for(journey) }
+  if distance < 8.0 { return computer_driver.levers_for(journey) }
   is_far = distance > speed * speed / 4.0 + speed * 1.6
   Levers { ahead: is_far, brake: not is_far }
 }

@@ -16,7 +16,7 @@ test "a lead is rounded down to a tenth, and is level under one" {
 test "each station's time is that of the tick in which it's served" {
   expect times(logged(:appia, hasty).journey) == [19_815, 49_700]
   expect times(logged(:appia, smooth).journey) == [21_555, 50_705]
-  expect times(Rival.of_old_hand(line_of(:appia)).finish()) == [35_365, 73_015]
+  expect times(Rival.of_computer(line_of(:appia)).finish()) == [35_365, 73_015]
 }
 
 test "a split is against the same station, whatever the order, and lasts just 4 s" {

@@ -51,6 +51,9 @@ pub data Car {
   ticks_sprawled: Size = 0,
 }
 
+// How many of its jars have broken, and of its senators have toppled.
+pub fn Car.casualties(self) -> Int { @jars.broken + @tumbles }
+
 pub type Mass = Int where 0 < it <= Kind.engine.tare
 
 pub fn Car.mass(self) -> Mass {

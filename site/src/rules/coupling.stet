@@ -52,7 +52,7 @@ pub fn Coupling.tension(self) -> Int {
 
 fn spring(strain: Gap, rate: PartingSpeed) -> Int { (strain * stiffness + rate * damping) / meter }
 
-// Whether the neighbors are chained a moment later. The crew hook on a spare chain as soon as two
+// Whether the neighbors are chained a moment later. The crew hook on a new chain as soon as two
 // parted wagons touch.
 pub fn Coupling.stays_chained(self) -> Bool {
   claim if @is_chained { result == (@tension() <= chain_strength) } else { result == (@gap < 0) }

@@ -35,8 +35,9 @@ pub fn places_after(courses: [Course], line_end: Place) -> List<Place> {
     every last, rear in result {
       head = front + first * closest
       if first <= last and rear + last * closest == head {
-        (spare(result, first, line_end) == 0 or shove(courses, first, last + 1, head + 1) > 0)
-          and (spare(result, last + 1, line_end) == 0 or shove(courses, first, last + 1, head) <= 0)
+        (travel_left(result, first, line_end) == 0 or shove(courses, first, last + 1, head + 1) > 0)
+          and (travel_left(result, last + 1, line_end) == 0
+            or shove(courses, first, last + 1, head) <= 0)
       }
     }
   }
@@ -117,7 +118,7 @@ pub spec fn start_in_order(courses: [Course], line_end: Int) -> Bool {
 }
 
 // The travel that's left in the buffers ahead of car i.
-pub spec fn spare(places: [Place], i: Int, line_end: Int) -> Int {
+pub spec fn travel_left(places: [Place], i: Int, line_end: Int) -> Int {
   require 0 <= i <= places.size
 
   (if i == 0 { line_end } else { places[i - 1] })
@@ -129,7 +130,7 @@ pub spec fn spare(places: [Place], i: Int, line_end: Int) -> Int {
 pub spec fn is_placed(courses: [Course], places: [Place], i: Int, line_end: Int) -> Bool {
   require 0 <= i < places.size and places.size == courses.size
 
-  (ahead, behind) = (spare(places, i, line_end), spare(places, i + 1, line_end))
+  (ahead, behind) = (travel_left(places, i, line_end), travel_left(places, i + 1, line_end))
   ahead >= 0
     and places[i] >= (places.size - i) * closest
     and (places[i] - courses[i].from).abs() <= longest_step

@@ -2,10 +2,10 @@
 // in both. Here each tick is checked against a model in plain meters, seconds and newtons, which
 // has its own figures.
 import ./car { Kind }
+import ./computer_driver
 import ./journey { Journey }
 import ./levers { Levers }
 import ./lines { Route, line_of }
-import ./old_hand
 import ./units { in_meters }
 
 table kilograms(kind: Kind, is_unloaded: Bool) -> F64 {
@@ -130,7 +130,7 @@ test "deliveries, and then a crash at each end of the line, agree with the model
   set_time_limit(120s)
   var journey = Journey(line_of(each(Route.campana, :augusta))), seen = Set<Sight>()
   while not journey.stops[journey.stops.size - 2].is_served() and journey.ms() < 300_000 {
-    checked_tick(edit journey, old_hand.levers_for(journey), edit seen)
+    checked_tick(edit journey, computer_driver.levers_for(journey), edit seen)
   }
 
   shunt(edit journey, [0, 40, 120], edit seen)

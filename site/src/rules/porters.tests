@@ -1,10 +1,10 @@
 import ./car { Kind }
+import ./computer_driver
 import ./helpers { brake, hasty, hold, logged, rough, ruinous, smooth, steam, times, wrecked }
 import ./jars { hard_jolt, safe_jolt }
 import ./journey { Journey, with_train }
 import ./levers { Levers }
 import ./lines { Line, Route, line_of }
-import ./old_hand
 import ./older_records { tally_without_fetching }
 import ./tally { tally_of }
 import ./track { Track }
@@ -55,7 +55,7 @@ test "the porters can't reach past a snapped chain" {
 
 test "the computer's driver has jars fetched for wine, and none for marble" {
   set_time_limit(120s)
-  journey = old_hand.log_of(line_of(:campana), 300_000).journey
+  journey = computer_driver.log_of(line_of(:campana), 300_000).journey
   expect given(journey) == [0, 12, 0, 1, 11, 0, 0, 0, 0, 0] and handed(journey) == [12, 0, 12]
 }
 
@@ -88,7 +88,7 @@ table earlier_ends(route: Route) -> (Int, Int) {
 test "the train moves, and serves each station, just as it did before jars were fetched" {
   set_time_limit(120s)
   route = each(Route.all)
-  journey = old_hand.log_of(line_of(route), 300_000).journey
+  journey = computer_driver.log_of(line_of(route), 300_000).journey
   expect times(journey) == earlier_times(route) and ends_of(journey) == earlier_ends(route)
 }
 

@@ -1,9 +1,9 @@
 // A finished journey to race against, which is played back as a ghost.
 import ./best { Best }
+import ./computer_driver
 import ./journey { Journey }
 import ./lines { Line }
 import ./logbook { Logbook, Playback }
-import ./old_hand
 import ./older_records { tally_without_fetching }
 import ./tally { tally_of }
 import ./tape { Tape, longest_tape }
@@ -16,8 +16,11 @@ pub table Driver | label: Str {
 
 pub data Rival { driver: Driver, playback: Playback }
 
-pub fn Rival.of_old_hand(line: Line) -> Rival {
-  Rival { driver: :computer, playback: Playback(old_hand.log_of(line, longest_tape * tick_ms)) }
+pub fn Rival.of_computer(line: Line) -> Rival {
+  Rival {
+    driver: :computer,
+    playback: Playback(computer_driver.log_of(line, longest_tape * tick_ms)),
+  }
 }
 
 // It's none unless the tape ends just as it finishes the line, and with the record's figures. A

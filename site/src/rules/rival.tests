@@ -5,9 +5,9 @@ import ./lines { Route, line_of }
 test "the computer's ghost drives each line just as he does, and stays where he finished" {
   set_time_limit(120s)
   line = line_of(each(Route.all))
-  var ghost = Rival.of_old_hand(line).playback, journey = Journey(line)
+  var ghost = Rival.of_computer(line).playback, journey = Journey(line)
   while not journey.is_over() {
-    old_hand.drive(edit journey)
+    computer_driver.drive(edit journey)
     ghost.go_to(journey.ticks)
     expect ghost.journey.train.cars == journey.train.cars
   }

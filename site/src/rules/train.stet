@@ -106,7 +106,7 @@ pub fn Train.after_tick(self, track: Track, pressure: Pressure) -> Train {
   }
 
   prove every i in 0..=cars.size {
-    laws.is_jammed(cars, i, @end) == (crash.spare(places, i, @end) == 0)
+    laws.is_jammed(cars, i, @end) == (crash.travel_left(places, i, @end) == 0)
   }
 
   prove laws.blows_are_shared(courses, cars, @end)

@@ -123,13 +123,13 @@ test "a crash with marble changes a wine wagon's speed 60/31 times as much as th
   expect (F64(after.cars[wine].jolt) / F64(after.cars[marble].jolt)).is_near(60.0 / 31.0, 0.001)
 }
 
-type Spare = Int where 0 <= it <= 40_000
+type Travel = Int where 0 <= it <= 40_000
 type Kmh = Int where -86 <= it <= 86
-data Drawn { kind: Kind, kmh: Kmh, spare: Spare, is_unloaded: Bool, is_chained: Bool }
+data Drawn { kind: Kind, kmh: Kmh, travel_left: Travel, is_unloaded: Bool, is_chained: Bool }
 type Huddle = List<Drawn> where 2 <= it.size <= 13
 type Spot = near_stop | open_line | far_stop
 
-// A train whose buffers have little travel to spare, with each car at a speed of its own.
+// A train whose buffers have little travel left, with each car at a speed of its own.
 fn huddled(huddle: Huddle, spot: Spot) -> Train {
   kinds = huddle[1..].map(drawn => if drawn.kind == :engine { Kind.wine } else { drawn.kind })
   var formed = Train(kinds, plain.end())
@@ -139,13 +139,13 @@ fn huddled(huddle: Huddle, spot: Spot) -> Train {
 
   var cars = formed.cars
   var at = match spot {
-    :near_stop => closest + huddle[0].spare + huddle.sum(drawn => closest + drawn.spare)
+    :near_stop => closest + huddle[0].travel_left + huddle.sum(drawn => closest + drawn.travel_left)
     :open_line => plain.end() / 2
     :far_stop => plain.end()
   }
 
   for i, drawn in huddle {
-    at -= closest + drawn.spare
+    at -= closest + drawn.travel_left
     speed = from_kmh(drawn.kmh)
     cars[i] = Car { ..cars[i], at, speed, is_chained: i == 0 or drawn.is_chained }
   }
@@ -185,7 +185,7 @@ fn jam(kmh: [Int; 4], spot: Spot) -> Train {
     List.filled_by(4, i => Drawn {
       kind: kinds[i],
       kmh: kmh[i],
-      spare: 0,
+      travel_left: 0,
       is_unloaded: false,
       is_chained: true,
     }),

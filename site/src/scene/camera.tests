@@ -1,7 +1,7 @@
+import ../rules/computer_driver
 import ../rules/helpers { logged, wild }
 import ../rules/journey { near_stop }
 import ../rules/lines { Route, line_of }
-import ../rules/old_hand
 import ../rules/units { meter }
 
 fn shows(camera: Camera, at: Int) -> Bool {
@@ -18,7 +18,7 @@ test "a phone shows the engine at the start, and the wanted wagon at its platfor
   var journey = Journey(line_of(:augusta))
   expect shows(Camera.on(journey, 390.0, 800.0), journey.train.cars[0].at)
 
-  while journey.stops[0].ticks_worked == 0 { old_hand.drive(edit journey) }
+  while journey.stops[0].ticks_worked == 0 { computer_driver.drive(edit journey) }
 
   expect shows(Camera.on(journey, 390.0, 800.0), journey.train.cars[8].at)
 }

@@ -17,7 +17,7 @@ pub data Caption { words: Text, color: Literal, jars_lost: Counter = 0, age: F64
 
 // The jars that a wagon has just handed over. These are kept apart from the captions, so that a
 // jar that breaks next can't take a count's place.
-pub data Count { jars: Int, age: F64 = 0.0 }
+pub data FloatingCount { jars: Int, age: F64 = 0.0 }
 
 pub const caption_life = 1.6
 
@@ -30,7 +30,7 @@ data Sway { angle: F64 = 0.0, rate: F64 = 0.0 }
 pub type Effects {
   pub readonly motes: List<Mote> = [],
   pub readonly captions: Map<Int, Caption> = Map(),
-  pub readonly counts: Map<Int, Count> = Map(),
+  pub readonly counts: Map<Int, FloatingCount> = Map(),
   sways: Map<Int, Sway> = Map(),
   steam_due: F64 = 0.0,
   rng: random.Rng = random.new(753),
@@ -123,7 +123,7 @@ pub fn Effects.show(edit self, journey: Journey, happening: Happening) {
     :tumble(car) => {
       @say(car, protests[journey.train.cars[car].tumbles % protests.size], "#6b2377")
     }
-    :delivery(car, jars) | :fetch(car, jars) => @counts[car] = Count { jars }
+    :delivery(car, jars) | :fetch(car, jars) => @counts[car] = FloatingCount { jars }
     :chuff(_) => {}
   }
 }

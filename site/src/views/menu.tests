@@ -47,7 +47,7 @@ test "records that can't be read count as none" {
   expect text_of(tab, "#best-appia small") == "Not yet driven"
 }
 
-test "the old hand goes on to the next line, and sets no record" {
+test "the computer's driver goes on to the next line, and sets no record" {
   set_time_limit(5m)
   tab = open_tab("/")
   tab.resize(400, 300)

@@ -75,13 +75,13 @@ view Link(coupling: Coupling) {
 
 view Outline(car: Car, is_wanted: Bool) {
   // What was lost before the latest cut isn't flashed.
-  var lost_before = car.jars.broken + car.tumbles
+  var lost_before = car.casualties()
 
   <g class="car" class.wanted={is_wanted}>
     // A new key plays the flash again.
     <rect
-      key={car.jars.broken + car.tumbles}
-      class.hurt={car.jars.broken + car.tumbles != @lost_before}
+      key={car.casualties()}
+      class.hurt={car.casualties() != @lost_before}
       y="3"
       width={car_width}
       height="40"

@@ -84,7 +84,7 @@ pub view Tablet() {
 
 // What one wagon is charged with.
 view Charge(car: Car) {
-  <li class.hurt={car.jars.broken + car.tumbles > 0}>
+  <li class.hurt={car.casualties() > 0}>
     <b>{roman(car.number)}</b>
     <span>
       match car.kind {

@@ -3,11 +3,11 @@ import ../helpers {
   Record, coarse, coarse_desktop, color_in_scene, drive_to_the_end, expect_to_fit, follow,
   hurriedly, open_game, slow_desktop, store_records, text_of,
 }
+import ../rules/computer_driver
 import ../rules/helpers as journeys { ruinous }
 import ../rules/journey { Journey }
 import ../rules/levers { Levers }
 import ../rules/lines { Route }
-import ../rules/old_hand
 import ../rules/units { in_meters }
 
 with test_tabs
@@ -71,7 +71,7 @@ test "a journey that breaks nearly every jar still adds up, and wins the wreath 
 test "a careful journey wins every wreath, and a worse one doesn't replace its record" {
   set_time_limit(5m)
   tab = open_game(on: slow_desktop)
-  _ = drive_to_the_end(tab, :appia, old_hand.levers_for)
+  _ = drive_to_the_end(tab, :appia, computer_driver.levers_for)
   wait(2s)
   expect text_of(tab, ".carved dd") == "LXXIII | 73 seconds | NIHIL | 0 jars broken"
   expect tab.count(css(".wreaths .laurel.won")) == 3
@@ -115,7 +115,7 @@ fn finish(route: Route) -> BrowserTab {
   tab.resize(400, 200, pixel_ratio: coarse)
   var journey = Journey(line_of(route)), held = Levers {}, unplayed = 0s
   while not journey.is_over() and journey.ms() < 300_000 {
-    levers = old_hand.levers_for(journey)
+    levers = computer_driver.levers_for(journey)
     if levers != held {
       wait(replace(edit unplayed, 0s))
       lever = if levers.ahead { "Steam" } else if levers.astern { "Reverse" } else { "Brake" }

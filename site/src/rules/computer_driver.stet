@@ -1,5 +1,6 @@
-// A careful driver, who has only the player's levers. He drives behind the menu, and the tests use
-// him to show that each line's wreaths can be won. He thinks in meters and seconds.
+// The computer's driver, who is careful, and has only the player's levers. He drives behind the
+// menu, and is the ghost until the player has one. The tests use him to show that each line's
+// wreaths can be won. He thinks in meters and seconds.
 import ./car { Car, brake_force, steam_force }
 import ./journey { Journey }
 import ./levers { Levers, full }
