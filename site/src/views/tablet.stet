@@ -1,11 +1,8 @@
 // The stone on which a finished journey is carved.
 must not panic
 
-import widgets/dialog
 import ../game
-import ../keys
 import ../numerals { clock, roman }
-import ../presses
 import ../records
 import ../replay
 import ../rules/car { Car }
@@ -13,63 +10,56 @@ import ../rules/lines { Line, line_of }
 import ../rules/tally { Tally, Wreath }
 import ./laurel { Laurel }
 import ./race { Finish }
-import ./save_notice { SaveNotice }
+import ./stone { Stone }
 
 pub view Tablet() {
   live line = game.journey.line
   live figures = game.figures
 
-  <dialog.AlertDialog
-    class="stone"
-    aria-labelledby="tablet-title"
+  <Stone
+    title_id="tablet-title"
+    motto="S·P·Q·R"
+    title={@line.name}
+    needs_answer={true}
     on.close={game.show_menu()}
-    on.keydown={keys.press(event)}
-    on.pointerdown={presses.note_covering_press(event)}
   >
-    <div class="heading">
-      // The player may still be holding Space for the brake, so the focus mustn't land on a button.
-      <h2 id="tablet-title" tabindex="-1" autofocus><small>"S·P·Q·R"</small> {@line.name}</h2>
-      <SaveNotice/>
-    </div>
-    <div class="inscription">
-      <dl class="carved">
-        <div id="carved-time">
-          <dt>"Tempus"</dt>
-          <dd class="numeral">{roman(@figures.seconds())}</dd>
-          <dd>{@figures.seconds().with_noun("second", "seconds")}</dd>
-        </div>
-        <div id="carved-broken">
-          <dt>"Fracta"</dt>
-          <dd class="numeral">{roman(@figures.broken)}</dd>
-          <dd>"{@figures.broken.with_noun("jar", "jars")} broken"</dd>
-        </div>
-      </dl>
-      <ol class="wagons" aria-label="Breakage by wagon">
-        for car in game.journey.train.cars[1..].reversed() key car.number { <Charge car={car}/> }
-      </ol>
-      <p id="ledger">
-        "{@figures.delivered} delivered + {@figures.broken} broken + {@figures.aboard} aboard"
-        " = {@figures.loaded} loaded"
-      </p>
-      <ul class="wreaths">
-        for wreath in Wreath.all {
-          is_won = @figures.earns(wreath, @line)
-          <li class.lost={not is_won}>
-            <Laurel is_won={is_won}/>
-            <b>{wreath.title}</b>
-            <span class="sr-only">
-              if is_won { "won" } else { "missed" }
-            </span>
-            <small>{terms_of(wreath, @figures, @line)}</small>
-          </li>
-        }
-      </ul>
-      <div class="comparisons">
-        <RecordLine/>
-        <Finish/>
+    <dl class="carved">
+      <div id="carved-time">
+        <dt>"Tempus"</dt>
+        <dd class="numeral">{roman(@figures.seconds())}</dd>
+        <dd>{@figures.seconds().with_noun("second", "seconds")}</dd>
       </div>
+      <div id="carved-broken">
+        <dt>"Fracta"</dt>
+        <dd class="numeral">{roman(@figures.broken)}</dd>
+        <dd>"{@figures.broken.with_noun("jar", "jars")} broken"</dd>
+      </div>
+    </dl>
+    <ol class="wagons" aria-label="Breakage by wagon">
+      for car in game.journey.train.cars[1..].reversed() key car.number { <Charge car={car}/> }
+    </ol>
+    <p id="ledger">
+      "{@figures.delivered} delivered + {@figures.broken} broken + {@figures.aboard} aboard"
+      " = {@figures.loaded} loaded"
+    </p>
+    <ul class="wreaths">
+      for wreath in Wreath.all {
+        is_won = @figures.earns(wreath, @line)
+        <li class.lost={not is_won}>
+          <Laurel is_won={is_won}/>
+          <b>{wreath.title}</b>
+          <span class="sr-only">
+            if is_won { "won" } else { "missed" }
+          </span>
+          <small>{terms_of(wreath, @figures, @line)}</small>
+        </li>
+      }
+    </ul>
+    <div class="comparisons">
+      <RecordLine/>
+      <Finish/>
     </div>
-    <footer>
+    view buttons() {
       <button on.click={replay.open()}>"Watch it again"</button>
       <button on.click={game.start(game.route)}>"Drive it again"</button>
       <button on.click={game.show_menu()}>"All lines"</button>
@@ -78,8 +68,8 @@ pub view Tablet() {
           "On to the {line_of(next).name}"
         </button>
       }
-    </footer>
-  </dialog.AlertDialog>
+    }
+  </Stone>
 }
 
 // What one wagon is charged with.
