@@ -110,8 +110,8 @@ A *car* is the engine or a wagon, and a *tick* is the game's step of 5 ms.
   the journey is over when all have been.
 - A station that wants wine gets 12 jars and never more, and one that wants marble or senators gets
   none. If the wagon has fewer than 12, the porters *fetch* the rest from the *spare* wagons, which
-  are the wine wagons that no station on the line wants. The station goes short only if no spare
-  wagon in reach has a jar left.
+  are the wine wagons that no station on the line wants. A wagon that a station wants never gives a
+  jar to another. The station goes short only if no spare wagon in reach has a jar left.
 - The porters can't reach past a snapped chain, so a lost wagon is made up from those that are still
   chained to it. They go to the nearest first, by the wagons' numbers, and of two to the one nearer
   the engine. They empty one before the next, and take no more than they need.
@@ -225,7 +225,7 @@ site/src/rules/laws.stet says what a tick has to do to each car, and conservatio
 must never do.
 
 - **The rules under "The train" and "Breakage" are proved.** Those about energy and momentum allow for
-  each speed to be rounded by 0.4 mm a second.
+  each speed to be rounded by 0.4 mm a second. That a buffer stop stops a car dead is only tested.
 - **The rules under "Stations" are proved,** but for the order of two that are served in one tick.
 - Pressure is proved to build and fall with its lever, and a key in a lever's place is never looked
   up among the shortcuts, on any screen. Which places those are is only tested.
